@@ -1,0 +1,37 @@
+// The member's private folder, which has all that the program saves.
+import io
+import json { Json }
+import settings
+import ./projects { Projects }
+
+pub data Damaged { file: Text, cause: json.Error }
+
+pub Damaged is Shown {
+  fn text(self) -> LogLine { "{@file} is damaged: {@cause}" }
+}
+
+// Creates the folder if it's missing.
+pub fn open_home() -> Path {
+  home = settings.path("XDG_DATA_HOME/hours")
+    else settings.path("HOME/.local/share/hours")
+    else fail settings.invalid("HOME", "it isn't set")
+  io.make_private_folders(home)
+  home
+}
+
+pub fn load_projects(home: Path) -> Projects {
+  load<Projects>(home, "projects.json") else Projects {}
+}
+
+pub fn change_projects<E>(home: Path, change: fn(edit Projects) fails E) {
+  _lock = io.lock("{home}/")
+  var projects = load_projects(home)
+  change(edit projects)
+  io.save_private("{home}/projects.json", json.encode(projects))
+}
+
+// Returns none if the file hasn't been saved yet.
+fn load<T: Json + Owned>(home: Path, file: Str) -> T? {
+  saved = io.read("{home}/{file}") catch io.Error { reason: :missing, .. } { return none }
+  json.decode_saved<T>(saved) catch cause { fail Damaged { file, cause } }
+}
