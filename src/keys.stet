@@ -1,0 +1,69 @@
+// Tells keystrokes from the other bytes that a terminal sends.
+//
+// A program can print a question, such as "where is the cursor?", and the terminal answers as if
+// the answer were typed. If that counted, output alone would look like presence. Terminals also
+// report focus changes and the mouse that way.
+
+// A longer silence ends a sequence, so that an Escape key doesn't swallow what's typed later.
+const sequence_timeout = 2s
+const escape: u8 = 0x1b
+
+// Where the input is in ECMA-48's grammar. It holds none of the input's bytes.
+type State =
+  | ground
+  | after_escape
+  | sequence_start  // just after ESC [
+  | key_sequence    // in a control sequence that may be a key's
+  | report          // in one that can't be
+  | report_string   // in an answer such as a color, a version or the clipboard
+  | skipping(Int)   // in the rest of a character, or of an old mouse report
+
+pub type Scanner { state: State = :ground }
+
+pub fn Scanner.new() -> Scanner { Scanner {} }
+
+// Returns whether this piece of input has a keystroke in it. A sequence may span several pieces.
+// `waited` is how long the terminal was silent before this one.
+pub fn Scanner.finds_key(edit self, input: [u8], waited: Duration = 0s) -> Bool {
+  if waited > sequence_timeout { @state = :ground }
+
+  var found = false
+  for byte in input {
+    if is_key(@state, byte) { found = true }
+    @state = next_state(@state, byte)
+  }
+
+  found
+}
+
+// In doubt, this says no: a missed key costs seconds, and a false one could bill a night's build.
+fn is_key(state: State, byte: u8) -> Bool {
+  match state {
+    // 0x11 and 0x13 are flow control, and 0x80 to 0xbf can't begin a character.
+    :ground => byte != escape and byte is not 0x11 | 0x13 | 0x80..=0xbf
+    :after_escape => byte != escape and byte is not '[' | ']' | 'P' | 'X' | '^' | '_' | '\\'
+    // The arrows, Home, End, Shift-Tab, the function keys and kitty's encoding of any key.
+    :sequence_start | :key_sequence => byte is 'A'..='F' | 'H' | 'P' | 'Q' | 'S' | 'Z' | '~' | 'u'
+    :report | :report_string | :skipping(_) => false
+  }
+}
+
+// The 8-bit terminator, 0x9c, doesn't end a string here, since it's also part of many characters.
+table next_state(state: State, byte: u8) -> State {
+  _                                | 0x1b                            => :after_escape
+  :ground                          | 0x9b                            => :sequence_start
+  :ground                          | 0x90 or 0x98 or 0x9d..=0x9f     => :report_string
+  :ground                          | 0xc0..=0xdf                     => :skipping(1)
+  :ground                          | 0xe0..=0xef                     => :skipping(2)
+  :ground                          | 0xf0..=0xf7                     => :skipping(3)
+  :after_escape                    | '['                             => :sequence_start
+  :after_escape                    | ']' or 'P' or 'X' or '^' or '_' => :report_string
+  :sequence_start                  | 'M'                             => :skipping(3)
+  :sequence_start or :key_sequence | '0'..=';'                       => :key_sequence
+  :sequence_start or :key_sequence or :report | ' '..='?'            => :report
+  :report_string                   | 0x07 or '\r'                    => :ground
+  :report_string                   | _                               => :report_string
+  :skipping(3)                     | _                               => :skipping(2)
+  :skipping(2)                     | _                               => :skipping(1)
+  _                                | _                               => :ground
+}

@@ -1,0 +1,60 @@
+const answers: List<Text> = [
+  "\u{1b}[24;80R",     // the cursor's position
+  "\u{1b}[?64;1;22c",  // device attributes
+  "\u{1b}[>41;390;0c",
+  "\u{1b}[0n",                          // status
+  "\u{1b}[8;24;80t",                    // the window's size
+  "\u{1b}[4;2$y",                       // a mode
+  "\u{1b}[?1u",                         // kitty's keyboard flags
+  "\u{1b}]11;rgb:0000/0000/0000\u{7}",  // the background color
+  "\u{1b}]52;c;aGVsbG8=\u{1b}\\",       // the clipboard
+  "\u{1b}]lÜber ✓ title\u{1b}\\",       // a title, whose bytes include the 8-bit terminator
+  "\u{1b}P>|XTerm(390)\u{1b}\\",        // the version
+  "\u{1b}_Gi=1;OK\u{1b}\\",             // kitty's graphics
+  "\u{1b}[I",                           // focus
+  "\u{1b}[O",
+  "\u{1b}[<35;10;5M",  // the mouse
+  "\u{1b}[MCab",
+]
+
+const keystrokes: List<Text> = [
+  "a",
+  "\r",
+  "\u{3}",
+  "Û",
+  "語",
+  "\u{1b}b",
+  "\u{1b}[A",
+  "\u{1b}OB",
+  "\u{1b}[1;5C",
+  "\u{1b}[6~",
+  "\u{1b}[97;5u",
+  "\u{1b}[200~pasted\u{1b}[201~",
+]
+
+test "a terminal's answers aren't keys, wherever they're cut" {
+  input = each(answers) + each(answers)
+  for cut in 0..input.size {
+    var scanner = Scanner.new()
+    expect not scanner.finds_key(input.bytes[..cut])
+    expect not scanner.finds_key(input.bytes[cut..])
+  }
+}
+
+test "nor are answers with 8-bit controls" {
+  var scanner = Scanner.new()
+  expect not scanner.finds_key([0x9b, '1', ';', '1', 'R', 0x90, 'o', 'k', 0x9c])
+}
+
+test "a key is found after any answer or key" {
+  var scanner = Scanner.new()
+  _ = scanner.finds_key(each(answers + keystrokes))
+  expect scanner.finds_key(each(keystrokes))
+}
+
+test "keys that look like the start of an answer hide typing only until a pause or Enter" {
+  var scanner = Scanner.new()
+  expect not scanner.finds_key("\u{1b}P")
+  expect scanner.finds_key("a", waited: 3s)
+  expect scanner.finds_key("\u{1b}P\ra")
+}
