@@ -1,12 +1,16 @@
 // The `hours` command.
 import cli
 import io
+import settings
 import unicode
 import ./projects { Client }
+import ./relay
 import ./store
 
 // Drafts a timesheet from when you type in your terminals, without keeping what you type.
 type Hours =
+  // start your shell, or the command after --, and note when you type in it
+  | run(command: List<Text>)
   | project(ProjectCommand)  // say which folders are whose
 
 type ProjectCommand =
@@ -20,6 +24,12 @@ type NotAProject { folder: Text }
 
 NotAProject is Shown {
   fn text(self) -> LogLine { "{@folder} isn't a project" }
+}
+
+fn run_terminal(command: [Text]) -> u8 {
+  if command.first() is some(program) { return relay.run(program, command[1..]) }
+  shell = settings.text("SHELL") else "/bin/sh"
+  relay.run("{shell}", [])
 }
 
 fn add_project(home: Path, folder: cli.File, client: Client) {
@@ -50,6 +60,7 @@ fn list_projects(home: Path) {
 fn run(command: Hours) -> u8 {
   home = store.open_home()
   match command {
+    :run(words) => return run_terminal(words)
     :project(:add(folder, client)) => add_project(home, folder, client)
     :project(:remove(folder)) => remove_project(home, folder)
     :project(:list) => list_projects(home)

@@ -1,0 +1,90 @@
+#!/usr/bin/env python3
+"""A terminal works through the relay as it does without it."""
+import os
+import subprocess
+import threading
+
+from window import PROGRAM, SHELL, Window, wait_until
+
+
+def every_byte_passes_both_ways():
+    paste = bytes(range(256)) * 4096
+    window = Window("sh", "-c", f"stty raw -echo; printf start; head -c {len(paste)}; printf end")
+    window.expect(b"start")
+    threading.Thread(target=window.type, args=(paste,), daemon=True).start()
+    assert window.expect(b"end") == paste
+    assert window.exit_code() == 0
+
+
+def the_last_output_and_the_exit_code_arrive():
+    for _ in range(20):
+        window = Window("sh", "-c", "head -c 100000 /dev/zero; printf end; exit 7")
+        assert window.expect(b"end") == bytes(100000)
+        assert window.exit_code() == 7
+        assert window.modes() == window.first_modes
+    assert Window("sh", "-c", "kill -9 $$").exit_code() == 137
+
+
+def the_size_follows_the_window():
+    window = Window("sh", "-c", "trap 'stty size; exit 0' WINCH; stty size; while sleep 0.1; do :; done")
+    window.expect(b"24 80")
+    window.resize(50, 132)
+    window.expect(b"50 132")
+    assert window.exit_code() == 0
+
+
+def job_control_works():
+    window = Window(*SHELL)
+    window.enter(b"sh -c 'echo job$((1+1)); exec sleep 60'")
+    window.expect(b"job2")
+    window.type(b"\x1a")
+    window.expect(b"Stopped")
+    window.enter(b"sh -c 'echo job$((1+2)); exec sleep 60'")
+    window.expect(b"job3")
+    window.type(b"\x03")
+    window.enter(b"echo code $?")
+    window.expect(b"code 130")
+    window.close()
+    assert window.exit_code() == 129
+
+
+def a_background_job_neither_holds_the_window_nor_dies_with_it():
+    job = "for _ in $(seq 600); do [ -e closed ] && exec touch survived; sleep 0.1; done"
+    assert Window("sh", "-c", f"trap '' HUP; ({job}) &").exit_code() == 0
+    open("closed", "w").close()
+    wait_until(lambda: os.path.exists("survived"))
+
+
+def a_stopped_relay_restores_the_terminal_and_lets_the_program_save():
+    window = Window("sh", "-c", "trap 'sleep 1; touch saved; exit' HUP; echo start; read line")
+    window.expect(b"start")
+    window.relay.terminate()
+    assert window.exit_code() == 143
+    assert window.modes() == window.first_modes
+    wait_until(lambda: os.path.exists("saved"))
+
+
+def the_default_is_her_shell():
+    os.environ["SHELL"] = "/bin/false"
+    assert Window().exit_code() == 1
+    os.environ["SHELL"] = "/bin/true"
+    assert Window().exit_code() == 0
+
+
+def failures_to_start_are_reported():
+    window = Window("no-such-program")
+    window.expect(b"can't start the program")
+    assert window.exit_code() == 1
+
+    piped = subprocess.run([PROGRAM, "run", "true"], input=b"", capture_output=True)
+    assert piped.returncode == 1 and b"needs a terminal" in piped.stderr, piped
+
+
+every_byte_passes_both_ways()
+the_last_output_and_the_exit_code_arrive()
+the_size_follows_the_window()
+job_control_works()
+a_background_job_neither_holds_the_window_nor_dies_with_it()
+a_stopped_relay_restores_the_terminal_and_lets_the_program_save()
+the_default_is_her_shell()
+failures_to_start_are_reported()

@@ -1,0 +1,68 @@
+"""A terminal window for the scripts: the built program on a real pseudo-terminal."""
+import fcntl
+import os
+import select
+import struct
+import subprocess
+import termios
+import time
+
+PROGRAM = os.environ["PROGRAM"]
+PATIENCE = 30  # seconds
+SHELL = ("bash", "--norc")
+
+os.environ.update(XDG_DATA_HOME=os.path.abspath("data"), HISTFILE="", PS1="ready> ", TERM="xterm")
+
+
+def wait_until(condition):
+    deadline = time.monotonic() + PATIENCE
+    while not condition():
+        assert time.monotonic() < deadline, "gave up waiting"
+        time.sleep(0.05)
+
+
+class Window:
+    def __init__(self, *command, folder="."):
+        self.master, self.terminal = os.openpty()
+        self.resize(24, 80)
+        self.first_modes = self.modes()
+        self.unread = b""
+        self.relay = subprocess.Popen(
+            [PROGRAM, "run", "--", *command],
+            cwd=folder,
+            stdin=self.terminal,
+            stdout=self.terminal,
+            stderr=self.terminal,
+            start_new_session=True,
+            preexec_fn=lambda: fcntl.ioctl(0, termios.TIOCSCTTY, 0),
+        )
+
+    def modes(self):
+        return termios.tcgetattr(self.terminal)
+
+    def resize(self, rows, columns):
+        fcntl.ioctl(self.master, termios.TIOCSWINSZ, struct.pack("4H", rows, columns, 0, 0))
+
+    def type(self, keys):
+        while keys:
+            keys = keys[os.write(self.master, keys):]
+
+    def expect(self, text):
+        """Waits for the text to be shown, and returns what came before it."""
+        while text not in self.unread:
+            ready, _, _ = select.select([self.master], [], [], PATIENCE)
+            assert ready, f"expected {text!r}, but got {self.unread[-500:]!r}"
+            self.unread += os.read(self.master, 1 << 16)
+        before, _, self.unread = self.unread.partition(text)
+        return before
+
+    def enter(self, line):
+        """Types a line at the shell's next prompt."""
+        self.expect(b"ready> ")
+        self.type(line + b"\r")
+
+    def close(self):
+        os.close(self.master)
+
+    def exit_code(self):
+        return self.relay.wait(PATIENCE)
