@@ -1,0 +1,37 @@
+// The notes from all windows, as one file of JSON lines for each date in UTC.
+import file_details
+import io
+import json
+import time
+import ./notes { Note }
+
+// A keystroke waits for this, so it takes no lock and doesn't sync. One write keeps a note whole
+// among other windows', and the line break comes first so that a torn note can't spoil the next.
+pub fn append(home: Path, note: Note) {
+  io.make_private_folders("{home}/journal", durable: false)
+  file_details.append(file_for(home, time.date(note.at)), "\n{json.encode(note)}", 0o600)
+}
+
+pub data Excerpt { notes: List<Note> = [], damaged_lines: Int = 0 }
+
+// Returns the notes from `start` until just before `end`, oldest first.
+pub fn read_between(home: Path, start: Moment, end: Moment) -> Excerpt {
+  var excerpt = Excerpt {}
+  for date in time.date(start).through(time.date(end)) {
+    lines = io.read(file_for(home, date)) catch io.Error { reason: :missing, .. } { continue }
+    for line in lines.split('\n') {
+      if line.is_empty() { continue }
+      note = json.decode<Note>(line) catch _ {
+        excerpt.damaged_lines += 1
+        continue
+      }
+
+      if start <= note.at < end { excerpt.notes.push(note) }
+    }
+  }
+
+  excerpt.notes.sort_by(note => note.at)
+  excerpt
+}
+
+fn file_for(home: Path, date: time.Date) -> Path { "{home}/journal/{date.text()}.jsonl" }
