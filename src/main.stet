@@ -26,10 +26,10 @@ NotAProject is Shown {
   fn text(self) -> LogLine { "{@folder} isn't a project" }
 }
 
-fn run_terminal(command: [Text]) -> u8 {
-  if command.first() is some(program) { return relay.run(program, command[1..]) }
+fn run_terminal(home: Path, command: [Text]) -> u8 {
+  if command.first() is some(program) { return relay.run(home, program, command[1..]) }
   shell = settings.text("SHELL") else "/bin/sh"
-  relay.run("{shell}", [])
+  relay.run(home, "{shell}", [])
 }
 
 fn add_project(home: Path, folder: cli.File, client: Client) {
@@ -58,9 +58,9 @@ fn list_projects(home: Path) {
 }
 
 fn run(command: Hours) -> u8 {
-  home = store.open_home()
+  home = store.find_home()
   match command {
-    :run(words) => return run_terminal(words)
+    :run(words) => return run_terminal(home, words)
     :project(:add(folder, client)) => add_project(home, folder, client)
     :project(:remove(folder)) => remove_project(home, folder)
     :project(:list) => list_projects(home)

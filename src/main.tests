@@ -39,7 +39,7 @@ test "projects are added, given to another client and removed" with scenarios {
 
 test "a project can be removed after its folder has gone" with scenarios {
   with_tool(() => {
-    _ = hours("project list")
+    _ = hours("project add /w/birch birch")
     write_file("{home}/projects.json", `{"clients":{"/w/gone":"acme"}}`)
     _ = hours("project remove /w/gone")
     expect hours("project list") == ""
@@ -57,7 +57,7 @@ test "a project needs a folder and a client" with scenarios {
 
 test "a damaged list of projects isn't saved over" with scenarios {
   with_tool(() => {
-    _ = hours("project list")
+    _ = hours("project add /w/birch birch")
     write_file("{home}/projects.json", "oops")
     expect run_command("project add /w/acme acme").stderr.contains(`"projects.json" is damaged`)
     expect read_file("{home}/projects.json") == "oops"

@@ -6,6 +6,8 @@ import sockets
 import system
 import tasks
 import unix
+import ./keys
+import ./recorder { Recorder }
 
 // More than a pseudo-terminal can hold.
 const buffer_bytes = 128 << 10
@@ -23,14 +25,14 @@ pub RelayError is Shown {
 }
 
 // Returns the program's exit code, as a shell would report it.
-pub fn run(program: Str, arguments: [Text]) -> u8 {
+pub fn run(home: Path, program: Str, arguments: [Text]) -> u8 {
   child = start(program, arguments)
   pty = Exec.stream(child, :input) else panic("the child has a terminal")
   :done(old_mode) = Terminal.set_input_mode(:raw) else fail RelayError.no_terminal
   (exit_code, _, signal) = sockets.receive_signals([:winch, :hup, :term, :int, :quit], signals => {
     tasks.race(
-      () => pass_output(child, pty),
-      () => pass_input(pty),
+      () => pass_output(home, child, pty),
+      () => pass_input(home, pty),
       () => follow_signals(signals, pty),
     )
   })
@@ -64,15 +66,26 @@ fn start(program: Str, arguments: [Text]) -> exec.ChildId {
 }
 
 // Returns when the window closes.
-fn pass_input(pty: net.ConnId) {
-  while Stdin.read(buffer_bytes) is :ok(input) {
+fn pass_input(home: Path, pty: net.ConnId) {
+  claim before Recorder.note(_, _) { last keys.Scanner.finds_key returned true }
+
+  var typing = Recorder.new(home, :typing), scanner = keys.Scanner.new()
+  loop {
+    asked = Clock.monotonic()
+    :ok(input) = Stdin.read(buffer_bytes) else return
+
+    // The note comes first, since the key may end the job that it was meant for.
+    if scanner.finds_key(input, waited: Clock.monotonic() - asked) { typing.note(pty) }
     _ = Net.write(pty, input)  // If the child has gone, `pass_output` ends the relay.
   }
 }
 
 // Returns the child's exit code once all its output is shown, or none if the relay ends first. It
 // doesn't wait for background jobs, which may keep the pseudo-terminal open.
-fn pass_output(child: exec.ChildId, pty: net.ConnId) -> u8? {
+fn pass_output(home: Path, child: exec.ChildId, pty: net.ConnId) -> u8? {
+  claim before Recorder.note(noting, _) { noting.activity == :output }
+
+  var printing = Recorder.new(home, :output)
   loop {
     var output = List<u8>()
     (reading, ending) = tasks.race(
@@ -80,6 +93,7 @@ fn pass_output(child: exec.ChildId, pty: net.ConnId) -> u8? {
       () => Exec.wait_without_reaping(child),
     )
     if ending is :exited { read_rest(pty, edit output) }
+    if not output.is_empty() { printing.note(pty) }
     io.write_stdout(output) catch _ { return none }
     if ending is :exited or reading is not :ok(_) { return wait_for_exit_code(child) }
   }

@@ -10,13 +10,11 @@ pub Damaged is Shown {
   fn text(self) -> LogLine { "{@file} is damaged: {@cause}" }
 }
 
-// Creates the folder if it's missing.
-pub fn open_home() -> Path {
-  home = settings.path("XDG_DATA_HOME/hours")
+// The folder is made when something is first saved.
+pub fn find_home() -> Path {
+  settings.path("XDG_DATA_HOME/hours")
     else settings.path("HOME/.local/share/hours")
     else fail settings.invalid("HOME", "it isn't set")
-  io.make_private_folders(home)
-  home
 }
 
 pub fn load_projects(home: Path) -> Projects {
@@ -24,6 +22,7 @@ pub fn load_projects(home: Path) -> Projects {
 }
 
 pub fn change_projects<E>(home: Path, change: fn(edit Projects) fails E) {
+  io.make_private_folders(home)
   _lock = io.lock("{home}/")
   var projects = load_projects(home)
   change(edit projects)

@@ -1,0 +1,109 @@
+#!/usr/bin/env python3
+"""What the relay notes about real jobs, and what it doesn't."""
+import json
+import os
+import re
+from pathlib import Path
+
+from window import PROGRAM, SHELL, Window
+
+ACME, BIRCH = Path("acme").resolve(), Path("birch").resolve()
+ACME.mkdir()
+BIRCH.mkdir()
+
+# A job that says when it's in the foreground, and then waits for a line.
+ASK = "sh -c 'echo asking; read line < /dev/tty'"
+
+
+def data():
+    return Path(os.environ["XDG_DATA_HOME"])
+
+
+def notes():
+    files = sorted(data().glob("hours/journal/*"))
+    return [json.loads(line) for file in files for line in file.read_text().split("\n") if line]
+
+
+def folders(activity):
+    return {note.get("folder") for note in notes() if note["activity"] == activity}
+
+
+def answer(*windows):
+    for window in windows:
+        window.expect(b"asking")
+    for window in windows:
+        window.type(b"\r")
+    for window in windows:
+        assert window.exit_code() == 0
+
+
+def shell_in_acme(line):
+    return Window(*SHELL, "-ic", f"{line}; true", folder=ACME)
+
+
+def the_foreground_jobs_folder_is_noted_and_not_the_shells():
+    answer(shell_in_acme(f"(cd ../birch; {ASK})"))
+    assert folders("typing") == {str(BIRCH)}
+
+
+def a_pipeline_is_found_after_its_first_process_ends():
+    answer(shell_in_acme(f"true | (cd ../birch; cat; sleep 0.5; {ASK})"))
+    assert folders("typing") == {str(BIRCH)}
+
+
+def a_relay_around_another_doesnt_note_its_own_folder():
+    answer(Window(PROGRAM, "run", "--", "sh", "-c", f"cd ../birch; {ASK}", folder=ACME))
+    assert folders("typing") == {None, str(BIRCH)}
+
+
+def many_windows_write_at_once():
+    answer(*[Window("sh", "-c", ASK) for _ in range(20)])
+    assert sum(note["activity"] == "typing" for note in notes()) == 20
+
+
+def output_and_the_terminals_answer_to_it_arent_typing():
+    window = Window("sh", "-c", r"stty raw -echo; printf '\033[6n'; head -c 6", folder=ACME)
+    window.expect(b"\x1b[6n")
+    window.type(b"\x1b[3;1R")
+    window.expect(b"\x1b[3;1R")
+    assert window.exit_code() == 0
+    assert str(ACME) in folders("output") and not folders("typing")
+
+
+def only_times_and_folders_are_stored_and_only_for_her():
+    window = Window(*SHELL, folder=ACME)
+    window.enter(b"echo hunter$((1+1))")
+    window.expect(b"hunter2")
+    window.enter(b"exit")
+    assert window.exit_code() == 0
+
+    folder = re.escape(f',"folder":"{ACME}"')
+    note = rf'\n{{"at":"[-\dT:]{{18}}[05]\.000Z","activity":"(typing|output)"({folder})?}}'
+    assert folders("typing") == {str(ACME)}
+    for path in data().rglob("*"):
+        assert path.stat().st_mode & 0o077 == 0, path
+        assert path.is_dir() or re.fullmatch(f"({note})+", path.read_text()), path.read_text()
+
+
+def the_terminal_works_when_nothing_can_be_noted():
+    data().write_text("a file where the folder should be")
+    window = Window(*SHELL)
+    window.enter(b"echo sum$((1+1))")
+    window.expect(b"typing isn't being noted")
+    window.expect(b"sum2")
+    window.enter(b"exit")
+    assert window.exit_code() == 0
+
+
+os.umask(0)
+for test in [
+    the_foreground_jobs_folder_is_noted_and_not_the_shells,
+    a_pipeline_is_found_after_its_first_process_ends,
+    a_relay_around_another_doesnt_note_its_own_folder,
+    many_windows_write_at_once,
+    output_and_the_terminals_answer_to_it_arent_typing,
+    only_times_and_folders_are_stored_and_only_for_her,
+    the_terminal_works_when_nothing_can_be_noted,
+]:
+    os.environ["XDG_DATA_HOME"] = os.path.abspath(test.__name__)
+    test()
