@@ -1,5 +1,5 @@
 // Merges the notes from all windows into one record for each minute.
-import ./notes { Note }
+import ./notes { Activity, Note }
 import ./projects { Client, Projects }
 
 // Where a job was working.
@@ -10,6 +10,13 @@ pub type Place =
 
 // Each list has, in order of time, a place for every slot in which that place was active.
 pub data Minute { typing: List<Place> = [], output: List<Place> = [] }
+
+pub fn Minute.has(self, activity: Activity) -> Bool {
+  match activity {
+    :typing => not @typing.is_empty()
+    :output => not @output.is_empty()
+  }
+}
 
 // Returns the `count` minutes from `start`. The notes have to be in those minutes, oldest first.
 pub fn merge(notes: [Note], projects: Projects, start: Moment, count: Size) -> List<Minute> {

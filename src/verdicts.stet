@@ -1,0 +1,111 @@
+// Decides what each minute was: a client's, doubtful, an unattended job's, or nobody's.
+import ./minutes { Minute, Place }
+import ./notes { Activity }
+import ./overlap
+import ./projects { Client }
+
+// A pause is a run of whole minutes with no typing. After more than this many, she was away.
+pub const longest_pause = 30
+
+// The longest pause that counts as reading.
+pub type ReadingLimit = Int where 0 <= it <= longest_pause
+
+pub type Basis = typing | reading
+
+pub type Verdict = billed(Client, Basis) | doubtful(Doubt) | unattended(Set<Place>) | away
+
+pub type Doubt = no_project(folder: Text) | unknown_folder | pause(from: Place, to: Place)
+
+// Her hands were on this client's work in this minute, or at both ends of a short pause around it.
+// This doesn't mention output.
+spec fn was_working(minutes: [Minute], at: Int, client: Client, limit: Int) -> Bool {
+  any first in 0..minutes.size {
+    any last in 0..minutes.size {
+      first <= at <= last
+        and last - first - 1 <= limit
+        and minutes[first].typing.has(:client(client))
+        and minutes[last].typing.has(:client(client))
+        and every between in first + 1..last { minutes[between].typing.is_empty() }
+    }
+  }
+}
+
+pub fn judge(minutes: [Minute], limit: ReadingLimit) -> List<Verdict> {
+  // Each minute gets one verdict, and a verdict has room for one client.
+  claim result.size == minutes.size
+  claim every at, verdict in result {
+    if verdict is :billed(client, _) { was_working(minutes, at, client, limit) }
+  }
+
+  // No minute of typing is lost, and one that's all in clients' folders is billed.
+  claim every at, verdict in result {
+    if not minutes[at].typing.is_empty() { verdict is :billed(_, _) | :doubtful(_) }
+  }
+
+  claim every at, verdict in result {
+    if not minutes[at].typing.is_empty() and minutes[at].typing.all(place => place is :client(_)) {
+      verdict is :billed(_, _)
+    }
+  }
+
+  var shares = overlap.Shares.new(), verdicts = List<Verdict>()
+  for at, minute in minutes {
+    verdicts.push(match shares.award(minute.typing) {
+      some(place) => hands_on(place, :typing)
+      none => judge_idle(minutes, at, limit)
+    })
+  }
+
+  verdicts
+}
+
+fn hands_on(place: Place, basis: Basis) -> Verdict {
+  match place {
+    :client(client) => :billed(client, basis)
+    :folder(folder) => :doubtful(:no_project(folder))
+    :unknown => :doubtful(:unknown_folder)
+  }
+}
+
+fn judge_idle(minutes: [Minute], at: Size, limit: ReadingLimit) -> Verdict {
+  require at < minutes.size and minutes[at].typing.is_empty()
+  claim if result is :billed(client, _) { was_working(minutes, at, client, limit) }
+
+  jobs = running_jobs(minutes, at, limit)
+  (first, last) = gap_around(minutes, at, longest_pause, :typing)
+    else return if jobs.is_empty() { :away } else { :unattended(jobs) }
+  from = minutes[first].typing.last() else panic("a gap follows typing")
+  to = minutes[last].typing[0]
+  is_short = last - first - 1 <= limit
+  if is_short and from == to { return hands_on(from, :reading) }
+  if is_short or jobs.is_empty() { :doubtful(:pause(from, to)) } else { :unattended(jobs) }
+}
+
+// A build still counts as running through a short silence.
+fn running_jobs(minutes: [Minute], at: Size, limit: ReadingLimit) -> Set<Place> {
+  if not minutes[at].output.is_empty() { return Set.of(minutes[at].output) }
+  (first, last) = gap_around(minutes, at, limit, :output) else return Set()
+  if minutes[last].has(:typing) { return Set() }  // That output may be just the echo of her keys.
+  Set.of(minutes[first].output).intersection(Set.of(minutes[last].output))
+}
+
+// Returns the nearest minutes on each side that have the activity, if at most `longest` lie
+// between.
+fn gap_around(
+  minutes: [Minute],
+  at: Size,
+  longest: ReadingLimit,
+  activity: Activity,
+) -> (Size, Size)? {
+  require at < minutes.size and not minutes[at].has(activity)
+  claim if result is some((first, last)) {
+    first < at < last < minutes.size
+      and minutes[first].has(activity)
+      and minutes[last].has(activity)
+      and every between in first + 1..last { not minutes[between].has(activity) }
+  }
+
+  first = try minutes[..at].find_last_where(minute => minute.has(activity))
+  last = at + try minutes[at..].find_where(minute => minute.has(activity))
+  if last - first - 1 <= longest { (first, last) } else { none }
+}

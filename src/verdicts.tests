@@ -1,0 +1,75 @@
+// In these pictures each character is a minute. A letter is a client, ~ is a folder in no project,
+// and a dot is nothing.
+fn places(mark: u8) -> List<Place> {
+  match mark {
+    '.' => []
+    '~' => [:folder("/home")]
+    else => [:client("{Char(mark)}")]
+  }
+}
+
+// The result has a capital for typing, a small letter for reading, ? for doubt and * for a build.
+fn picture(typing: Str, output: Str = "", limit: ReadingLimit = 3) -> Text {
+  minutes = List.filled_by(typing.size, at => Minute {
+    typing: places(typing[at]),
+    output: places(output.get(at) else '.'),
+  })
+
+  judge(minutes, limit).map(mark_of).join("")
+}
+
+fn mark_of(verdict: Verdict) -> Text {
+  match verdict {
+    :billed(client, :typing) => client.upper_ascii()
+    :billed(client, :reading) => client
+    :doubtful(_) => "?"
+    :unattended(_) => "*"
+    :away => "."
+  }
+}
+
+test "a short pause is reading, and one a minute longer is doubtful" {
+  expect picture(".a...a....a.") == ".AaaaA????A."
+  expect picture("aa.a", limit: 0) == "AA?A"
+}
+
+test "a pause between two clients is doubtful, however short" {
+  expect picture("a.b.a", "aabba") == "A?B?A"
+}
+
+test "work outside every project is doubtful" { expect picture("~.~a") == "???A" }
+
+test "after half an hour she was away" {
+  expect picture("a{".".repeat(30)}a") == "A{"?".repeat(30)}A"
+  expect picture("a{".".repeat(31)}a") == "A{".".repeat(31)}A"
+}
+
+test "a long build is unattended, through its short silences" {
+  expect picture("a........a", "aa..a.a..a") == "A******??A"
+  expect picture("..........", ".aaa....b.") == ".***....*."
+}
+
+test "a build in another window takes nothing from hands-on work" {
+  expect picture("ab..b.", "aaaaaa") == "ABbbB*"
+}
+
+test "an empty day has no verdicts" { expect picture("") == "" }
+
+table Mark | byte: u8 {
+  acme     | 'a'
+  birch    | 'b'
+  home     | '~'
+  nothing  | '.'
+}
+
+test "output never changes what's billed" (runs: List<(Mark, Mark, u8)>, limit: ReadingLimit) {
+  var typing = "", output = ""
+  for (typed, printed, length) in runs {
+    typing += "{Char(typed.byte)}".repeat(length % 8)
+    output += "{Char(printed.byte)}".repeat(length % 8)
+  }
+
+  expect only_billed(picture(typing, output, limit)) == only_billed(picture(typing, "", limit))
+}
+
+fn only_billed(marks: Str) -> Text { marks.replace("*", ".").replace("?", ".") }
