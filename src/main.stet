@@ -2,15 +2,25 @@
 import cli
 import io
 import settings
+import system
+import time
 import unicode
+import zone
+import ./days { Day }
+import ./journal
+import ./minutes
 import ./projects { Client }
 import ./relay
+import ./report
+import ./rounding
 import ./store
+import ./verdicts
 
 // Drafts a timesheet from when you type in your terminals, without keeping what you type.
 type Hours =
   // start your shell, or the command after --, and note when you type in it
   | run(command: List<Text>)
+  | draft(Draft)             // print a day's draft timesheet
   | project(ProjectCommand)  // say which folders are whose
 
 type ProjectCommand =
@@ -18,18 +28,57 @@ type ProjectCommand =
   | remove(folder: cli.File)               // forget a project
   | list                                   // print the projects
 
+data Draft {
+  date: time.Date?,                  // the day, if it isn't today
+  pause: verdicts.ReadingLimit = 5,  // the longest pause that counts as reading
+  round: rounding.Unit = 6,          // the billing unit
+}
+
 Hours is cli.Cli
 
-type NotAProject { folder: Text }
+Draft is cli.Cli {
+  date as "--date YYYY-MM-DD", pause as "--pause MINUTES", round as "--round MINUTES"
+}
 
-NotAProject is Shown {
-  fn text(self) -> LogLine { "{@folder} isn't a project" }
+type Refusal = not_a_project(folder: Text) | date_too_late
+
+Refusal is Shown {
+  fn text(self) -> LogLine {
+    match self {
+      :not_a_project(folder) => "{folder} isn't a project"
+      :date_too_late => "that day ends after the year 9999"
+    }
+  }
 }
 
 fn run_terminal(home: Path, command: [Text]) -> u8 {
   if command.first() is some(program) { return relay.run(home, program, command[1..]) }
   shell = settings.text("SHELL") else "/bin/sh"
   relay.run(home, "{shell}", [])
+}
+
+fn day_or_today(date: time.Date?) -> Day {
+  time_zone = zone.local(system.time_zone())
+  Day.of(date else time_zone.to_local(Clock.now()).date, time_zone) else fail Refusal.date_too_late
+}
+
+fn print_draft(home: Path, options: Draft) {
+  day = day_or_today(options.date)
+
+  // A pause may span midnight, so the edges of the days on both sides are judged too.
+  margin = verdicts.longest_pause
+  start = day.moment_at(-margin)
+  count = margin + day.minute_count + margin
+  excerpt = journal.read_between(home, start, start + 1m * count)
+  if excerpt.damaged_lines > 0 {
+    io.print_error(
+      "hours: skipped {excerpt.damaged_lines.with_noun("damaged line", "damaged lines")} in the journal"
+    )
+  }
+
+  merged = minutes.merge(excerpt.notes, store.load_projects(home), start, count)
+  judged = verdicts.judge(merged, options.pause)
+  Stdout.write(report.draft(day, judged[margin..count - margin], options.round))
 }
 
 fn add_project(home: Path, folder: cli.File, client: Client) {
@@ -47,7 +96,7 @@ fn remove_project(home: Path, folder: cli.File) {
       io.real_path(folder.path())
     }
 
-    if projects.clients.swap_remove(listed) is none { fail NotAProject { folder: listed } }
+    if projects.clients.swap_remove(listed) is none { fail Refusal.not_a_project(listed) }
   })
 }
 
@@ -61,6 +110,7 @@ fn run(command: Hours) -> u8 {
   home = store.find_home()
   match command {
     :run(words) => return run_terminal(home, words)
+    :draft(options) => print_draft(home, options)
     :project(:add(folder, client)) => add_project(home, folder, client)
     :project(:remove(folder)) => remove_project(home, folder)
     :project(:list) => list_projects(home)

@@ -78,3 +78,90 @@ test "whatever fails, a project is added whole or not at all" with scenarios {
     check_all_or_nothing("project add /w/birch birch", reads: ["project list"])
   })
 }
+
+// A note in each minute of 4 May 2020 from `first` through `last`, in UTC.
+fn noted(activity: Str, folder: Str, first: Duration, last: Duration) -> Text {
+  var lines = ""
+  for second in first.seconds()..=last.seconds() by 60 {
+    at = time.Date { year: 2020, month: 5, day: 4 }.start_of_day() + 1s * second
+    lines += "\n\{\"at\":\"{at}\",\"activity\":\"{activity}\",\"folder\":\"{folder}\"}"
+  }
+
+  lines
+}
+
+fn with_workday(scene: fn()) {
+  with_tool(() => {
+    _ = hours("project add /w/acme acme")
+    _ = hours("project add /w/birch birch")
+    windows = [
+      noted("typing", "/w/acme", 9h, 9h + 19m),
+      noted("typing", "/w/acme/src", 9h + 24m, 9h + 39m),
+      noted("output", "/w/acme", 9h + 39m, 10h + 59m),
+      noted("typing", "/w/birch", 9h + 42m, 10h + 19m),
+      noted("typing", "/w/birch", 11h + 30m, 11h + 32m),
+      noted("typing", "/w/birch", 11h + 45m, 11h + 49m),
+      noted("typing", "/home/ann", 11h + 50m, 11h + 54m),
+    ]
+
+    write_file("{home}/journal/2020-05-04.jsonl", windows.join(""))
+    scene()
+  })
+}
+
+test "a morning's draft" with scenarios {
+  with_workday(() => {
+    expect hours("draft --date 2020-05-04") == """
+      Draft timesheet for 2020-05-04
+
+      09:00  09:40  0:40  acme
+      09:40  09:42  0:02  ? pause between acme and birch
+      09:42  10:20  0:38  birch
+      10:20  11:00  0:40  (unattended: acme)
+      11:30  11:33  0:03  birch
+      11:33  11:45  0:12  ? pause in birch
+      11:45  11:50  0:05  birch
+      11:50  11:55  0:05  ? work in /home/ann, which is in no project
+
+      client     typing  reading  exact  rounded
+      acme         0:36     0:04   0:40     0:42
+      birch        0:46     0:00   0:46     0:42
+      whole day    1:22     0:04   1:26     1:24
+
+      Not billed: 0:19 doubtful (?) and 0:40 unattended.
+
+      """
+  })
+}
+
+test "she chooses the reading pause and the billing unit" with scenarios {
+  with_workday(() => {
+    expect hours("draft --date 2020-05-04 --pause 12 --round 15").contains("0:58     1:00\n")
+    expect run_command(each("draft --round 0", "draft --pause 31")).exit_code == 2
+  })
+}
+
+test "her own midnight divides a pause between two days" with scenarios {
+  with_workday(() => {
+    // In this zone, midnight is at 09:22 UTC.
+    expect hours("TZ=ODD9:22 draft --date 2020-05-03").contains("\n\n23:38  24:00  0:22  acme\n\n")
+    expect hours("TZ=ODD9:22 draft --date 2020-05-04").contains("\n\n00:00  00:18  0:18  acme\n")
+  })
+}
+
+test "a day with no notes says so, even at the ends of the calendar" with scenarios {
+  with_tool(() => {
+    expect hours(each("draft", "draft --date 0000-01-01", "draft --date 9999-12-30"))
+      .ends_with("Nothing was noted.\n")
+    expect run_command("draft --date 9999-12-31") == refusal("that day ends after the year 9999")
+  })
+}
+
+test "damage in the journal is reported, and the rest is drafted" with scenarios {
+  with_workday(() => {
+    write_file("{home}/journal/2020-05-04.jsonl", "torn" + noted("typing", "/w/acme", 9h, 9h))
+    outcome = run_command("draft --date 2020-05-04")
+    expect outcome.stderr == "hours: skipped 1 damaged line in the journal\n"
+    expect outcome.stdout.contains("09:00  09:01  0:01  acme\n")
+  })
+}

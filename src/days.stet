@@ -1,0 +1,27 @@
+// A day on her clock, which has 23 or 25 hours when the clocks change.
+import time
+import zone { Zone }
+
+pub type Day {
+  pub readonly date: time.Date,
+  pub readonly start: Moment,
+  pub readonly minute_count: Size,
+  time_zone: Zone,
+}
+
+// Returns none for the calendar's last date, whose end can't be told.
+pub fn Day.of(date: time.Date, time_zone: Zone) -> Day? {
+  start = time_zone.start_of_day(date)
+  end = time_zone.start_of_day(try date.plus_days(1))
+  Day { date, start, minute_count: (end - start).seconds() / 60, time_zone }
+}
+
+pub fn Day.moment_at(self, minute: Int) -> Moment { @start + 1m * minute }
+
+// A time that the clock shows twice gets its offset, as in 02:30+0100.
+pub fn Day.clock_time(self, minute: Size) -> Text {
+  if minute == @minute_count { return "24:00" }
+  moment = @moment_at(minute)
+  is_repeated = @time_zone.to_moment(@time_zone.to_local(moment)) is :ambiguous(_, _)
+  @time_zone.format(if is_repeated { "%H:%M%z" } else { "%H:%M" }, moment)
+}

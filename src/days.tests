@@ -1,0 +1,15 @@
+fn in_berlin(month: time.Month, day: time.Day) -> Day {
+  berlin = zone.parse_posix("CET-1CEST,M3.5.0,M10.5.0/3") else panic("the rule is valid")
+  Day.of(time.Date { year: 2026, month, day }, berlin) else panic("the day ends")
+}
+
+test "the day when the clocks go forward skips an hour" {
+  day = in_berlin(3, 29)
+  expect [119, 120, 23 * 60].map(minute => day.clock_time(minute)) == ["01:59", "03:00", "24:00"]
+}
+
+test "the day when the clocks go back tells its two hours apart" {
+  day = in_berlin(10, 25)
+  expect [150, 210, 25 * 60].map(minute => day.clock_time(minute))
+    == ["02:30+0200", "02:30+0100", "24:00"]
+}
