@@ -25,3 +25,13 @@ pub fn Day.clock_time(self, minute: Size) -> Text {
   is_repeated = @time_zone.to_moment(@time_zone.to_local(moment)) is :ambiguous(_, _)
   @time_zone.format(if is_repeated { "%H:%M%z" } else { "%H:%M" }, moment)
 }
+
+// Reads a time as `clock_time` writes it, with or without its leading zero.
+pub fn Day.find_minute(self, written: Str) -> Size? {
+  for minute in 0..=@minute_count {
+    shown = @clock_time(minute)
+    if shown == written or shown == "0{written}" { return minute }
+  }
+
+  none
+}

@@ -6,6 +6,7 @@ import system
 import time
 import unicode
 import zone
+import ./assignments { Assignment, Decision }
 import ./days { Day }
 import ./journal
 import ./minutes
@@ -20,8 +21,11 @@ import ./verdicts
 type Hours =
   // start your shell, or the command after --, and note when you type in it
   | run(command: List<Text>)
-  | draft(Draft)             // print a day's draft timesheet
-  | project(ProjectCommand)  // say which folders are whose
+  | draft(Draft)                                          // print a day's draft timesheet
+  | assign(from: Text, to: Text, client: Client, OnDate)  // bill a stretch, as in 9:40 10:05 acme
+  | dismiss(from: Text, to: Text, OnDate)                 // bill a stretch to nobody
+  | reset(from: Text, to: Text, OnDate)                   // leave a stretch to the draft again
+  | project(ProjectCommand)                               // say which folders are whose
 
 type ProjectCommand =
   | add(folder: cli.File, client: Client)  // bill work in this folder, and below it, to a client
@@ -34,19 +38,32 @@ data Draft {
   round: rounding.Unit = 6,          // the billing unit
 }
 
+data OnDate {
+  date: time.Date?,  // the day, if it isn't today
+}
+
 Hours is cli.Cli
+OnDate is cli.Cli { date as "--date YYYY-MM-DD" }
 
 Draft is cli.Cli {
   date as "--date YYYY-MM-DD", pause as "--pause MINUTES", round as "--round MINUTES"
 }
 
-type Refusal = not_a_project(folder: Text) | date_too_late
+type Refusal =
+  | not_a_project(folder: Text)
+  | date_too_late
+  | no_such_time(Text)
+  | empty_stretch
+  | in_future
 
 Refusal is Shown {
   fn text(self) -> LogLine {
     match self {
       :not_a_project(folder) => "{folder} isn't a project"
       :date_too_late => "that day ends after the year 9999"
+      :no_such_time(written) => "{written} isn't one time on that day: write it as the draft does"
+      :empty_stretch => "the stretch has to end after it starts"
+      :in_future => "that stretch isn't over yet: for another day, add --date"
     }
   }
 }
@@ -76,9 +93,30 @@ fn print_draft(home: Path, options: Draft) {
     )
   }
 
-  merged = minutes.merge(excerpt.notes, store.load_projects(home), start, count)
+  merged = minutes.merge(
+    excerpt.notes,
+    store.load_projects(home),
+    store.load_assignments(home),
+    start,
+    count,
+  )
   judged = verdicts.judge(merged, options.pause)
   Stdout.write(report.draft(day, judged[margin..count - margin], options.round))
+}
+
+fn decide(home: Path, on: OnDate, from: Str, to: Str, decision: Decision) {
+  day = day_or_today(on.date)
+  first = day.find_minute(from) else fail Refusal.no_such_time(from)
+  end = day.find_minute(to) else fail Refusal.no_such_time(to)
+  if end <= first { fail Refusal.empty_stretch }
+
+  // Otherwise a forgotten --date would silently overrule work that she has yet to do.
+  if day.moment_at(end - 1) > Clock.now() { fail Refusal.in_future }
+  store.add_assignment(home, Assignment {
+    start: day.moment_at(first),
+    end: day.moment_at(end),
+    decision,
+  })
 }
 
 fn add_project(home: Path, folder: cli.File, client: Client) {
@@ -111,6 +149,9 @@ fn run(command: Hours) -> u8 {
   match command {
     :run(words) => return run_terminal(home, words)
     :draft(options) => print_draft(home, options)
+    :assign(from, to, client, on) => decide(home, on, from, to, :bill(client))
+    :dismiss(from, to, on) => decide(home, on, from, to, :dismiss)
+    :reset(from, to, on) => decide(home, on, from, to, :undecided)
     :project(:add(folder, client)) => add_project(home, folder, client)
     :project(:remove(folder)) => remove_project(home, folder)
     :project(:list) => list_projects(home)

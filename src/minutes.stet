@@ -1,4 +1,5 @@
 // Merges the notes from all windows into one record for each minute.
+import ./assignments { Assignments, Decision }
 import ./notes { Activity, Note }
 import ./projects { Client, Projects }
 
@@ -9,7 +10,11 @@ pub type Place =
   | unknown
 
 // Each list has, in order of time, a place for every slot in which that place was active.
-pub data Minute { typing: List<Place> = [], output: List<Place> = [] }
+pub data Minute {
+  typing: List<Place> = [],
+  output: List<Place> = [],
+  decision: Decision = :undecided,
+}
 
 pub fn Minute.has(self, activity: Activity) -> Bool {
   match activity {
@@ -19,8 +24,15 @@ pub fn Minute.has(self, activity: Activity) -> Bool {
 }
 
 // Returns the `count` minutes from `start`. The notes have to be in those minutes, oldest first.
-pub fn merge(notes: [Note], projects: Projects, start: Moment, count: Size) -> List<Minute> {
-  var minutes = List.filled(count, Minute {})
+pub fn merge(
+  notes: [Note],
+  projects: Projects,
+  assignments: Assignments,
+  start: Moment,
+  count: Size,
+) -> List<Minute> {
+  var minutes =
+    List.filled_by(count, at => Minute { decision: assignments.decision_at(start + 1m * at) })
   for slot in notes.chunks_by(note => note.at) {
     edit minute = minutes[(slot[0].at - start).seconds() / 60]
     minute.typing += places_in(slot.filter(note => note.activity == :typing), projects)

@@ -3,7 +3,13 @@ fn note(after: Duration, folder: Text?, activity: Activity = :typing) -> Note {
 }
 
 fn two_minutes(notes: [Note]) -> List<Minute> {
-  merge(notes, Projects { clients: Map.of_pairs([("/a", "acme")]) }, Moment.epoch(), 2)
+  merge(
+    notes,
+    Projects { clients: Map.of_pairs([("/a", "acme")]) },
+    Assignments {},
+    Moment.epoch(),
+    2,
+  )
 }
 
 test "each note goes to its minute, by its client if it has one" {

@@ -37,6 +37,7 @@ fn describe(verdict: Verdict) -> Text? {
     :billed(client, _) => client
     :doubtful(doubt) => "? {describe_doubt(doubt)}"
     :unattended(places) => "(unattended: {places.map(describe_place).sorted().join(", ")})"
+    :dismissed => "(dismissed)"
     :away => none
   }
 }

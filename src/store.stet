@@ -2,6 +2,7 @@
 import io
 import json { Json }
 import settings
+import ./assignments { Assignment, Assignments }
 import ./projects { Projects }
 
 pub data Damaged { file: Text, cause: json.Error }
@@ -22,11 +23,26 @@ pub fn load_projects(home: Path) -> Projects {
 }
 
 pub fn change_projects<E>(home: Path, change: fn(edit Projects) fails E) {
-  io.make_private_folders(home)
-  _lock = io.lock("{home}/")
+  _lock = take_turn(home)
   var projects = load_projects(home)
   change(edit projects)
   io.save_private("{home}/projects.json", json.encode(projects))
+}
+
+pub fn load_assignments(home: Path) -> Assignments {
+  load<Assignments>(home, "assignments.json") else Assignments {}
+}
+
+pub fn add_assignment(home: Path, assignment: Assignment) {
+  _lock = take_turn(home)
+  var assignments = load_assignments(home)
+  assignments.oldest_first.push(assignment)
+  io.save_private("{home}/assignments.json", json.encode(assignments))
+}
+
+fn take_turn(home: Path) -> io.Lock {
+  io.make_private_folders(home)
+  io.lock("{home}/")
 }
 
 // Returns none if the file hasn't been saved yet.

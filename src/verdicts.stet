@@ -10,9 +10,14 @@ pub const longest_pause = 30
 // The longest pause that counts as reading.
 pub type ReadingLimit = Int where 0 <= it <= longest_pause
 
-pub type Basis = typing | reading
+pub type Basis = typing | reading | assigned
 
-pub type Verdict = billed(Client, Basis) | doubtful(Doubt) | unattended(Set<Place>) | away
+pub type Verdict =
+  | billed(Client, Basis)
+  | doubtful(Doubt)
+  | unattended(Set<Place>)
+  | dismissed
+  | away
 
 pub type Doubt = no_project(folder: Text) | unknown_folder | pause(from: Place, to: Place)
 
@@ -30,29 +35,39 @@ spec fn was_working(minutes: [Minute], at: Int, client: Client, limit: Int) -> B
   }
 }
 
+spec fn is_fair(verdict: Verdict, minutes: [Minute], at: Int, limit: Int) -> Bool {
+  minute = minutes.get(at) else return false
+  match minute.decision {
+    :bill(client) => verdict is :billed(payer, _) and payer == client
+    :dismiss => verdict is :dismissed
+    :undecided => match verdict {
+      :billed(client, _) => was_working(minutes, at, client, limit)
+      // A minute whose typing is all for clients is billed, and no other typing is lost.
+      :doubtful(_) =>
+        minute.typing.is_empty() or minute.typing.any(place => place is not :client(_))
+      :unattended(_) | :away => minute.typing.is_empty()
+      :dismissed => false
+    }
+  }
+}
+
 pub fn judge(minutes: [Minute], limit: ReadingLimit) -> List<Verdict> {
   // Each minute gets one verdict, and a verdict has room for one client.
   claim result.size == minutes.size
-  claim every at, verdict in result {
-    if verdict is :billed(client, _) { was_working(minutes, at, client, limit) }
-  }
-
-  // No minute of typing is lost, and one that's all in clients' folders is billed.
-  claim every at, verdict in result {
-    if not minutes[at].typing.is_empty() { verdict is :billed(_, _) | :doubtful(_) }
-  }
-
-  claim every at, verdict in result {
-    if not minutes[at].typing.is_empty() and minutes[at].typing.all(place => place is :client(_)) {
-      verdict is :billed(_, _)
-    }
-  }
+  claim every at, verdict in result { is_fair(verdict, minutes, at, limit) }
 
   var shares = overlap.Shares.new(), verdicts = List<Verdict>()
   for at, minute in minutes {
-    verdicts.push(match shares.award(minute.typing) {
+    // A minute that she has decided is drafted too, or deciding it could move later shared minutes.
+    drafted = match shares.award(minute.typing) {
       some(place) => hands_on(place, :typing)
       none => judge_idle(minutes, at, limit)
+    }
+
+    verdicts.push(match minute.decision {
+      :bill(client) => :billed(client, :assigned)
+      :dismiss => :dismissed
+      :undecided => drafted
     })
   }
 

@@ -21,10 +21,10 @@ fn picture(typing: Str, output: Str = "", limit: ReadingLimit = 3) -> Text {
 fn mark_of(verdict: Verdict) -> Text {
   match verdict {
     :billed(client, :typing) => client.upper_ascii()
-    :billed(client, :reading) => client
+    :billed(client, :reading | :assigned) => client
     :doubtful(_) => "?"
     :unattended(_) => "*"
-    :away => "."
+    :dismissed | :away => "."
   }
 }
 
@@ -73,3 +73,10 @@ test "output never changes what's billed" (runs: List<(Mark, Mark, u8)>, limit: 
 }
 
 fn only_billed(marks: Str) -> Text { marks.replace("*", ".").replace("?", ".") }
+
+test "deciding one minute of shared work changes no other" {
+  var minutes = List.filled(6, Minute { typing: places('a') + places('b') })
+  drafted = judge(minutes, 3)
+  minutes[0].decision = :bill("c")
+  expect judge(minutes, 3) == [Verdict.billed("c", :assigned)] + drafted[1..]
+}

@@ -1,0 +1,18 @@
+// What she has decided about stretches of her time.
+import json { Json }
+import ./projects { Client }
+
+pub type Decision = bill(Client) | dismiss | undecided
+
+// The stretch ends just before `end`.
+pub data Assignment { start: Moment, end: Moment, decision: Decision }
+
+pub data Assignments { oldest_first: List<Assignment> = [] }
+
+pub Assignments is Json { is_saved = true }
+
+// Where stretches overlap, her latest word stands.
+pub fn Assignments.decision_at(self, moment: Moment) -> Decision {
+  @oldest_first.last_where(stretch => stretch.start <= moment < stretch.end)?.decision
+    else :undecided
+}
