@@ -20,6 +20,11 @@ pub fn Recorder.note(edit self, pty: net.ConnId) {
   claim @activity == old @activity
   claim before journal.append(_, note) { note.activity == old @activity }
 
+  // The only text in a note is a folder that Linux reported.
+  claim before journal.append(_, note) {
+    note.folder is none or last foreground.folder_of_job returned note.folder
+  }
+
   slot = @activity.slot_at(Clock.now())
   if @last_slot == slot { return }
   @last_slot = slot

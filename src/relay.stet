@@ -28,6 +28,7 @@ pub RelayError is Shown {
 pub fn run(home: Path, program: Str, arguments: [Text]) -> u8 {
   child = start(program, arguments)
   pty = Exec.stream(child, :input) else panic("the child has a terminal")
+  forbid_core_dumps()
   :done(old_mode) = Terminal.set_input_mode(:raw) else fail RelayError.no_terminal
   (exit_code, _, signal) = sockets.receive_signals([:winch, :hup, :term, :int, :quit], signals => {
     tasks.race(
@@ -63,6 +64,12 @@ fn start(program: Str, arguments: [Text]) -> exec.ChildId {
     :not_runnable => fail RelayError.not_runnable
     :failed(cause) => fail RelayError.not_started(cause)
   }
+}
+
+// A core dump would store the latest keys and screens. The child has started, so it keeps her
+// limit.
+fn forbid_core_dumps() {
+  :done = ProcessControl.set_resource_limit(:core, 0, 0) else panic("a limit can always be lowered")
 }
 
 // Returns when the window closes.

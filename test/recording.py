@@ -3,6 +3,7 @@
 import json
 import os
 import re
+import resource
 from pathlib import Path
 
 from window import PROGRAM, SHELL, Window
@@ -85,6 +86,14 @@ def only_times_and_folders_are_stored_and_only_for_her():
         assert path.is_dir() or re.fullmatch(f"({note})+", path.read_text()), path.read_text()
 
 
+def a_crash_cant_dump_the_relays_memory():
+    window = Window("sh", "-c", ASK)
+    window.expect(b"asking")
+    assert resource.prlimit(window.relay.pid, resource.RLIMIT_CORE) == (0, 0)
+    window.type(b"\r")
+    assert window.exit_code() == 0
+
+
 def the_terminal_works_when_nothing_can_be_noted():
     data().write_text("a file where the folder should be")
     window = Window(*SHELL)
@@ -103,6 +112,7 @@ for test in [
     many_windows_write_at_once,
     output_and_the_terminals_answer_to_it_arent_typing,
     only_times_and_folders_are_stored_and_only_for_her,
+    a_crash_cant_dump_the_relays_memory,
     the_terminal_works_when_nothing_can_be_noted,
 ]:
     os.environ["XDG_DATA_HOME"] = os.path.abspath(test.__name__)
