@@ -32,3 +32,12 @@ test "two windows on one client don't give it twice the weight" {
 test "a pane's relay is believed over its multiplexer's" {
   expect two_minutes([note(5s, none), note(5s, "/a")])[0].typing == [:client("acme")]
 }
+
+test "notes of output add nothing to a minute's typing" (drawn: List<(u8, Text?, Activity)>) {
+  all_notes = drawn
+    .map(((slot, folder, activity)) => note(5s * (slot % 24), folder, activity))
+    .sorted_by(noted => noted.at)
+  typed = all_notes.filter(noted => noted.activity == :typing)
+  expect two_minutes(all_notes).map(minute => minute.typing)
+    == two_minutes(typed).map(minute => minute.typing)
+}
