@@ -15,3 +15,31 @@
 4. The rounded client totals add up to the rounded day, and rounding moves no client by a whole unit.
 5. What I type and what's on my screen are never stored, and only I can read what is.
 6. My terminal works as it does without the relay, even if nothing can be noted.
+
+## Other rules
+- Typing is noted to 5 seconds and output to the minute, with the folder at the first key or output
+  in that time.
+- Any keystroke makes its whole minute hands-on. A paste counts. The mouse, focus changes, a lone
+  Escape, Ctrl-S and Ctrl-Q don't.
+- Plain text that something else sends as input, such as `tmux send-keys` or a terminal's answerback
+  string, can't be told from typing. Nor can the rest of an answer that stalls for over 2 seconds.
+- Minutes with typing in several places are dealt out whole, in proportion to the 5-second slots
+  typed in each. Folders in no project take their share, as doubtful time.
+- A pause is counted in whole minutes with no typing. A short one is reading if she typed in the
+  same place just before and after, even if a build ran meanwhile. Otherwise it's doubtful.
+- A longer pause is unattended where a job printed, with short silences bridged. The rest of it is
+  doubtful if the pause is at most 30 minutes, and otherwise she was away.
+- Work is doubtful if its folder can't be told, as under sudo or in a deleted folder. Work over ssh
+  goes to the folder that ssh was started in.
+- The nearest project above a folder decides its client. A draft uses today's projects, so a change
+  to them changes past drafts too.
+- A day runs from midnight to midnight in her time zone. A time that the clock shows twice is
+  written with its offset, as in 02:30+0100.
+- Half a unit rounds the day up. Spare units go to the clients that rounding down cost the most, and
+  in a tie to the one that was worked for first.
+- She can assign any past stretch of one day to any name, even a client with no project. Where her
+  decisions overlap, the latest stands.
+- If a note can't be saved, the terminal gets a warning and carries on. Notes aren't synced, so a
+  power cut may lose the latest. A draft skips damaged lines, and says how many.
+- `run` needs a terminal, and exits with its program's code. Otherwise a wrong command line exits
+  with 2, and a refusal or a failed file with 1.

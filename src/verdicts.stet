@@ -104,8 +104,7 @@ fn running_jobs(minutes: [Minute], at: Size, limit: ReadingLimit) -> Set<Place> 
   Set.of(minutes[first].output).intersection(Set.of(minutes[last].output))
 }
 
-// Returns the nearest minutes on each side that have the activity, if at most `longest` lie
-// between.
+// Returns the nearest minute with the activity on each side, unless the gap is over `longest`.
 fn gap_around(
   minutes: [Minute],
   at: Size,
