@@ -66,8 +66,7 @@ fn start(program: Str, arguments: [Text]) -> exec.ChildId {
   }
 }
 
-// A core dump would store the latest keys and screens. The child has started, so it keeps her
-// limit.
+// A core dump would store the latest keys and screens. The running child keeps her own limit.
 fn forbid_core_dumps() {
   :done = ProcessControl.set_resource_limit(:core, 0, 0) else panic("a limit can always be lowered")
 }
