@@ -9,6 +9,11 @@ pub table Activity | slot_seconds: Int {
 }
 
 pub fn Activity.slot_at(self, now: Moment) -> Moment {
+  claim 0s <= now - result < 1s * @slot_seconds
+
+  // So a note is in the minute in which it was made.
+  claim result.seconds().floor_div(60) == now.seconds().floor_div(60)
+
   Moment.from_seconds(now.seconds().floor_div(@slot_seconds) * @slot_seconds)
 }
 

@@ -20,6 +20,15 @@ pub fn Recorder.note(edit self, pty: net.ConnId) {
   claim @activity == old @activity
   claim before journal.append(_, note) { note.activity == old @activity }
 
+  // Only a slot that this window has just noted is passed over, and a note is of the present slot.
+  claim any Clock.now() returned now {
+    journal.append called or old @last_slot == (old @activity).slot_at(now)
+  }
+
+  claim before journal.append(_, note) {
+    last Clock.now returned now and note.at == (old @activity).slot_at(now)
+  }
+
   // The only text in a note is a folder that Linux reported.
   claim before journal.append(_, note) {
     note.folder is none or last foreground.folder_of_job returned note.folder

@@ -1,0 +1,74 @@
+// These tests run the relay's two loops on a simulated clock. test/ tries it on real terminals.
+import exec { FakeExec, FakeStreams, Script, ScriptStep, Scripts }
+import system { FakeDisk, FakeStdin, FakeStdout }
+import ./journal
+import ./notes { Activity }
+
+with Exec, Scripts = FakeExec.new(), Net = FakeStreams.new()
+with Fs, Disk, FileInfo, FileControl = FakeDisk.new()
+with Stdin = FakeStdin.new(""), Stdout = FakeStdout.new()
+
+// Starts a job at the top of a minute, and returns that time too.
+fn start_job(steps: List<ScriptStep>) -> (exec.ChildId, net.ConnId, Moment) {
+  minute = Activity.output.slot_at(Clock.now() + 1m)
+  _ = tasks.sleep(minute - Clock.now())
+  Exec.register("job", Script { steps })
+  options = exec.Start { input: :terminal, output: :terminal, error: :terminal }
+  :started(child) = exec.start_detached(exec.any_program("job"), options) else panic("it's fake")
+  (child, Exec.stream(child, :input) else panic("it has a terminal"), minute)
+}
+
+fn noted_since(start: Moment) -> List<(Duration, Activity)> {
+  journal.read_between("home", start, start + 24h).notes
+    .map(note => (note.at - start, note.activity))
+}
+
+// The terminal sends each piece at its time, and then closes.
+fn notes_of_input(pieces: [(Duration, Str)]) -> List<(Duration, Activity)> {
+  (_, pty, start) = start_job([:read_to_end])
+  for (time, piece) in pieces { Stdin.after(time, piece) }
+  pass_input("home", pty)
+  noted_since(start)
+}
+
+test "typing is noted once in every 5 seconds that have any, all day long" {
+  expect notes_of_input([(1s, "a"), (4s, "b"), (6s, "c"), (29s, "d"), (8h, "e")])
+    == [(0s, :typing), (5s, :typing), (25s, :typing), (8h, :typing)]
+}
+
+test "output is noted once in every minute that has any" {
+  (child, pty, start) = start_job([
+    :stdout("a"),
+    :sleep(59s),
+    :stdout("b"),
+    :sleep(2s),
+    :stdout("c"),
+    :sleep(8h),
+    :stdout("d"),
+    :sleep(1h),
+  ])
+  expect pass_output("home", child, pty) == 0
+  expect noted_since(start) == [(0m, :output), (1m, :output), (8h + 1m, :output)]
+}
+
+test "an answer that comes in pieces isn't typing, however long the terminal was silent before" {
+  gap = each(1ms, 1900ms)
+  expect notes_of_input([(1h, "\u{1b}[24"), (1h + gap, ";8"), (1h + gap * 2, "0R")]).is_empty()
+}
+
+test "a key that follows a pause is typing, though it could end an answer" {
+  expect notes_of_input([(0s, "\u{1b}[24"), (2100ms, "R")]) == [(0s, :typing)]
+}
+
+test "a full disk gets one warning each time, and noting goes on once there's room" {
+  (_, pty, start) = start_job([:read_to_end])
+  var recorder = Recorder.new("home", :typing)
+  for free_bytes in [0, 0, 1 << 20, 1 << 20, 0, 0] {
+    Fs.free_bytes = free_bytes
+    recorder.note(pty)
+    _ = tasks.sleep(5s)
+  }
+
+  expect Stderr.write.calls.size == 2
+  expect noted_since(start) == [(10s, :typing), (15s, :typing)]
+}
