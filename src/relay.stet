@@ -73,7 +73,19 @@ fn forbid_core_dumps() {
 
 // Returns when the window closes.
 fn pass_input(home: Path, pty: net.ConnId) {
+  // Typing is noted when the scanner finds a key in what was just read, and only then.
+  claim before keys.Scanner.finds_key(_, input, _) {
+    last Stdin.read returned :ok(sent) and input == sent
+  }
+
   claim before Recorder.note(_, _) { last keys.Scanner.finds_key returned true }
+  claim before Recorder.note(noting, _) { noting.activity == :typing }
+  claim after keys.Scanner.finds_key(_, _, _) returned true { Recorder.note called }
+
+  // Each piece of input is handed on unchanged. The last read is the one that finds the end.
+  claim before Net.write(_, input) { last Stdin.read returned :ok(sent) and input == sent }
+  claim Net.write.calls.size == Stdin.read.calls.size - 1
+  claim keys.Scanner.finds_key.calls.size == Stdin.read.calls.size - 1
 
   var typing = Recorder.new(home, :typing), scanner = keys.Scanner.new()
   loop {
