@@ -5,11 +5,16 @@ limits src/main.stet
   may read anything
   may edit $HOME/.local/share/hours, $XDG_DATA_HOME/hours
   may run anything
-  only src/relay may use exec.any_program
   only src/foreground may use Path.any_links
-  // The one module that sees keys and screens can't touch a file, or make a note of its own.
-  only src/relay may use Stdin, network.io
+  // The one module that sees keys and screens can't touch a file, choose where notes go, make a
+  // note of its own or start a program.
+  only src/streams may use Stdin, Net.read, Net.write, network.io
+  only src/streams may use src/keys.stet
   only src/main, src/store, src/journal, src/foreground may use files
-  only src/main may use src/store.stet
-  only src/recorder may use src/journal.append
-  only src/relay may use src/recorder.stet
+  only src/main may use src/store.stet, src/relay.stet
+  only src/relay may use src/streams.stet, src/recorder.Recorder.new
+  only src/relay may use exec.any_program, Exec.spawn
+  only src/streams may use src/recorder.Recorder.note
+  only src/recorder may use src/journal.append, src/foreground.stet
+  only src/main may use src/journal.read_between
+  only src/main, src/store, src/relay, src/recorder may use Log

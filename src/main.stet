@@ -17,6 +17,11 @@ import ./rounding
 import ./store
 import ./verdicts
 
+// Notes only ever go to her own folder, so nothing that she types can be stored as a file's name.
+claim before journal.append(folder, _) {
+  any store.find_home() returned home { folder == home }
+}
+
 // Drafts a timesheet from when you type in your terminals, without keeping what you type.
 type Hours =
   // start your shell, or the command after --, and note when you type in it

@@ -17,8 +17,8 @@ pub fn Recorder.new(home: Path, activity: Activity) -> Recorder { Recorder { hom
 // Notes that the activity is happening now. A full disk mustn't take her terminal away, so this
 // only warns, once each time that the notes start to fail.
 pub fn Recorder.note(edit self, pty: net.ConnId) {
-  claim @activity == old @activity
-  claim before journal.append(_, note) { note.activity == old @activity }
+  claim @home == old @home and @activity == old @activity
+  claim before journal.append(home, note) { home == old @home and note.activity == old @activity }
 
   // Only a slot that this window has just noted is passed over, and a note is of the present slot.
   claim any Clock.now() returned now {

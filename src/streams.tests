@@ -27,7 +27,7 @@ fn noted_since(start: Moment) -> List<(Duration, Activity)> {
 fn notes_of_input(pieces: [(Duration, Str)]) -> List<(Duration, Activity)> {
   (_, pty, start) = start_job([:read_to_end])
   for (time, piece) in pieces { Stdin.after(time, piece) }
-  pass_input("home", pty)
+  pass_input(Recorder.new("home", :typing), pty)
   noted_since(start)
 }
 
@@ -47,7 +47,7 @@ test "output is noted once in every minute that has any" {
     :stdout("d"),
     :sleep(1h),
   ])
-  expect pass_output("home", child, pty) == 0
+  expect pass_output(Recorder.new("home", :output), child, pty) == 0
   expect noted_since(start) == [(0m, :output), (1m, :output), (8h + 1m, :output)]
 }
 
