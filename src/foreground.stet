@@ -10,24 +10,39 @@ type ProcessEntry { pid: Int, name: Text, group: Int }
 // Returns none if it can't be told, as for another user's job or a multiplexer.
 pub fn folder_of_job(group: Int) -> Text? {
   if read_process(group) is some(leader) {
-    if is_multiplexer(leader) { return none }
+    if runs_multiplexer(leader) { return none }
     if working_folder(leader.pid) is some(folder) { return folder }
   }
 
   // A pipeline's first process often ends before the rest, as in `cat notes | less`.
   names = io.list_names("/proc") catch _ { return none }
-  for name in names {
-    pid = name.to_int() else continue
-    process = read_process(pid) else continue
-    if process.group == group and working_folder(pid) is some(folder) { return folder }
+  members = names
+    .filter_map(name => read_process(try name.to_int()))
+    .filter(process => process.group == group)
+  if members.any(process => is_multiplexer(process)) { return none }
+  for process in members {
+    if working_folder(process.pid) is some(folder) { return folder }
   }
 
   none
 }
 
+// A script may have started it, as in `sh -c 'tmux attach || tmux new'`. A keystroke waits for
+// this, so it follows the job's own children and doesn't list all of /proc.
+fn runs_multiplexer(process: ProcessEntry) -> Bool {
+  is_multiplexer(process)
+    or children_of(process.pid)
+      .any(child => child.group == process.group and runs_multiplexer(child))
+}
+
 // Another relay counts too, since it makes its own notes.
 fn is_multiplexer(process: ProcessEntry) -> Bool {
   multiplexers.has(process.name) or process.name == read_process(Process.pid())?.name
+}
+
+fn children_of(pid: Int) -> List<ProcessEntry> {
+  listed = io.read("/proc/{pid}/task/{pid}/children") catch _ { return [] }
+  listed.words().filter_map(child => read_process(try child.to_int()))
 }
 
 // The link may lead anywhere, which is why the limits say `may read anything`.

@@ -4,6 +4,7 @@ import json
 import os
 import re
 import resource
+import shutil
 from pathlib import Path
 
 from window import PROGRAM, SHELL, Window
@@ -55,6 +56,15 @@ def a_pipeline_is_found_after_its_first_process_ends():
 def a_relay_around_another_doesnt_note_its_own_folder():
     answer(Window(PROGRAM, "run", "--", "sh", "-c", f"cd ../birch; {ASK}", folder=ACME))
     assert folders("typing") == {None, str(BIRCH)}
+
+
+def work_in_a_tmux_pane_isnt_noted_where_tmux_was_started():
+    if not shutil.which("tmux"):
+        return  # src/foreground.tests still tries its names.
+    new = ["-f", "/dev/null", "new", "-c", BIRCH, f"timeout --foreground 60 {ASK}"]
+    answer(Window("tmux", "-S", "direct", *new, folder=ACME))
+    answer(Window("sh", "-c", 'tmux -S scripted "$@"; true', "script", *new, folder=ACME))
+    assert folders("typing") == {None}
 
 
 def many_windows_write_at_once():
@@ -109,6 +119,7 @@ for test in [
     the_foreground_jobs_folder_is_noted_and_not_the_shells,
     a_pipeline_is_found_after_its_first_process_ends,
     a_relay_around_another_doesnt_note_its_own_folder,
+    work_in_a_tmux_pane_isnt_noted_where_tmux_was_started,
     many_windows_write_at_once,
     output_and_the_terminals_answer_to_it_arent_typing,
     only_times_and_folders_are_stored_and_only_for_her,
