@@ -20,7 +20,7 @@
 - Typing is noted to 5 seconds and output to the minute, with the folder at the first key or output
   in that time.
 - Any keystroke makes its whole minute hands-on. A paste counts. The mouse, focus changes, a lone
-  Escape, Ctrl-S and Ctrl-Q don't.
+  Escape, Ctrl-S and Ctrl-Q don't. Nor does a key that's sent just as an answer begins, such as Alt-/.
 - Plain text that something else sends as input, such as `tmux send-keys` or a terminal's answerback
   string, can't be told from typing. Nor can the rest of an answer that stalls for over 2 seconds.
 - Minutes with typing in several places are dealt out whole, in proportion to the 5-second slots

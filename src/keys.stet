@@ -12,6 +12,8 @@ const escape: u8 = 0x1b
 type State =
   | ground
   | after_escape
+  | vt52_identity   // just after ESC /
+  | maybe_control   // just after 0xc2, with which UTF-8 begins an 8-bit control
   | sequence_start  // just after ESC [
   | key_sequence    // in a control sequence that may be a key's
   | report          // in one that can't be
@@ -25,10 +27,14 @@ pub fn Scanner.new() -> Scanner { Scanner {} }
 // Returns whether this piece of input has a keystroke in it. A sequence may span several pieces.
 // `waited` is how long the terminal was silent before this one.
 pub fn Scanner.finds_key(edit self, input: [u8], waited: Duration = 0s) -> Bool {
+  // Escape, Ctrl-Q and Ctrl-S aren't keys, whatever came before them.
+  claim if input.all(byte => byte is 27 | 17 | 19) { not result }
+
   if waited > sequence_timeout { @state = :ground }
 
   var found = false
   for byte in input {
+    if byte is 0x11 | 0x13 { continue }  // Flow control may come even in the middle of an answer.
     if is_key(@state, byte) { found = true }
     @state = next_state(@state, byte)
   }
@@ -39,9 +45,12 @@ pub fn Scanner.finds_key(edit self, input: [u8], waited: Duration = 0s) -> Bool 
 // In doubt, this says no: a missed key costs seconds, and a false one could bill a night's build.
 fn is_key(state: State, byte: u8) -> Bool {
   match state {
-    // 0x11 and 0x13 are flow control, and 0x80 to 0xbf can't begin a character.
-    :ground => byte != escape and byte is not 0x11 | 0x13 | 0x80..=0xbf
-    :after_escape => byte != escape and byte is not '[' | ']' | 'P' | 'X' | '^' | '_' | '\\'
+    // 0x80 to 0xbf can't begin a character.
+    :ground => byte != escape and byte is not 0x80..=0xbf | 0xc2
+    :maybe_control => byte is 0xa0..=0xbf
+    :after_escape => byte != escape and byte is not '[' | ']' | 'P' | 'X' | '^' | '_' | '\\' | '/'
+    // A capital names the terminal's model. Anything else may be a search in vim.
+    :vt52_identity => byte != escape and byte is not 'A'..='Z'
     // The arrows, Home, End, Shift-Tab, the function keys and kitty's encoding of any key.
     :sequence_start | :key_sequence => byte is 'A'..='F' | 'H' | 'P' | 'Q' | 'S' | 'Z' | '~' | 'u'
     :report | :report_string | :skipping(_) => false
@@ -51,11 +60,13 @@ fn is_key(state: State, byte: u8) -> Bool {
 // The 8-bit terminator, 0x9c, doesn't end a string here, since it's also part of many characters.
 table next_state(state: State, byte: u8) -> State {
   _                                | 0x1b                            => :after_escape
-  :ground                          | 0x9b                            => :sequence_start
-  :ground                          | 0x90 or 0x98 or 0x9d..=0x9f     => :report_string
+  :ground or :maybe_control        | 0x9b                            => :sequence_start
+  :ground or :maybe_control        | 0x90 or 0x98 or 0x9d..=0x9f     => :report_string
+  :ground                          | 0xc2                            => :maybe_control
   :ground                          | 0xc0..=0xdf                     => :skipping(1)
   :ground                          | 0xe0..=0xef                     => :skipping(2)
   :ground                          | 0xf0..=0xf7                     => :skipping(3)
+  :after_escape                    | '/'                             => :vt52_identity
   :after_escape                    | '['                             => :sequence_start
   :after_escape                    | ']' or 'P' or 'X' or '^' or '_' => :report_string
   :sequence_start                  | 'M'                             => :skipping(3)

@@ -15,6 +15,12 @@ const answers: List<Text> = [
   "\u{1b}[O",
   "\u{1b}[<35;10;5M",  // the mouse
   "\u{1b}[MCab",
+  "\u{1b}/Z",      // a terminal in VT52 mode
+  "\u{1b}/K",      // a real VT52
+  "\u{9b}24;80R",  // an 8-bit control, in UTF-8
+  "\u{13}",        // flow control
+  "\u{11}",
+  "\u{1b}[24\u{13};80\u{11}R",
 ]
 
 const keystrokes: List<Text> = [
@@ -23,6 +29,9 @@ const keystrokes: List<Text> = [
   "\u{3}",
   "Û",
   "語",
+  "£",
+  "🙂",
+  "\u{1b}/needle",
   "\u{1b}b",
   "\u{1b}[A",
   "\u{1b}OB",
@@ -44,6 +53,16 @@ test "a terminal's answers aren't keys, wherever they're cut" {
 test "nor are answers with 8-bit controls" {
   var scanner = Scanner.new()
   expect not scanner.finds_key([0x9b, '1', ';', '1', 'R', 0x90, 'o', 'k', 0x9c])
+
+  scanner = Scanner.new()
+  expect not scanner.finds_key("\u{90}1$r0m\u{9c}\u{9d}11;rgb:0/0/0\u{9c}")
+}
+
+test "any byte by itself is a key, but for Escape, Ctrl-Q, Ctrl-S and bytes that may be controls" {
+  for byte in 0..=255 {
+    var scanner = Scanner.new()
+    expect scanner.finds_key([u8(byte)]) == (byte is not 27 | 17 | 19 | 0x80..=0xbf | 0xc2)
+  }
 }
 
 test "a key is found after any answer or key" {
