@@ -23,6 +23,10 @@
   Escape, Ctrl-S and Ctrl-Q don't. Nor does a key that's sent just as an answer begins, such as Alt-/.
 - Plain text that something else sends as input, such as `tmux send-keys` or a terminal's answerback
   string, can't be told from typing. Nor can the rest of an answer that stalls for over 2 seconds.
+- Escape and then P, X, ^, _ or ] may be vim's commands or the start of an answer. If what follows
+  begins as a known answer does, as in Escape P $, keys are missed until Enter, Escape or a 2-second
+  pause. So are those after an answer that's framed by 8-bit controls. Anything else is typing unless
+  it arrives together with an answer's ending.
 - Minutes with typing in several places are dealt out whole, in proportion to the 5-second slots
   typed in each. Folders in no project take their share, as doubtful time.
 - A pause is counted in whole minutes with no typing. A short one is reading if she typed in the

@@ -12,13 +12,21 @@ const escape: u8 = 0x1b
 type State =
   | ground
   | after_escape
-  | vt52_identity   // just after ESC /
-  | maybe_control   // just after 0xc2, with which UTF-8 begins an 8-bit control
-  | sequence_start  // just after ESC [
-  | key_sequence    // in a control sequence that may be a key's
-  | report          // in one that can't be
-  | report_string   // in an answer such as a color, a version or the clipboard
-  | skipping(Int)   // in the rest of a character, or of an old mouse report
+  | vt52_identity    // just after ESC /
+  | maybe_control    // just after 0xc2, with which UTF-8 begins an 8-bit control
+  | sequence_start   // just after ESC [
+  | key_sequence     // in a control sequence that may be a key's
+  | report           // in one that can't be
+  | string(Content)  // in what may be an answer such as a color, a version or the clipboard
+  | skipping(Int)    // in the rest of a character, or of an old mouse report
+
+// What a string's first bytes say about it.
+type Content =
+  | device       // not known yet, in the digits after ESC P
+  | system       // not known yet, just after ESC ]
+  | application  // not known yet, just after ESC _
+  | answer       // it begins as some terminal's answer does
+  | odd          // it doesn't
 
 pub type Scanner { state: State = :ground }
 
@@ -32,14 +40,24 @@ pub fn Scanner.finds_key(edit self, input: [u8], waited: Duration = 0s) -> Bool 
 
   if waited > sequence_timeout { @state = :ground }
 
-  var found = false
+  // Escape and then P, X, ^, _ or ] are commands in vim, and also open a string. If that begins as
+  // no known answer does, it's typing unless its terminator comes with it.
+  var found = false, is_odd_string_open = false
   for byte in input {
     if byte is 0x11 | 0x13 { continue }  // Flow control may come even in the middle of an answer.
     if is_key(@state, byte) { found = true }
+    if ends_string(@state, byte) { is_odd_string_open = false }
     @state = next_state(@state, byte)
+    if @state is :string(:odd) { is_odd_string_open = true }
   }
 
-  found
+  found or is_odd_string_open
+}
+
+table ends_string(state: State, byte: u8) -> Bool {
+  :after_escape | '\\' => true
+  :string(_)    | 0x07 => true
+  _             | _    => false
 }
 
 // In doubt, this says no: a missed key costs seconds, and a false one could bill a night's build.
@@ -53,28 +71,36 @@ fn is_key(state: State, byte: u8) -> Bool {
     :vt52_identity => byte != escape and byte is not 'A'..='Z'
     // The arrows, Home, End, Shift-Tab, the function keys and kitty's encoding of any key.
     :sequence_start | :key_sequence => byte is 'A'..='F' | 'H' | 'P' | 'Q' | 'S' | 'Z' | '~' | 'u'
-    :report | :report_string | :skipping(_) => false
+    :report | :string(_) | :skipping(_) => false
   }
 }
 
 // The 8-bit terminator, 0x9c, doesn't end a string here, since it's also part of many characters.
 table next_state(state: State, byte: u8) -> State {
-  _                                | 0x1b                            => :after_escape
-  :ground or :maybe_control        | 0x9b                            => :sequence_start
-  :ground or :maybe_control        | 0x90 or 0x98 or 0x9d..=0x9f     => :report_string
-  :ground                          | 0xc2                            => :maybe_control
-  :ground                          | 0xc0..=0xdf                     => :skipping(1)
-  :ground                          | 0xe0..=0xef                     => :skipping(2)
-  :ground                          | 0xf0..=0xf7                     => :skipping(3)
-  :after_escape                    | '/'                             => :vt52_identity
-  :after_escape                    | '['                             => :sequence_start
-  :after_escape                    | ']' or 'P' or 'X' or '^' or '_' => :report_string
-  :sequence_start                  | 'M'                             => :skipping(3)
-  :sequence_start or :key_sequence | '0'..=';'                       => :key_sequence
-  :sequence_start or :key_sequence or :report | ' '..='?'            => :report
-  :report_string                   | 0x07 or '\r'                    => :ground
-  :report_string                   | _                               => :report_string
-  :skipping(3)                     | _                               => :skipping(2)
-  :skipping(2)                     | _                               => :skipping(1)
-  _                                | _                               => :ground
+  _                                | 0x1b                        => :after_escape
+  :ground or :maybe_control        | 0x9b                        => :sequence_start
+  :ground or :maybe_control        | 0x90 or 0x98 or 0x9d..=0x9f => :string(:answer)
+  :ground                          | 0xc2                        => :maybe_control
+  :ground                          | 0xc0..=0xdf                 => :skipping(1)
+  :ground                          | 0xe0..=0xef                 => :skipping(2)
+  :ground                          | 0xf0..=0xf7                 => :skipping(3)
+  :after_escape                    | '/'                         => :vt52_identity
+  :after_escape                    | '['                         => :sequence_start
+  :after_escape                    | 'P'                         => :string(:device)
+  :after_escape                    | ']'                         => :string(:system)
+  :after_escape                    | '_'                         => :string(:application)
+  :after_escape                    | 'X' or '^'                  => :string(:odd)
+  :sequence_start                  | 'M'                         => :skipping(3)
+  :sequence_start or :key_sequence | '0'..=';'                   => :key_sequence
+  :sequence_start or :key_sequence or :report | ' '..='?'        => :report
+  :string(_)                       | 0x07 or '\r'                => :ground
+  :string(:device)                 | '0'..=';'                   => :string(:device)
+  :string(:device)                 | ' '..='@'                   => :string(:answer)
+  :string(:system)                 | '0'..='9' or 'l' or 'L'     => :string(:answer)
+  :string(:application)            | '0'..='9' or 'G'            => :string(:answer)
+  :string(:answer)                 | _                           => :string(:answer)
+  :string(_)                       | _                           => :string(:odd)
+  :skipping(3)                     | _                           => :skipping(2)
+  :skipping(2)                     | _                           => :skipping(1)
+  _                                | _                           => :ground
 }

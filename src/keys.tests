@@ -10,6 +10,12 @@ const answers: List<Text> = [
   "\u{1b}]52;c;aGVsbG8=\u{1b}\\",       // the clipboard
   "\u{1b}]lÜber ✓ title\u{1b}\\",       // a title, whose bytes include the 8-bit terminator
   "\u{1b}P>|XTerm(390)\u{1b}\\",        // the version
+  "\u{1b}P1$r0;1m\u{1b}\\",             // a setting
+  "\u{1b}P0+r\u{1b}\\",                 // a capability
+  "\u{1b}P!|00000000\u{1b}\\",          // the unit's number
+  "\u{1b}P@kitty-cmd\{}\u{1b}\\",       // kitty's remote control
+  "\u{1b}]Licon\u{1b}\\",               // an icon's label
+  "\u{1b}_25a1;s\u{1b}\\",              // a numbered extension
   "\u{1b}_Gi=1;OK\u{1b}\\",             // kitty's graphics
   "\u{1b}[I",                           // focus
   "\u{1b}[O",
@@ -71,9 +77,36 @@ test "a key is found after any answer or key" {
   expect scanner.finds_key(each(keystrokes))
 }
 
+test "vim's commands after an Escape are typing, together or one by one" {
+  command = each("P", "X", "^", "_", "]")
+  rest = each("jjjdd", "j", "ifoo\u{1b}", "x\r")
+  var scanner = Scanner.new()
+  expect scanner.finds_key("\u{1b}{command}{rest}")
+
+  scanner = Scanner.new()
+  _ = scanner.finds_key("\u{1b}")
+  _ = scanner.finds_key(command)
+  for key in "jjjdd".bytes { expect scanner.finds_key([key]) }
+}
+
+test "so is a command with a count, or a line of ex" {
+  var scanner = Scanner.new()
+  expect scanner.finds_key("\u{1b}P{each("3j", ":w\r")}")
+}
+
+test "an answer of an unknown kind isn't a key if it comes whole" {
+  var scanner = Scanner.new()
+  expect not scanner.finds_key(
+    "\u{1b}{each("P", "X", "^", "_", "]")}jjjdd{each("\u{1b}\\", "\u{7}")}"
+  )
+}
+
 test "keys that look like the start of an answer hide typing only until a pause or Enter" {
   var scanner = Scanner.new()
   expect not scanner.finds_key("\u{1b}P")
   expect scanner.finds_key("a", waited: 3s)
   expect scanner.finds_key("\u{1b}P\ra")
+  expect not scanner.finds_key("\u{1b}P$a")
+  expect scanner.finds_key("a", waited: 3s)
+  expect scanner.finds_key("\u{1b}P$\ra")
 }
