@@ -32,18 +32,68 @@ pub type Scanner { state: State = :ground }
 
 pub fn Scanner.new() -> Scanner { Scanner {} }
 
+// A control sequence that ends as a terminal's reports do: the cursor's position, the terminal's
+// attributes, status, size, parameters or modes, a change of focus or the mouse.
+spec fn is_report(input: [u8]) -> Bool {
+  input.size >= 3
+    and input[0] == 27
+    and input[1] == '['
+    and (every at in 2..input.size - 1 { input[at] is ' '..='?' })
+    and input[input.size - 1] is 'R' | 'c' | 'n' | 't' | 'x' | 'y' | 'I' | 'O' | 'M' | 'm'
+}
+
+// A control string with its terminator, whatever it says.
+spec fn is_whole_string(input: [u8]) -> Bool {
+  input.size >= 4
+    and input[0] == 27
+    and input[1] is 'P' | 'X' | ']' | '^' | '_'
+    and (every at in 2..input.size - 2 { input[at] >= ' ' })
+    and (input[input.size - 2..] == [27, '\\']
+      or (input[input.size - 2] >= ' ' and input[input.size - 1] == 7))
+}
+
 // Returns whether this piece of input has a keystroke in it. A sequence may span several pieces.
 // `waited` is how long the terminal was silent before this one.
 pub fn Scanner.finds_key(edit self, input: [u8], waited: Duration = 0s) -> Bool {
   // Escape, Ctrl-Q and Ctrl-S aren't keys, whatever came before them.
   claim if input.all(byte => byte is 27 | 17 | 19) { not result }
 
+  // Nor is an answer that comes in one piece.
+  claim if is_report(input) or is_whole_string(input) { not result }
+
+  // Nothing that came before a pause can hide plain typing after it.
+  claim if waited > 2s and input.first() is some(' '..='~' | '\r') { result }
+
   if waited > sequence_timeout { @state = :ground }
 
   // Escape and then P, X, ^, _ or ] are commands in vim, and also open a string. If that begins as
   // no known answer does, it's typing unless its terminator comes with it.
   var found = false, is_odd_string_open = false
-  for byte in input {
+  for at, byte in input {
+    invariant if input[..at].all(sent => sent is 27 | 17 | 19) {
+      not found and not is_odd_string_open
+    }
+
+    invariant if is_report(input) {
+      not found
+        and not is_odd_string_open
+        and (at != 1 or @state is :after_escape)
+        and (not 1 < at < input.size or @state is :sequence_start | :key_sequence | :report)
+    }
+
+    invariant if is_whole_string(input) {
+      not found
+        and (at != 1 or @state is :after_escape)
+        and (at != input.size or not is_odd_string_open)
+        and if 1 < at < input.size {
+          if input[at - 1] == 27 { @state is :after_escape } else { @state is :string(_) }
+        }
+    }
+
+    invariant if waited > 2s and input.first() is some(' '..='~' | '\r') {
+      if at == 0 { @state is :ground } else { found }
+    }
+
     if byte is 0x11 | 0x13 { continue }  // Flow control may come even in the middle of an answer.
     if is_key(@state, byte) { found = true }
     if ends_string(@state, byte) { is_odd_string_open = false }
