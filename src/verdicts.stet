@@ -21,32 +21,33 @@ pub type Verdict =
 
 pub type Doubt = no_project(folder: Text) | unknown_folder | pause(from: Place, to: Place)
 
-// Her hands were on this client's work in this minute, or at both ends of a short pause around it.
-// This doesn't mention output.
-spec fn was_working(minutes: [Minute], at: Int, client: Client, limit: Int) -> Bool {
+// The minute is in a short pause, and her last keys before it and her first after it were both for
+// this client. This doesn't mention output.
+pub spec fn was_reading(minutes: [Minute], at: Int, client: Client, limit: Int) -> Bool {
   any first in 0..minutes.size {
     any last in 0..minutes.size {
-      first <= at <= last
+      first < at < last
         and last - first - 1 <= limit
-        and minutes[first].typing.has(:client(client))
-        and minutes[last].typing.has(:client(client))
+        and minutes[first].typing.last() == :client(client)
+        and minutes[last].typing.first() == :client(client)
         and every between in first + 1..last { minutes[between].typing.is_empty() }
     }
   }
 }
 
-spec fn is_fair(verdict: Verdict, minutes: [Minute], at: Int, limit: Int) -> Bool {
+pub spec fn is_fair(verdict: Verdict, minutes: [Minute], at: Int, limit: Int) -> Bool {
   minute = minutes.get(at) else return false
   match minute.decision {
-    :bill(client) => verdict is :billed(payer, _) and payer == client
+    :bill(client) => verdict == :billed(client, :assigned)
     :dismiss => verdict is :dismissed
     :undecided => match verdict {
-      :billed(client, _) => was_working(minutes, at, client, limit)
+      :billed(client, :typing) => minute.typing.has(:client(client))
+      :billed(client, :reading) => was_reading(minutes, at, client, limit)
       // A minute whose typing is all for clients is billed, and no other typing is lost.
       :doubtful(_) =>
         minute.typing.is_empty() or minute.typing.any(place => place is not :client(_))
       :unattended(_) | :away => minute.typing.is_empty()
-      :dismissed => false
+      :billed(_, :assigned) | :dismissed => false
     }
   }
 }
@@ -55,6 +56,15 @@ pub fn judge(minutes: [Minute], limit: ReadingLimit) -> List<Verdict> {
   // Each minute gets one verdict, and a verdict has room for one client.
   claim result.size == minutes.size
   claim every at, verdict in result { is_fair(verdict, minutes, at, limit) }
+
+  // No reading is lost, unless she has decided otherwise.
+  claim every at, verdict in result {
+    every client: Client {
+      if minutes[at].decision is :undecided and was_reading(minutes, at, client, limit) {
+        verdict == :billed(client, :reading)
+      }
+    }
+  }
 
   var shares = overlap.Shares.new(), verdicts = List<Verdict>()
   for at, minute in minutes {
@@ -84,7 +94,15 @@ fn hands_on(place: Place, basis: Basis) -> Verdict {
 
 fn judge_idle(minutes: [Minute], at: Size, limit: ReadingLimit) -> Verdict {
   require at < minutes.size and minutes[at].typing.is_empty()
-  claim if result is :billed(client, _) { was_working(minutes, at, client, limit) }
+  claim if result is :billed(client, basis) {
+    basis is :reading and was_reading(minutes, at, client, limit)
+  }
+
+  claim every client: Client {
+    if was_reading(minutes, at, client, limit) { result == :billed(client, :reading) }
+  }
+
+  claim result is not :dismissed
 
   jobs = running_jobs(minutes, at, limit)
   (first, last) = gap_around(minutes, at, longest_pause, :typing)

@@ -37,6 +37,17 @@ test "a pause between two clients is doubtful, however short" {
   expect picture("a.b.a", "aabba") == "A?B?A"
 }
 
+test "a pause is judged by the last keys before it and the first after it" {
+  (a, b) = (places('a'), places('b'))
+  expect pause_between(a + b, a) == :doubtful(:pause(:client("b"), :client("a")))
+  expect pause_between(a, b + a) == :doubtful(:pause(:client("a"), :client("b")))
+  expect pause_between(a + b, b + a) == :billed("b", :reading)
+}
+
+fn pause_between(before: List<Place>, after: List<Place>) -> Verdict {
+  judge([Minute { typing: before }, Minute {}, Minute { typing: after }], 3)[1]
+}
+
 test "work outside every project is doubtful" { expect picture("~.~a") == "???A" }
 
 test "after half an hour she was away" {
