@@ -11,8 +11,19 @@ pub data Assignments { oldest_first: List<Assignment> = [] }
 
 pub Assignments is Json { is_saved = true }
 
+spec fn covers(stretch: Assignment, moment: Moment) -> Bool {
+  stretch.start <= moment < stretch.end
+}
+
 // Where stretches overlap, her latest word stands.
 pub fn Assignments.decision_at(self, moment: Moment) -> Decision {
+  claim if not @oldest_first.any(stretch => covers(stretch, moment)) { result is :undecided }
+  claim every at, stretch in @oldest_first {
+    if covers(stretch, moment) and not @oldest_first[at + 1..].any(later => covers(later, moment)) {
+      result == stretch.decision
+    }
+  }
+
   @oldest_first.last_where(stretch => stretch.start <= moment < stretch.end)?.decision
     else :undecided
 }

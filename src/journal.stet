@@ -16,6 +16,12 @@ pub data Excerpt { notes: List<Note> = [], damaged_lines: Int = 0 }
 
 // Returns the notes from `start` until just before `end`, oldest first.
 pub fn read_between(home: Path, start: Moment, end: Moment) -> Excerpt {
+  claim if succeeds {
+    every note in result.notes { start <= note.at < end }
+  }
+
+  claim if succeeds { result.notes.map(note => note.at).is_sorted() }
+
   var excerpt = Excerpt {}
   for date in time.date(start).through(time.date(end)) {
     lines = io.read(file_for(home, date)) catch io.Error { reason: :missing, .. } { continue }

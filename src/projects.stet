@@ -8,10 +8,31 @@ pub data Projects { clients: Map<Text, Client> = Map() }
 
 pub Projects is Json { is_saved = true }
 
+// The folder is the project's own, or lies below it. /w/acme2 isn't in /w/acme.
+spec fn is_in(folder: [u8], project: [u8]) -> Bool {
+  project == "/"
+    or project.is_prefix_of(folder) and (project.size == folder.size or folder[project.size] == '/')
+}
+
 // The nearest project at or above the folder decides, so one project can lie inside another.
 pub fn Projects.client_of(self, folder: Str) -> Client? {
+  claim (result is none) == every project, _ in @clients { not is_in(folder, project) }
+  claim if result is some(client) {
+    any project, owner in @clients {
+      owner == client and is_in(folder, project) and every other, _ in @clients {
+        if is_in(folder, other) and other != "/" { other.size <= project.size }
+      }
+    }
+  }
+
   var above = folder
   loop {
+    invariant above.is_prefix_of(folder)
+      and (above.size == folder.size or folder[above.size] == '/')
+    invariant every other, _ in @clients {
+      if is_in(folder, other) and other != "/" { other.size <= above.size }
+    }
+
     if @clients.get(above) is some(client) { return client }
     (parent, some(_)) = above.cut_last('/') else return @clients.get("/")
     above = parent
