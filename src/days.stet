@@ -2,12 +2,14 @@
 import time
 import zone { Zone }
 
+// These bounds are wider than the calendar. They tell proofs that a day is far from the ends of
+// time.
 pub type Day {
   pub readonly date: time.Date,
   pub readonly start: Moment,
   pub readonly minute_count: Size,
   time_zone: Zone,
-}
+} where start.seconds().abs() < 1 << 38 and minute_count <= 1 << 20
 
 // Returns none for the calendar's last date, whose end can't be told.
 pub fn Day.of(date: time.Date, time_zone: Zone) -> Day? {

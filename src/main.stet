@@ -9,12 +9,12 @@ import zone
 import ./assignments { Assignment, Decision }
 import ./days { Day }
 import ./journal
-import ./minutes
 import ./projects { Client }
 import ./relay
 import ./report
 import ./rounding
 import ./store
+import ./timesheet
 import ./verdicts
 
 // Notes only ever go to her own folder, so nothing that she types can be stored as a file's name.
@@ -85,28 +85,44 @@ fn day_or_today(date: time.Date?) -> Day {
 }
 
 fn print_draft(home: Path, options: Draft) {
-  day = day_or_today(options.date)
+  claim before report.draft(day, judged, unit) {
+    unit == options.round and judged.size == day.minute_count
+  }
 
-  // A pause may span midnight, so the edges of the days on both sides are judged too.
-  margin = verdicts.longest_pause
-  start = day.moment_at(-margin)
-  count = margin + day.minute_count + margin
-  excerpt = journal.read_between(home, start, start + 1m * count)
+  // The draft is of what's saved, and bills only what was earned.
+  claim before report.draft(day, judged, _) {
+    any journal.read_between(_, _, _) returned excerpt {
+      any store.load_projects(_) returned projects {
+        any store.load_assignments(_) returned assignments {
+          every at, verdict in judged {
+            timesheet.is_earned(
+              verdict, at, day, excerpt.notes, projects, assignments, options.pause,
+            )
+          }
+        }
+      }
+    }
+  }
+
+  claim before Stdout.write(text) { last report.draft returned draft and text == draft }
+
+  day = day_or_today(options.date)
+  (start, end) = timesheet.span_of(day)
+  excerpt = journal.read_between(home, start, end)
   if excerpt.damaged_lines > 0 {
     io.print_error(
       "hours: skipped {excerpt.damaged_lines.with_noun("damaged line", "damaged lines")} in the journal"
     )
   }
 
-  merged = minutes.merge(
+  judged = timesheet.judge_day(
+    day,
     excerpt.notes,
     store.load_projects(home),
     store.load_assignments(home),
-    start,
-    count,
+    options.pause,
   )
-  judged = verdicts.judge(merged, options.pause)
-  Stdout.write(report.draft(day, judged[margin..count - margin], options.round))
+  Stdout.write(report.draft(day, judged, options.round))
 }
 
 fn decide(home: Path, on: OnDate, from: Str, to: Str, decision: Decision) {

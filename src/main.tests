@@ -149,6 +149,24 @@ test "her own midnight divides a pause between two days" with scenarios {
   })
 }
 
+test "the longest pause is judged whole, wherever midnight falls in it" with scenarios {
+  with_tool(() => {
+    _ = hours("project add /w/acme acme")
+    typing = noted("typing", "/w/acme", 9h, 9h) + noted("typing", "/w/acme", 9h + 31m, 9h + 31m)
+    write_file("{home}/journal/2020-05-04.jsonl", typing)
+
+    // In these zones, only the pause's first minute is before midnight, or only its last is after.
+    expect hours("TZ=ODD9:02 draft --date 2020-05-03")
+      .contains("23:59  24:00  0:01  ? pause in acme\n")
+    expect hours("TZ=ODD9:30 draft --date 2020-05-04")
+      .contains("00:00  00:01  0:01  ? pause in acme\n")
+    expect hours("TZ=ODD9:02 draft --date 2020-05-03 --pause 30")
+      .contains("23:58  24:00  0:02  acme\n")
+    expect hours("TZ=ODD9:30 draft --date 2020-05-04 --pause 30")
+      .contains("00:00  00:02  0:02  acme\n")
+  })
+}
+
 test "a day with no notes says so, even at the ends of the calendar" with scenarios {
   with_tool(() => {
     expect hours(each("draft", "draft --date 0000-01-01", "draft --date 9999-12-30"))
