@@ -2,7 +2,7 @@
 import unicode
 import ./days { Day }
 import ./minutes { Place }
-import ./rounding { Unit }
+import ./rounding { Unit, round_day }
 import ./totals
 import ./verdicts { Basis, Doubt, Verdict }
 
@@ -18,17 +18,58 @@ pub fn draft(day: Day, verdicts: [Verdict], unit: Unit) -> Text {
 }
 
 fn timeline(day: Day, verdicts: [Verdict]) -> Text {
-  var rows = List<List<Text>>(), start = 0
-  for stretch in verdicts.chunks_by(describe) {
-    end = start + stretch.size
-    if describe(stretch[0]) is some(what) {
-      rows.push([day.clock_time(start), day.clock_time(end), length(stretch.size), what])
-    }
+  rows: List<List<Text>> = stretches(verdicts).map(stretch => [
+    day.clock_time(stretch.start),
+    day.clock_time(stretch.end),
+    length(stretch.end - stretch.start),
+    stretch.what,
+  ])
+  unicode.format_table(rows, [:left, :left, :right])
+}
 
-    start = end
+// A row of the timeline. It ends just before the minute `end`.
+data Stretch { start: Size, end: Size, what: Text }
+
+fn stretches(verdicts: [Verdict]) -> List<Stretch> {
+  // A row says what each of its minutes was.
+  claim every row in result {
+    row.start < row.end <= verdicts.size
+      and every at in row.start..row.end { describe(verdicts[at]) == row.what }
   }
 
-  unicode.format_table(rows, [:left, :left, :right])
+  // No minute is in two rows, and only time away is in none.
+  claim every at, row in result {
+    every earlier in result[..at] { earlier.end <= row.start }
+  }
+
+  claim every at, verdict in verdicts {
+    verdict is :away or any row in result { row.start <= at < row.end }
+  }
+
+  var rows = List<Stretch>()
+  for at, verdict in verdicts {
+    invariant every row in rows {
+      row.start < row.end <= at
+        and every minute in row.start..row.end { describe(verdicts[minute]) == row.what }
+    }
+
+    invariant every index, row in rows {
+      every earlier in rows[..index] { earlier.end <= row.start }
+    }
+
+    invariant every minute in 0..at {
+      verdicts[minute] is :away or any row in rows { row.start <= minute < row.end }
+    }
+
+    what = describe(verdict) else continue
+    if edit rows.last() is some(row) and row.end == at and row.what == what {
+      row.end += 1
+    } else {
+      rows.push(Stretch { start: at, end: at + 1, what })
+    }
+  }
+
+  rows
 }
 
 // Time away gets no row.
@@ -59,27 +100,45 @@ fn describe_place(place: Place) -> Text {
   }
 }
 
-fn totals_table(verdicts: [Verdict], unit: Unit) -> Text {
-  by_client = totals.add_up(verdicts, unit).sorted_by(total => total.client)
-  var rows: List<List<Text>> = [
-    ["client"] + Basis.all.map(basis => "{basis.name}") + ["exact", "rounded"],
-  ]
-  for total in by_client {
-    parts =
-      Basis.all.map(basis => verdicts.count(verdict => verdict == :billed(total.client, basis)))
-    rows.push(totals_row(total.client, parts, total.minutes, total.rounded))
+// A row of the totals. `parts` has the minutes for each basis.
+data TotalsRow { name: Text, parts: List<Int>, exact: Int, rounded: Int }
+
+// Returns a row for each client that's billed, in order of name, and the one for the whole day.
+fn totals_rows(verdicts: [Verdict], unit: Unit) -> (List<TotalsRow>, TotalsRow) {
+  claim result.1.exact == totals.billed_minutes(verdicts)
+  claim result.1.rounded == round_day(totals.billed_minutes(verdicts), unit)
+  claim result.0.sum(row => row.exact) == result.1.exact
+  claim result.0.sum(row => row.rounded) == result.1.rounded
+  claim every row in result.0 {
+    row.exact == totals.minutes_of(row.name, verdicts) and -unit < row.rounded - row.exact < unit
   }
 
-  day_parts =
-    Basis.all.map(basis => verdicts.count(verdict => verdict is :billed(_, how) and how == basis))
-  rows.push(
-    totals_row(
-      "whole day",
-      day_parts,
-      by_client.sum(total => total.minutes),
-      by_client.sum(total => total.rounded),
-    )
-  )
+  by_client = totals.add_up(verdicts, unit).sorted_by(total => total.client)
+  client_rows = by_client.map(total => TotalsRow {
+    name: total.client,
+    parts: Basis.all.map(
+      basis => verdicts.count(verdict => verdict == :billed(total.client, basis))
+    ),
+    exact: total.minutes,
+    rounded: total.rounded,
+  })
+
+  day_row = TotalsRow {
+    name: "whole day",
+    parts: Basis.all.map(
+      basis => verdicts.count(verdict => verdict is :billed(_, how) and how == basis)
+    ),
+    exact: by_client.sum(total => total.minutes),
+    rounded: by_client.sum(total => total.rounded),
+  }
+
+  (client_rows, day_row)
+}
+
+fn totals_table(verdicts: [Verdict], unit: Unit) -> Text {
+  (client_rows, day_row) = totals_rows(verdicts, unit)
+  heading: List<Text> = ["client"] + Basis.all.map(basis => "{basis.name}") + ["exact", "rounded"]
+  rows = [heading] + client_rows.map(cells) + [cells(day_row)]
   unicode.format_table(rows, List.filled_by(rows[0].size, column => if column == 0 {
     unicode.Align.left
   } else {
@@ -87,8 +146,8 @@ fn totals_table(verdicts: [Verdict], unit: Unit) -> Text {
   }))
 }
 
-fn totals_row(name: Str, parts: [Int], exact: Int, rounded: Int) -> List<Text> {
-  [name] + parts.map(length) + [length(exact), length(rounded)]
+fn cells(row: TotalsRow) -> List<Text> {
+  [row.name] + row.parts.map(length) + [length(row.exact), length(row.rounded)]
 }
 
 fn not_billed(verdicts: [Verdict]) -> Text {

@@ -5,9 +5,9 @@ import ./verdicts { Verdict }
 
 pub data Total { client: Client, minutes: Size, rounded: Int }
 
-spec fn billed_minutes(day: [Verdict]) -> Int { day.count(verdict => verdict is :billed(_, _)) }
+pub spec fn billed_minutes(day: [Verdict]) -> Int { day.count(verdict => verdict is :billed(_, _)) }
 
-spec fn minutes_of(client: Str, day: [Verdict]) -> Int {
+pub spec fn minutes_of(client: Str, day: [Verdict]) -> Int {
   day.count(verdict => verdict is :billed(payer, _) and payer == client)
 }
 
