@@ -2,6 +2,7 @@
 import server/scenarios {
   CommandResult, check_all_or_nothing, check_concurrent, read_file, run_command, write_file,
 }
+import ./notes { Activity }
 
 const home = "/home/ann/.local/share/hours"
 
@@ -249,5 +250,141 @@ test "whatever fails, a stretch is assigned whole or not at all" with scenarios 
   with_tool(() => {
     _ = hours(on_workday("assign 0:00 0:20 acme"))
     check_all_or_nothing(on_workday("assign 0:10 0:30 birch"), reads: [on_workday("draft")])
+  })
+}
+
+test "work in an unknown folder, and builds outside any project, are named as such" with scenarios {
+  with_tool(() => {
+    unknown = noted("typing", "-", 9h, 9h) + noted("output", "-", 10h, 10h)
+    write_file(
+      "{home}/journal/2020-05-04.jsonl",
+      unknown.replace(`,"folder":"-"`, "")
+        + noted("output", "/var", 11h, 11h)
+        + noted("output", "/tmp", 11h, 11h),
+    )
+    expect hours(on_workday("draft")).contains("""
+      09:00  09:01  0:01  ? work in an unknown folder
+      10:00  10:01  0:01  (unattended: an unknown folder)
+      11:00  11:01  0:01  (unattended: /tmp, /var)
+      """)
+  })
+}
+
+// The rest of this file compares the printed draft with a plain model of the rules in NOTES.md.
+
+table Folder  | path: Str     | client: Text {
+  acme        | "/w/acme"     | "acme"
+  acme_source | "/w/acme/src" | "acme"
+  birch       | "/w/birch"    | "birch"
+  look_alike  | "/w/acme2"    | nobody
+}
+
+table Gap      | length: Duration {
+  next_slot    | 5s
+  half_minute  | 30s
+  short        | 2m
+  around_limit | 5m + 40s
+  long         | 12m
+}
+
+type Steps = List<(Gap, Folder, Activity)> where it.size <= 12
+type Offset = Int where 0 <= it <= 59
+type Word = acme | cedar | dismiss | reset
+type Words = List<(Offset, Offset, Word)> where it.size <= 3
+
+// Minutes count from 09:00. Both lists are in order of time.
+data Model { keys: List<(Int, Folder)> = [], words: List<(Int, Int, Word)> = [] }
+
+const nobody: Text = "nobody"
+
+// Returns those who may get this minute.
+fn Model.payers(self, minute: Int) -> List<Text> {
+  match @words.last_where(((from, to, _)) => from <= minute < to)?.2 else :reset {
+    :acme => return ["acme"]
+    :cedar => return ["cedar"]
+    :dismiss => return [nobody]
+    :reset => {}
+  }
+
+  typed = @keys.filter(key => key.0 == minute)
+  if not typed.is_empty() { return typed.map(key => key.1.client) }
+  (left, from) = @keys.last_where(key => key.0 < minute) else return [nobody]
+  (returned, to) = @keys.first_where(key => key.0 > minute) else return [nobody]
+  if returned - left - 1 <= 5 and from.client == to.client { [from.client] } else { [nobody] }
+}
+
+fn minutes_in(written: Str) -> Int {
+  (whole_hours, rest) = written.cut(':')
+  60 * (whole_hours.to_int() else panic("not a time")) + (rest?.to_int() else panic("not a time"))
+}
+
+// Returns who pays for each minute of a printed draft, after checking its totals against that.
+fn payers_in(draft: Str) -> List<Text> {
+  var payers = List.filled(24 * 60, nobody), end = 0
+  [_, timeline, totals, _] = draft.split_text("\n\n").list() else return payers
+  for line in timeline.lines() {
+    [from, to, length, what, ..] = line.words().list() else panic("not a stretch")
+    expect end <= minutes_in(from)
+    end = minutes_in(to)
+    expect minutes_in(length) == end - minutes_in(from)
+    if what[0].is_letter() {
+      for minute in minutes_in(from)..end { payers[minute] = what }
+    }
+  }
+
+  var rounded_so_far = 0
+  for line in totals.lines()[1..] {
+    words = line.words().list()
+    [typing, reading, assigned, exact, rounded] =
+      words.last_items(5).map(minutes_in) else panic("not a total")
+    expect typing + reading + assigned == exact
+    if words[0] == "whole" {
+      expect exact == payers.count(payer => payer != nobody)
+      expect rounded == rounded_so_far and rounded == (exact + 3) / 6 * 6
+    } else {
+      expect exact == payers.count(payer => payer == words[0])
+      expect rounded % 6 == 0 and (rounded - exact).abs() < 6
+      rounded_so_far += rounded
+    }
+  }
+
+  payers
+}
+
+test "the drafts on both sides of any midnight bill what a plain model does" (
+  steps: Steps,
+  words: Words,
+  midnight: Offset,
+) with scenarios {
+  with_tool(() => {
+    _ = hours("project add /w/acme acme")
+    _ = hours("project add /w/birch birch")
+    var model = Model {}, lines = List<Text>(), since_nine = 0s
+    for (gap, folder, activity) in steps {
+      since_nine += gap.length
+      lines.push(noted(activity.name, folder.path, 9h + since_nine, 9h + since_nine))
+      if activity is :typing { model.keys.push((since_nine.seconds() / 60, folder)) }
+    }
+
+    write_file("{home}/journal/2020-05-04.jsonl", lines.reversed().join(""))
+    for (one, other, word) in words {
+      if one == other { continue }
+      (from, to) = (min(one, other), max(one, other))
+      stretch = "9:{from.zero_pad(2)} 9:{to.zero_pad(2)}"
+      _ = hours(
+        on_workday(
+          if word is :acme | :cedar {
+            "assign {stretch} {word.name}"
+          } else {
+            "{word.name} {stretch}"
+          }
+        )
+      )
+      model.words.push((from, to, word))
+    }
+
+    draft = "TZ=ODD9:{midnight.zero_pad(2)} draft --date"
+    payers = payers_in(hours("{draft} 2020-05-03")) + payers_in(hours("{draft} 2020-05-04"))
+    for at, payer in payers { expect model.payers(at - 24 * 60 + midnight).has(payer) }
   })
 }
