@@ -6,6 +6,8 @@
   acceptable?
 - "Project folder" is taken to be the foreground job's working folder, whole, even outside any
   project. That lets her name a client after the work is done, but folder names are stored.
+- Stet can't pass on a window's size in pixels, so the relay has `perl` do it. The alternative is a
+  C library inside the process that sees her keys. Is Perl acceptable?
 
 ## Rules that must always hold
 1. No minute is billed to two clients.
@@ -45,5 +47,7 @@
   decisions overlap, the latest stands.
 - If a note can't be saved, the terminal gets a warning and carries on. Notes aren't synced, so a
   power cut may lose the latest. A draft skips damaged lines, and says how many.
+- A program learns the window's size in pixels a few milliseconds after it starts, by a SIGWINCH.
+  Without `perl` on the PATH, that size is 0 by 0, and only rows and columns are passed on.
 - `run` needs a terminal, and exits with its program's code. Otherwise a wrong command line exits
   with 2, and a refusal or a failed file with 1.

@@ -25,7 +25,8 @@ pub RelayError is Shown {
 pub fn run(home: Path, program: Str, arguments: [Text]) -> u8 {
   claim before Recorder.new(folder, _) { folder == home }
 
-  child = start(program, arguments)
+  :ok(keyboard) = Exec.standard_stream(:input) else fail RelayError.no_terminal
+  child = start(keyboard, program, arguments)
   pty = Exec.stream(child, :input) else panic("the child has a terminal")
   forbid_core_dumps()
   :done(old_mode) = Terminal.set_input_mode(:raw) else fail RelayError.no_terminal
@@ -33,7 +34,7 @@ pub fn run(home: Path, program: Str, arguments: [Text]) -> u8 {
     tasks.race(
       () => streams.pass_output(Recorder.new(home, :output), child, pty),
       () => streams.pass_input(Recorder.new(home, :typing), pty),
-      () => follow_signals(signals, pty),
+      () => follow_signals(signals, keyboard, pty),
     )
   })
 
@@ -44,9 +45,8 @@ pub fn run(home: Path, program: Str, arguments: [Text]) -> u8 {
 
 // The child is detached, so that it's never killed. When the relay ends, its terminal hangs up, and
 // it has as long to save its work as it would in any other window.
-fn start(program: Str, arguments: [Text]) -> exec.ChildId {
+fn start(keyboard: net.ConnId, program: Str, arguments: [Text]) -> exec.ChildId {
   if not Terminal.is_terminal(:output) { fail RelayError.no_terminal }
-  :ok(keyboard) = Exec.standard_stream(:input) else fail RelayError.no_terminal
   :ok(modes) = Exec.modes(keyboard) else fail RelayError.no_terminal
   :ok(rows, columns) = Exec.window_size(keyboard) else fail RelayError.no_terminal
   options = exec.Start {
@@ -71,10 +71,31 @@ fn forbid_core_dumps() {
 }
 
 // Keeps the pseudo-terminal the size of the window, until a signal asks the relay to stop.
-fn follow_signals(signals: sockets.SignalQueue, pty: net.ConnId) -> unix.SignalKind? {
+fn follow_signals(
+  signals: sockets.SignalQueue,
+  keyboard: net.ConnId,
+  pty: net.ConnId,
+) -> unix.SignalKind? {
   loop {
-    if Terminal.size(:input) is :ok(columns, rows) { _ = Exec.resize(pty, rows, columns) }
+    if not copy_whole_size(keyboard, pty) and Terminal.size(:input) is :ok(columns, rows) {
+      _ = Exec.resize(pty, rows, columns)
+    }
+
     signal = try signals.next()
     if signal is not :winch { return signal }
   }
+}
+
+// Copies descriptor 3's size to descriptor 4, by Linux's TIOCGWINSZ and TIOCSWINSZ.
+const size_script = `open(FROM, "<&=3") && open(TO, "<&=4")`
+  + ` && ioctl(FROM, 0x5413, $size) && ioctl(TO, 0x5414, $size) or exit 1`
+
+// Programs that show pictures need the size in pixels, which Stet can neither read nor set. Perl is
+// on nearly every Linux and starts in 2 ms, where a C library would share memory with her keys.
+// Returns false if that didn't work.
+fn copy_whole_size(keyboard: net.ConnId, pty: net.ConnId) -> Bool {
+  options = exec.Start { extra_fds: [keyboard, pty], settings: [exec.unset("*")] }
+  :started(perl) =
+    exec.start(exec.any_program("perl", ["-e", size_script]), options) else return false
+  tasks.within(1s, () => exec.wait_for_end(perl)) is :whole(:exited(0))
 }

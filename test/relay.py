@@ -1,8 +1,11 @@
 #!/usr/bin/env python3
 """A terminal works through the relay as it does without it."""
 import os
+import shutil
 import subprocess
+import sys
 import threading
+from unittest import mock
 
 from window import PROGRAM, SHELL, Window, wait_until
 
@@ -31,6 +34,43 @@ def the_size_follows_the_window():
     window.resize(50, 132)
     window.expect(b"50 132")
     assert window.exit_code() == 0
+
+
+def watch_size():
+    """Returns a window whose program keeps printing its size, until it's closed."""
+    return Window(sys.executable, "-c", """if True:
+        import fcntl, struct, termios, time
+        for _ in range(600):
+            print(struct.unpack("4H", fcntl.ioctl(0, termios.TIOCGWINSZ, bytes(8))))
+            time.sleep(0.05)
+    """, cell=(9, 18))
+
+
+def so_does_the_size_in_pixels():
+    if not shutil.which("perl"):
+        return  # NOTES.md gives this limit.
+    window = watch_size()
+    window.expect(b"(24, 80, 720, 432)")
+    window.resize(50, 132)
+    assert b"(50, 132, 0, 0)" not in window.expect(b"(50, 132, 1188, 900)")
+    window.close()
+    assert window.exit_code() == 129
+
+
+def rows_and_columns_follow_if_perl_is_missing_fails_or_hangs():
+    os.mkdir("tools")
+    for script in [None, "exit 1", "exec /bin/sleep 60"]:
+        if script:
+            with open("tools/perl", "w") as perl:
+                perl.write(f"#!/bin/sh\n{script}\n")
+            os.chmod("tools/perl", 0o755)
+        with mock.patch.dict(os.environ, PATH=os.path.abspath("tools")):
+            window = watch_size()
+        window.expect(b"(24, 80, 0, 0)")
+        window.resize(50, 132)
+        window.expect(b"(50, 132, 0, 0)")
+        window.close()
+        assert window.exit_code() == 129
 
 
 def job_control_works():
@@ -83,6 +123,8 @@ def failures_to_start_are_reported():
 every_byte_passes_both_ways()
 the_last_output_and_the_exit_code_arrive()
 the_size_follows_the_window()
+so_does_the_size_in_pixels()
+rows_and_columns_follow_if_perl_is_missing_fails_or_hangs()
 job_control_works()
 a_background_job_neither_holds_the_window_nor_dies_with_it()
 a_stopped_relay_restores_the_terminal_and_lets_the_program_save()

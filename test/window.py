@@ -22,7 +22,8 @@ def wait_until(condition):
 
 
 class Window:
-    def __init__(self, *command, folder="."):
+    def __init__(self, *command, folder=".", cell=(0, 0)):
+        self.cell = cell  # a character's width and height in pixels, which not every terminal gives
         self.master, self.terminal = os.openpty()
         self.resize(24, 80)
         self.first_modes = self.modes()
@@ -41,7 +42,8 @@ class Window:
         return termios.tcgetattr(self.terminal)
 
     def resize(self, rows, columns):
-        fcntl.ioctl(self.master, termios.TIOCSWINSZ, struct.pack("4H", rows, columns, 0, 0))
+        size = struct.pack("4H", rows, columns, columns * self.cell[0], rows * self.cell[1])
+        fcntl.ioctl(self.master, termios.TIOCSWINSZ, size)
 
     def type(self, keys):
         while keys:
