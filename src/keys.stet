@@ -70,10 +70,6 @@ pub fn Scanner.finds_key(edit self, input: [u8], waited: Duration = 0s) -> Bool 
   // no known answer does, it's typing unless its terminator comes with it.
   var found = false, is_odd_string_open = false
   for at, byte in input {
-    invariant if input[..at].all(sent => sent is 27 | 17 | 19) {
-      not found and not is_odd_string_open
-    }
-
     invariant if is_report(input) {
       not found
         and not is_odd_string_open

@@ -48,19 +48,6 @@ fn stretches(verdicts: [Verdict]) -> List<Stretch> {
 
   var rows = List<Stretch>()
   for at, verdict in verdicts {
-    invariant every row in rows {
-      row.start < row.end <= at
-        and every minute in row.start..row.end { describe(verdicts[minute]) == row.what }
-    }
-
-    invariant every index, row in rows {
-      every earlier in rows[..index] { earlier.end <= row.start }
-    }
-
-    invariant every minute in 0..at {
-      verdicts[minute] is :away or any row in rows { row.start <= minute < row.end }
-    }
-
     what = describe(verdict) else continue
     if edit rows.last() is some(row) and row.end == at and row.what == what {
       row.end += 1

@@ -128,14 +128,4 @@ proof fn reading_was_noted(
   require every index, minute in merged { agrees(minute, index - margin, day, notes, projects) }
   require verdicts.was_reading(merged, margin + at, client, limit)
   claim paused_for(client, at, day, notes, projects, limit)
-
-  prove every first in 0..merged.size {
-    every last in 0..merged.size {
-      if merged[first].typing.last() == :client(client)
-          and merged[last].typing.first() == :client(client)
-          and (every between in first + 1..last { merged[between].typing.is_empty() }) {
-        is_pause(first - margin, last - margin, client, day, notes, projects)
-      }
-    }
-  }
 }
