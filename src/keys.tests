@@ -71,6 +71,11 @@ test "any byte by itself is a key, but for Escape, Ctrl-Q, Ctrl-S and bytes that
   }
 }
 
+test "End, Home, Shift-Tab and the function keys are keys" {
+  var scanner = Scanner.new()
+  expect scanner.finds_key("\u{1b}[{each("E", "F", "H", "Z", "1;2P", "1;2Q", "1;2S")}")
+}
+
 test "a key is found after any answer or key" {
   var scanner = Scanner.new()
   _ = scanner.finds_key(each(answers + keystrokes))

@@ -236,6 +236,20 @@ test "a stretch has to be real, and past" with scenarios {
   })
 }
 
+// A test's clock starts just after 09:00 UTC on 1 March 2027.
+test "a stretch can end with the present minute, but no later" with scenarios {
+  with_tool(() => {
+    _ = hours("assign 8:00 9:01 acme")
+    expect run_command("assign 8:00 9:02 acme").exit_code == 1
+  })
+}
+
+test "today is the date on her own clock" with scenarios {
+  with_tool(() => {
+    expect hours("TZ=WEST10 draft").starts_with("Draft timesheet for 2027-02-28\n")
+  })
+}
+
 test "two assignments at once act as if one came after the other" with scenarios {
   with_tool(() => {
     check_concurrent(

@@ -60,6 +60,10 @@ test "a long build is unattended, through its short silences" {
   expect picture("..........", ".aaa....b.") == ".***....*."
 }
 
+test "the silence between two different jobs is neither's" {
+  expect picture("....", "a..b") == "*..*"
+}
+
 test "a build in another window takes nothing from hands-on work" {
   expect picture("ab..b.", "aaaaaa") == "ABbbB*"
 }

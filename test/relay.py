@@ -2,6 +2,7 @@
 """A terminal works through the relay as it does without it."""
 import os
 import shutil
+import signal
 import subprocess
 import sys
 import threading
@@ -73,6 +74,12 @@ def rows_and_columns_follow_if_perl_is_missing_fails_or_hangs():
         assert window.exit_code() == 129
 
 
+def the_program_gets_the_terminals_own_modes():
+    window = Window("stty", "-a", erase=b"\x08")
+    window.expect(b" erase = ^H;")
+    assert window.exit_code() == 0
+
+
 def job_control_works():
     window = Window(*SHELL)
     window.enter(b"sh -c 'echo job$((1+1)); exec sleep 60'")
@@ -104,6 +111,15 @@ def a_stopped_relay_restores_the_terminal_and_lets_the_program_save():
     wait_until(lambda: os.path.exists("saved"))
 
 
+def any_signal_that_stops_it_restores_the_terminal():
+    for number in [signal.SIGHUP, signal.SIGINT, signal.SIGQUIT]:
+        window = Window("sh", "-c", "echo start; read line")
+        window.expect(b"start")
+        window.relay.send_signal(number)
+        assert window.exit_code() == 128 + number
+        assert window.modes() == window.first_modes
+
+
 def the_default_is_her_shell():
     os.environ["SHELL"] = "/bin/false"
     assert Window().exit_code() == 1
@@ -125,8 +141,10 @@ the_last_output_and_the_exit_code_arrive()
 the_size_follows_the_window()
 so_does_the_size_in_pixels()
 rows_and_columns_follow_if_perl_is_missing_fails_or_hangs()
+the_program_gets_the_terminals_own_modes()
 job_control_works()
 a_background_job_neither_holds_the_window_nor_dies_with_it()
 a_stopped_relay_restores_the_terminal_and_lets_the_program_save()
+any_signal_that_stops_it_restores_the_terminal()
 the_default_is_her_shell()
 failures_to_start_are_reported()

@@ -22,11 +22,13 @@ def wait_until(condition):
 
 
 class Window:
-    def __init__(self, *command, folder=".", cell=(0, 0)):
+    def __init__(self, *command, folder=".", cell=(0, 0), erase=b"\x7f"):
         self.cell = cell  # a character's width and height in pixels, which not every terminal gives
         self.master, self.terminal = os.openpty()
         self.resize(24, 80)
         self.first_modes = self.modes()
+        self.first_modes[6][termios.VERASE] = erase
+        termios.tcsetattr(self.terminal, termios.TCSANOW, self.first_modes)
         self.unread = b""
         self.relay = subprocess.Popen(
             [PROGRAM, "run", "--", *command],
