@@ -45,8 +45,11 @@
   in a tie to the one that was worked for first.
 - She can assign any past stretch of one day to any name, even a client with no project. Where her
   decisions overlap, the latest stands.
-- If a note can't be saved, the terminal gets a warning and carries on. Notes aren't synced, so a
-  power cut may lose the latest. A draft skips damaged lines, and says how many.
+- If a note can't be saved, the terminal gets a warning and carries on. With neither HOME nor
+  XDG_DATA_HOME, `run` warns and starts the program with no relay. A key waits while its note is
+  written, so a disk that hangs holds the terminal up.
+- Notes aren't synced, so a power cut may lose the latest. A draft skips damaged lines, and says how
+  many.
 - A program learns the window's size in pixels a few milliseconds after it starts, by a SIGWINCH.
   Without `perl` on the PATH, that size is 0 by 0, and only rows and columns are passed on.
 - `run` needs a terminal, and exits with its program's code. Otherwise a wrong command line exits

@@ -73,10 +73,20 @@ Refusal is Shown {
   }
 }
 
-fn run_terminal(home: Path, command: [Text]) -> u8 {
-  if command.first() is some(program) { return relay.run(home, program, command[1..]) }
+fn run_terminal(command: [Text]) -> u8 {
+  if command.first() is some(program) { return run_program(program, command[1..]) }
   shell = settings.text("SHELL") else "/bin/sh"
-  relay.run(home, "{shell}", [])
+  run_program("{shell}", [])
+}
+
+// Having nowhere to keep notes mustn't take her terminal away.
+fn run_program(program: Str, arguments: [Text]) -> u8 {
+  home = store.find_home() catch e {
+    io.print_error("hours: nothing is being noted: {e}")
+    fail relay.step_aside(program, arguments)
+  }
+
+  relay.run(home, program, arguments)
 }
 
 fn day_or_today(date: time.Date?) -> Day {
@@ -166,16 +176,15 @@ fn list_projects(home: Path) {
 }
 
 fn run(command: Hours) -> u8 {
-  home = store.find_home()
   match command {
-    :run(words) => return run_terminal(home, words)
-    :draft(options) => print_draft(home, options)
-    :assign(from, to, client, on) => decide(home, on, from, to, :bill(client))
-    :dismiss(from, to, on) => decide(home, on, from, to, :dismiss)
-    :reset(from, to, on) => decide(home, on, from, to, :undecided)
-    :project(:add(folder, client)) => add_project(home, folder, client)
-    :project(:remove(folder)) => remove_project(home, folder)
-    :project(:list) => list_projects(home)
+    :run(words) => return run_terminal(words)
+    :draft(options) => print_draft(store.find_home(), options)
+    :assign(from, to, client, on) => decide(store.find_home(), on, from, to, :bill(client))
+    :dismiss(from, to, on) => decide(store.find_home(), on, from, to, :dismiss)
+    :reset(from, to, on) => decide(store.find_home(), on, from, to, :undecided)
+    :project(:add(folder, client)) => add_project(store.find_home(), folder, client)
+    :project(:remove(folder)) => remove_project(store.find_home(), folder)
+    :project(:list) => list_projects(store.find_home())
   }
 
   0

@@ -43,6 +43,11 @@ pub fn run(home: Path, program: Str, arguments: [Text]) -> u8 {
   exit_code else (signal else unix.SignalKind.hup).exit_code()
 }
 
+// Runs the program in this one's place, with no relay. Returns only if it can't be started.
+pub fn step_aside(program: Str, arguments: [Text]) -> RelayError {
+  :not_started(exec.replace(exec.any_program(program, arguments)))
+}
+
 // The child is detached, so that it's never killed. When the relay ends, its terminal hangs up, and
 // it has as long to save its work as it would in any other window.
 fn start(keyboard: net.ConnId, program: Str, arguments: [Text]) -> exec.ChildId {

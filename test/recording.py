@@ -6,6 +6,7 @@ import re
 import resource
 import shutil
 from pathlib import Path
+from unittest import mock
 
 from window import PROGRAM, SHELL, Window
 
@@ -114,6 +115,15 @@ def the_terminal_works_when_nothing_can_be_noted():
     assert window.exit_code() == 0
 
 
+def the_terminal_works_when_she_has_no_home():
+    with mock.patch.dict(os.environ, {"PATH": os.environ["PATH"]}, clear=True):
+        window = Window("sh", "-c", f"{ASK}; exit 7")
+    window.expect(b"nothing is being noted")
+    window.expect(b"asking")
+    window.type(b"\r")
+    assert window.exit_code() == 7
+
+
 os.umask(0)
 for test in [
     the_foreground_jobs_folder_is_noted_and_not_the_shells,
@@ -125,6 +135,7 @@ for test in [
     only_times_and_folders_are_stored_and_only_for_her,
     a_crash_cant_dump_the_relays_memory,
     the_terminal_works_when_nothing_can_be_noted,
+    the_terminal_works_when_she_has_no_home,
 ]:
     os.environ["XDG_DATA_HOME"] = os.path.abspath(test.__name__)
     test()
