@@ -11,6 +11,9 @@ pub table Activity | slot_seconds: Int {
 pub fn Activity.slot_at(self, now: Moment) -> Moment {
   claim 0s <= now - result < 1s * @slot_seconds
 
+  // Nothing finer than 5 seconds is kept.
+  claim (result - Moment.epoch()).micros() % 5_000_000 == 0
+
   // So a note is in the minute in which it was made.
   claim result.seconds().floor_div(60) == now.seconds().floor_div(60)
 

@@ -61,6 +61,14 @@ fn stretches(verdicts: [Verdict]) -> List<Stretch> {
 
 // Time away gets no row.
 fn describe(verdict: Verdict) -> Text? {
+  // Billed time shows its client's name, and all other time is marked.
+  claim match verdict {
+    :billed(client, _) => result == client
+    :doubtful(_) => result is some(text) and text.starts_with("? ")
+    :unattended(_) | :dismissed => result is some(text) and text.starts_with("(")
+    :away => result is none
+  }
+
   match verdict {
     :billed(client, _) => client
     :doubtful(doubt) => "? {describe_doubt(doubt)}"
