@@ -6,6 +6,9 @@
   acceptable?
 - "Project folder" is taken to be the foreground job's working folder, whole, even outside any
   project. That lets her name a client after the work is done, but folder names are stored.
+- Escape P and some letters may be vim's commands, or the first piece of an answer of a kind that no
+  known terminal sends. They're taken as typing, so such an answer would count if it came in pieces.
+  Is that the right side of rule 2 to err on?
 - Stet can't pass on a window's size in pixels, so the relay has `perl` do it. The alternative is a
   C library inside the process that sees her keys. Is Perl acceptable?
 
@@ -22,15 +25,17 @@
 - Typing is noted to 5 seconds and output to the minute, with the folder at the first key or output
   in that time.
 - Any keystroke makes its whole minute hands-on. A paste counts. The mouse, focus changes, a lone
-  Escape, Ctrl-S and Ctrl-Q don't. Nor does a key that's sent just as an answer begins, such as Alt-/.
+  Escape, Ctrl-S and Ctrl-Q don't. Nor does a key that looks like the start of an answer, such as
+  Alt-/.
 - Plain text that something else sends as input, such as `tmux send-keys` or a terminal's answerback
   string, can't be told from typing. Nor can the rest of an answer that stalls for over 2 seconds.
 - Escape and then P, X, ^, _ or ] may be vim's commands or the start of an answer. If what follows
   begins as a known answer does, as in Escape P $, keys are missed until Enter, Escape or a 2-second
-  pause. So are those after an answer that's framed by 8-bit controls. Anything else is typing unless
-  it arrives together with an answer's ending.
+  pause. So are those after an answer that's framed by 8-bit controls. Anything else is typing
+  unless it arrives together with an answer's ending.
 - Minutes with typing in several places are dealt out whole, in proportion to the 5-second slots
   typed in each. Folders in no project take their share, as doubtful time.
+- A note with no folder is ignored if another window noted a folder for the same activity and time.
 - A pause is counted in whole minutes with no typing. A short one is reading if she typed in the
   same place just before and after, even if a build ran meanwhile. Otherwise it's doubtful.
 - A longer pause is unattended where a job printed, with short silences bridged. The rest of it is
