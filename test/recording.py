@@ -5,6 +5,7 @@ import os
 import re
 import resource
 import shutil
+import sys
 from pathlib import Path
 from unittest import mock
 
@@ -65,6 +66,22 @@ def work_in_a_tmux_pane_isnt_noted_where_tmux_was_started():
     new = ["-f", "/dev/null", "new", "-c", BIRCH, f"timeout --foreground 60 {ASK}"]
     answer(Window("tmux", "-S", "direct", *new, folder=ACME))
     answer(Window("sh", "-c", 'tmux -S scripted "$@"; true', "script", *new, folder=ACME))
+    assert folders("typing") == {None}
+
+
+def work_in_a_jobs_own_terminal_isnt_noted_where_the_job_was_started():
+    # This is what `script`, `poetry shell` and vim's :terminal do.
+    spawn = "import pty, sys; pty.spawn(sys.argv[1:])"
+    answer(Window(sys.executable, "-c", spawn, "sh", "-c", f"cd ../birch; {ASK}", folder=ACME))
+    assert folders("typing") == {None}
+
+
+def a_multiplexer_is_found_in_a_pipeline_or_under_a_thread():
+    os.symlink(shutil.which("sh"), "screen")
+    screen = ASK.replace("sh", "../screen", 1)
+    in_thread = "import os, sys, threading; threading.Thread(target=os.system, args=sys.argv[1:]).start()"
+    answer(shell_in_acme(f"yes | {screen}"))
+    answer(Window(sys.executable, "-c", in_thread, screen, folder=ACME))
     assert folders("typing") == {None}
 
 
@@ -130,6 +147,8 @@ for test in [
     a_pipeline_is_found_after_its_first_process_ends,
     a_relay_around_another_doesnt_note_its_own_folder,
     work_in_a_tmux_pane_isnt_noted_where_tmux_was_started,
+    work_in_a_jobs_own_terminal_isnt_noted_where_the_job_was_started,
+    a_multiplexer_is_found_in_a_pipeline_or_under_a_thread,
     many_windows_write_at_once,
     output_and_the_terminals_answer_to_it_arent_typing,
     only_times_and_folders_are_stored_and_only_for_her,
