@@ -40,8 +40,10 @@
   same place just before and after, even if a build ran meanwhile. Otherwise it's doubtful.
 - A longer pause is unattended where a job printed, with short silences bridged. The rest of it is
   doubtful if the pause is at most 30 minutes, and otherwise she was away.
-- Work is doubtful if its folder can't be told, as under sudo, in a deleted folder or in a job that
-  has a multiplexer in it. Work over ssh goes to the folder that ssh was started in.
+- A job's folder is that of its first process, or else of the next whose folder can be told.
+- Work is doubtful if its folder can't be told, as under sudo or in a deleted folder. So is work in
+  a job that has a multiplexer in it, or a terminal of its own whose job is in any other folder, as
+  `script` and vim's :terminal may.
 - The nearest project above a folder decides its client. A draft uses today's projects, so a change
   to them changes past drafts too.
 - A day runs from midnight to midnight in her time zone. A time that the clock shows twice is

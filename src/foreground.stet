@@ -3,36 +3,54 @@ import io
 import unix
 
 // Keys typed into these go on to other terminals, so their own folder says nothing of the work.
-const multiplexers: List<Text> = ["tmux", "tmux: client", "screen", "zellij"]
+const multiplexers: List<Text> = ["tmux", "tmux: client", "screen", "zellij", "abduco", "dtach"]
 
-type ProcessEntry { pid: Int, name: Text, group: Int }
+// `terminal` is a device's number, or 0 if it has none. `foreground` is the job that has that
+// terminal's keys.
+type ProcessEntry { pid: Int, name: Text, parent: Int, group: Int, terminal: Int, foreground: Int }
 
-// Returns none if it can't be told, as for another user's job or a multiplexer.
-pub fn folder_of_job(group: Int) -> Text? {
-  if read_process(group) is some(leader) {
-    if runs_multiplexer(leader) { return none }
-    if working_folder(leader.pid) is some(folder) { return folder }
-  }
+// Returns none if it can't be told, as for another user's job, or one that may pass her keys on to
+// work in another folder.
+pub fn folder_of_job(group: Int) -> Text? { folder_behind(group, []) }
 
-  // A pipeline's first process often ends before the rest, as in `cat notes | less`.
-  names = io.list_names("/proc") catch _ { return none }
-  members = names
-    .filter_map(name => read_process(try name.to_int()))
-    .filter(process => process.group == group)
-  if members.any(process => is_multiplexer(process)) { return none }
-  for process in members {
-    if working_folder(process.pid) is some(folder) { return folder }
-  }
-
-  none
+// `outer` has the jobs whose terminals led to this one's, so that the search can't go in a circle.
+fn folder_behind(group: Int, outer: [Int]) -> Text? {
+  members = members_of(group)
+  folder = try members.filter_map(process => working_folder(process.pid)).first()
+  var seen = copy outer
+  seen.push(group)
+  if members.any(process => may_lead_elsewhere(process, folder, seen)) { none } else { folder }
 }
 
-// A script may have started it, as in `sh -c 'tmux attach || tmux new'`. A keystroke waits for
-// this, so it follows the job's own children and doesn't list all of /proc.
-fn runs_multiplexer(process: ProcessEntry) -> Bool {
-  is_multiplexer(process)
-    or children_of(process.pid)
-      .any(child => child.group == process.group and runs_multiplexer(child))
+// Returns a job's processes, with its leader first. A keystroke waits for this, so it only lists
+// all of /proc if the leader has gone, as it soon has in `cat notes | less`.
+fn members_of(group: Int) -> List<ProcessEntry> {
+  if read_process(group) is some(leader) {
+    later_stages = children_of(leader.parent)
+      .filter(process => process.group == group and process.pid != leader.pid)
+    return ([leader] + later_stages).flat_map(stage => family_in_job(stage))
+  }
+
+  names = io.list_names("/proc") catch _ { return [] }
+  names
+    .filter_map(name => read_process(try name.to_int()))
+    .filter(process => process.group == group)
+}
+
+fn family_in_job(process: ProcessEntry) -> List<ProcessEntry> {
+  children = children_of(process.pid).filter(child => child.group == process.group)
+  [process] + children.flat_map(child => family_in_job(child))
+}
+
+// Some programs give a child a terminal of its own, as `script` and vim do. There's no telling
+// whether her keys are for the program or for the job in that terminal.
+fn may_lead_elsewhere(process: ProcessEntry, folder: Str, seen: [Int]) -> Bool {
+  is_multiplexer(process) or children_of(process.pid).any(child => {
+    has_own_terminal = child.terminal != 0 and child.terminal != process.terminal
+    has_own_terminal
+      and not seen.has(child.foreground)
+      and folder_behind(child.foreground, seen) != folder
+  })
 }
 
 // Another relay counts too, since it makes its own notes.
@@ -40,9 +58,16 @@ fn is_multiplexer(process: ProcessEntry) -> Bool {
   multiplexers.has(process.name) or process.name == read_process(Process.pid())?.name
 }
 
+// Linux lists a child under the thread that started it.
 fn children_of(pid: Int) -> List<ProcessEntry> {
-  listed = io.read("/proc/{pid}/task/{pid}/children") catch _ { return [] }
-  listed.words().filter_map(child => read_process(try child.to_int()))
+  threads = io.list_names("/proc/{pid}/task") catch _ { return [] }
+  var children = List<ProcessEntry>()
+  for thread in threads {
+    listed = io.read("/proc/{pid}/task/{thread}/children") catch _ { continue }
+    children += listed.words().filter_map(child => read_process(try child.to_int()))
+  }
+
+  children
 }
 
 // The link may lead anywhere, which is why the limits say `may read anything`.
@@ -56,15 +81,29 @@ fn read_process(pid: Int) -> ProcessEntry? {
   parse_stat(stat.utf8_lossy())
 }
 
-// Reads "PID (NAME) STATE PARENT GROUP …". The name may have spaces and parentheses in it.
+// Reads "PID (NAME) STATE PARENT …". The name may have spaces and parentheses in it.
 fn parse_stat(stat: Str) -> ProcessEntry? {
   (pid, some(rest)) = stat.cut('(') else return none
   (name, some(fields)) = rest.cut_last(')') else return none
-  group = try fields.words().get(2)
-  ProcessEntry { pid: try pid.trim().to_int(), name, group: try group.to_int() }
+  [_state, parent, group, _session, terminal, foreground, ..] =
+    fields.words().list() else return none
+  ProcessEntry {
+    pid: try pid.trim().to_int(),
+    name,
+    parent: try parent.to_int(),
+    group: try group.to_int(),
+    terminal: try terminal.to_int(),
+    foreground: try foreground.to_int(),
+  }
 }
 
-expect parse_stat("71 (a) (b c) S 1 70 69 0")
-  == ProcessEntry { pid: 71, name: "a) (b c", group: 70 }
+expect parse_stat("71 (a) (b c) S 1 70 69 34816 72 0") == ProcessEntry {
+  pid: 71,
+  name: "a) (b c",
+  parent: 1,
+  group: 70,
+  terminal: 34816,
+  foreground: 72,
+}
 
 expect parse_stat("") is none

@@ -70,6 +70,13 @@ test "a multiplexer in the background doesn't hide the shell's folder" {
   expect folder_of_job(job) == "/w/acme"
 }
 
+test "a terminal that leads back to hers doesn't send the search in a circle" {
+  add_process(job, "sh")
+  add_process(71, "wrapper", group: 71, parent: job, foreground: 71)
+  add_process(72, "wrapper", parent: 71)
+  expect folder_of_job(job) == "/w/acme"
+}
+
 // What a job may start, and whether her keys could then be for work in another folder.
 table Part           | may_lead_elsewhere: Bool {
   helper             | false
