@@ -1,15 +1,19 @@
 #!/usr/bin/env python3
 """What the relay notes about real jobs, and what it doesn't."""
+import fcntl
 import json
 import os
 import re
 import resource
 import shutil
+import signal
 import sys
+from contextlib import contextmanager
+from datetime import datetime, timedelta, timezone
 from pathlib import Path
 from unittest import mock
 
-from window import PROGRAM, SHELL, Window
+from window import PROGRAM, SHELL, Window, wait_until
 
 ACME, BIRCH = Path("acme").resolve(), Path("birch").resolve()
 ACME.mkdir()
@@ -132,6 +136,42 @@ def the_terminal_works_when_nothing_can_be_noted():
     assert window.exit_code() == 0
 
 
+@contextmanager
+def hung_disk():
+    """Holds leases on the journal, so that opening it to write waits as on a dead network drive."""
+    signal.signal(signal.SIGIO, lambda *_: None)
+    journal = data() / "hours/journal"
+    journal.mkdir(0o700, parents=True)
+    today = datetime.now(timezone.utc).date()
+    files = [
+        os.open(journal / f"{date}.jsonl", os.O_RDONLY | os.O_CREAT, 0o600)
+        for date in (today, today + timedelta(days=1))
+    ]
+    for file in files:
+        fcntl.fcntl(file, fcntl.F_SETLEASE, fcntl.F_RDLCK)
+    yield
+    for file in files:
+        os.close(file)
+
+
+def the_terminal_works_while_the_disk_hangs_and_its_notes_are_saved_later():
+    with hung_disk():
+        window = Window(*SHELL, folder=ACME)
+        window.enter(b"echo sum$((1+1))")
+        window.expect(b"sum2")
+    wait_until(lambda: folders("typing") == {str(ACME)})
+    window.enter(b"exit")
+    assert window.exit_code() == 0
+
+
+def a_hung_disk_doesnt_keep_the_window_open():
+    with hung_disk():
+        window = Window("sh", "-c", "echo done; exit 7")
+        window.expect(b"done")
+        window.expect(b"the latest notes may not be saved")
+        assert window.exit_code() == 7
+
+
 def the_terminal_works_when_she_has_no_home():
     with mock.patch.dict(os.environ, {"PATH": os.environ["PATH"]}, clear=True):
         window = Window("sh", "-c", f"{ASK}; exit 7")
@@ -154,6 +194,8 @@ for test in [
     only_times_and_folders_are_stored_and_only_for_her,
     a_crash_cant_dump_the_relays_memory,
     the_terminal_works_when_nothing_can_be_noted,
+    the_terminal_works_while_the_disk_hangs_and_its_notes_are_saved_later,
+    a_hung_disk_doesnt_keep_the_window_open,
     the_terminal_works_when_she_has_no_home,
 ]:
     os.environ["XDG_DATA_HOME"] = os.path.abspath(test.__name__)
