@@ -1,4 +1,5 @@
 // Finds which folder a job is working in, from /proc.
+import file_details
 import io
 import unix
 
@@ -11,7 +12,12 @@ type ProcessEntry { pid: Int, name: Text, parent: Int, group: Int, terminal: Int
 
 // Returns none if it can't be told, as for another user's job, or one that may pass her keys on to
 // work in another folder.
-pub fn folder_of_job(group: Int) -> Text? { folder_behind(group, []) }
+pub fn folder_of_job(group: Int) -> Text? {
+  // It only reads /proc. A key waits for this, and the folder itself may be on a mount that hangs.
+  claim never uses files except [io.read, io.list_names, file_details.link_target]
+
+  folder_behind(group, [])
+}
 
 // `outer` has the jobs whose terminals led to this one's, so that the search can't go in a circle.
 fn folder_behind(group: Int, outer: [Int]) -> Text? {

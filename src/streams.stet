@@ -8,6 +8,7 @@ import net
 import tasks
 import ./keys
 import ./recorder { Recorder }
+import ./foreground
 
 // More than a pseudo-terminal can hold.
 const buffer_bytes = 128 << 10
@@ -15,6 +16,9 @@ const buffer_bytes = 128 << 10
 // Returns when the window closes.
 pub fn pass_input(take typing: Recorder, pty: net.ConnId) {
   proved require typing.activity == :typing
+
+  // No key waits for a disk, which may hang.
+  claim never uses files except [foreground.folder_of_job]
 
   // Typing is noted when the scanner finds a key in what was just read, and only then.
   claim before keys.Scanner.finds_key(_, input, _) {
@@ -49,6 +53,9 @@ pub fn pass_input(take typing: Recorder, pty: net.ConnId) {
 pub fn pass_output(take printing: Recorder, child: exec.ChildId, pty: net.ConnId) -> u8? {
   proved require printing.activity == :output
   claim before Recorder.note(noting, terminal) { noting.activity == :output and terminal == pty }
+
+  // No output waits for a disk.
+  claim never uses files except [foreground.folder_of_job]
 
   loop {
     var output = List<u8>()
