@@ -53,8 +53,9 @@
 - She can assign any past stretch of one day to any name, even a client with no project. Where her
   decisions overlap, the latest stands.
 - If a note can't be saved, the terminal gets a warning and carries on. With neither HOME nor
-  XDG_DATA_HOME, `run` warns and starts the program with no relay. A key waits while its note is
-  written, so a disk that hangs holds the terminal up.
+  XDG_DATA_HOME, `run` warns and starts the program with no relay.
+- While the disk hangs, notes wait in memory. A window that closes gives them 2 seconds, and then
+  warns. A key waits up to half a second for its job's folder to be found, and is otherwise doubtful.
 - Notes aren't synced, so a power cut may lose the latest. A draft skips damaged lines, and says how
   many.
 - A program learns the window's size in pixels a few milliseconds after it starts, by a SIGWINCH.

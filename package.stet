@@ -12,9 +12,10 @@ limits src/main.stet
   only src/streams may use src/keys.stet
   only src/main, src/store, src/journal, src/foreground may use files
   only src/main may use src/store.stet, src/relay.stet
-  only src/relay may use src/streams.stet, src/recorder.Recorder.new
+  only src/relay may use src/streams.stet, src/recorder.Recorder.new, src/backlog.saving_to
   only src/relay may use exec.any_program, Exec.spawn
   only src/streams may use src/recorder.Recorder.note
-  only src/recorder may use src/journal.append, src/foreground.stet
+  only src/recorder may use src/backlog.add, src/foreground.stet
+  only src/backlog may use src/journal.append
   only src/main may use src/journal.read_between
-  only src/main, src/store, src/relay, src/recorder may use Log
+  only src/main, src/store, src/relay, src/backlog may use Log

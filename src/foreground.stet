@@ -1,10 +1,14 @@
 // Finds which folder a job is working in, from /proc.
-import file_details
+import cores
 import io
+import tasks
 import unix
 
 // Keys typed into these go on to other terminals, so their own folder says nothing of the work.
 const multiplexers: List<Text> = ["tmux", "tmux: client", "screen", "zellij", "abduco", "dtach"]
+
+// A key waits for the search, and the job's folder may be on a mount that hangs.
+const longest_search = 500ms
 
 // `terminal` is a device's number, or 0 if it has none. `foreground` is the job that has that
 // terminal's keys.
@@ -13,10 +17,11 @@ type ProcessEntry { pid: Int, name: Text, parent: Int, group: Int, terminal: Int
 // Returns none if it can't be told, as for another user's job, or one that may pass her keys on to
 // work in another folder.
 pub fn folder_of_job(group: Int) -> Text? {
-  // It only reads /proc. A key waits for this, and the folder itself may be on a mount that hangs.
-  claim never uses files except [io.read, io.list_names, file_details.link_target]
+  // Apart from reading /proc, it only reaches a disk by a call that it can give up on.
+  claim never uses files except [io.read, io.list_names, working_folder]
 
-  folder_behind(group, [])
+  :whole(folder) = tasks.within(longest_search, () => folder_behind(group, [])) else return none
+  folder
 }
 
 // `outer` has the jobs whose terminals led to this one's, so that the search can't go in a circle.
@@ -79,7 +84,7 @@ fn children_of(pid: Int) -> List<ProcessEntry> {
 // The link may lead anywhere, which is why the limits say `may read anything`.
 fn working_folder(pid: Int) -> Text? {
   link: Path = "/proc/{pid}/cwd"
-  io.real_path(link.any_links()) catch _ { none }
+  cores.without_blocking(() => io.real_path(link.any_links())) catch _ { none }
 }
 
 fn read_process(pid: Int) -> ProcessEntry? {

@@ -77,6 +77,15 @@ test "a terminal that leads back to hers doesn't send the search in a circle" {
   expect folder_of_job(job) == "/w/acme"
 }
 
+// Each call on the fake disk takes a little time.
+test "a slow search is soon given up, and what it had found isn't trusted" {
+  add_process(job, "make")
+  for pid in 100..400 { add_process(pid, "cc", parent: job) }
+  started = Clock.monotonic()
+  expect folder_of_job(job) is none
+  expect Clock.monotonic() - started < 600ms
+}
+
 // What a job may start, and whether her keys could then be for work in another folder.
 table Part           | may_lead_elsewhere: Bool {
   helper             | false

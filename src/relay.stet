@@ -6,6 +6,8 @@ import sockets
 import system
 import tasks
 import unix
+import ./backlog
+import ./journal
 import ./recorder { Recorder }
 import ./streams
 
@@ -23,7 +25,7 @@ pub RelayError is Shown {
 
 // Returns the program's exit code, as a shell would report it.
 pub fn run(home: Path, program: Str, arguments: [Text]) -> u8 {
-  claim before Recorder.new(folder, _) { folder == home }
+  claim before journal.append(folder, _) { folder == home }
 
   :ok(keyboard) = Exec.standard_stream(:input) else fail RelayError.no_terminal
   child = start(keyboard, program, arguments)
@@ -31,10 +33,13 @@ pub fn run(home: Path, program: Str, arguments: [Text]) -> u8 {
   forbid_core_dumps()
   :done(old_mode) = Terminal.set_input_mode(:raw) else fail RelayError.no_terminal
   (exit_code, _, signal) = sockets.receive_signals([:winch, :hup, :term, :int, :quit], signals => {
-    tasks.race(
-      () => streams.pass_output(Recorder.new(home, :output), child, pty),
-      () => streams.pass_input(Recorder.new(home, :typing), pty),
-      () => follow_signals(signals, keyboard, pty),
+    backlog.saving_to(
+      home,
+      () => tasks.race(
+        () => streams.pass_output(Recorder.new(:output), child, pty),
+        () => streams.pass_input(Recorder.new(:typing), pty),
+        () => follow_signals(signals, keyboard, pty),
+      ),
     )
   })
 

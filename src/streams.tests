@@ -1,6 +1,7 @@
 // These tests run the relay's two loops on a simulated clock. test/ tries it on real terminals.
 import exec { FakeExec, FakeStreams, Script, ScriptStep, Scripts }
 import system { FakeDisk, FakeStdin, FakeStdout }
+import ./backlog
 import ./journal
 import ./notes { Activity }
 
@@ -27,7 +28,7 @@ fn noted_since(start: Moment) -> List<(Duration, Activity)> {
 fn notes_of_input(pieces: [(Duration, Str)]) -> List<(Duration, Activity)> {
   (_, pty, start) = start_job([:read_to_end])
   for (time, piece) in pieces { Stdin.after(time, piece) }
-  pass_input(Recorder.new("home", :typing), pty)
+  backlog.saving_to("home", () => pass_input(Recorder.new(:typing), pty))
   noted_since(start)
 }
 
@@ -47,7 +48,7 @@ test "output is noted once in every minute that has any" {
     :stdout("d"),
     :sleep(1h),
   ])
-  expect pass_output(Recorder.new("home", :output), child, pty) == 0
+  expect backlog.saving_to("home", () => pass_output(Recorder.new(:output), child, pty)) == 0
   expect noted_since(start) == [(0m, :output), (1m, :output), (8h + 1m, :output)]
 }
 
@@ -62,12 +63,15 @@ test "a key that follows a pause is typing, though it could end an answer" {
 
 test "a full disk gets one warning each time, and noting goes on once there's room" {
   (_, pty, start) = start_job([:read_to_end])
-  var recorder = Recorder.new("home", :typing)
-  for free_bytes in [0, 0, 1 << 20, 1 << 20, 0, 0] {
-    Fs.free_bytes = free_bytes
-    recorder.note(pty)
-    _ = tasks.sleep(5s)
-  }
+  var recorder = Recorder.new(:typing)
+  backlog.saving_to(
+    "home",
+    () => for free_bytes in [0, 0, 1 << 20, 1 << 20, 0, 0] {
+      Fs.free_bytes = free_bytes
+      recorder.note(pty)
+      _ = tasks.sleep(5s)
+    },
+  )
 
   expect Stderr.write.calls.size == 2
   expect noted_since(start) == [(10s, :typing), (15s, :typing)]

@@ -59,6 +59,11 @@ def a_pipeline_is_found_after_its_first_process_ends():
     assert folders("typing") == {str(BIRCH)}
 
 
+def a_deleted_folder_isnt_noted():
+    answer(shell_in_acme(f"mkdir gone; cd gone; rmdir ../gone; {ASK}"))
+    assert folders("typing") == {None}
+
+
 def a_relay_around_another_doesnt_note_its_own_folder():
     answer(Window(PROGRAM, "run", "--", "sh", "-c", f"cd ../birch; {ASK}", folder=ACME))
     assert folders("typing") == {None, str(BIRCH)}
@@ -129,8 +134,10 @@ def a_crash_cant_dump_the_relays_memory():
 def the_terminal_works_when_nothing_can_be_noted():
     data().write_text("a file where the folder should be")
     window = Window(*SHELL)
-    window.enter(b"echo sum$((1+1))")
+    window.expect(b"ready> ")
+    window.type(b"echo sum$((1+1))")
     window.expect(b"typing isn't being noted")
+    window.type(b"\r")
     window.expect(b"sum2")
     window.enter(b"exit")
     assert window.exit_code() == 0
@@ -185,6 +192,7 @@ os.umask(0)
 for test in [
     the_foreground_jobs_folder_is_noted_and_not_the_shells,
     a_pipeline_is_found_after_its_first_process_ends,
+    a_deleted_folder_isnt_noted,
     a_relay_around_another_doesnt_note_its_own_folder,
     work_in_a_tmux_pane_isnt_noted_where_tmux_was_started,
     work_in_a_jobs_own_terminal_isnt_noted_where_the_job_was_started,
