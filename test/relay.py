@@ -95,6 +95,29 @@ def job_control_works():
     assert window.exit_code() == 129
 
 
+# This is how nano suspends itself at Ctrl-Z.
+SUSPENDS = "echo leaving$((1+1)); kill -STOP 0; echo back$((1+1)); read line; exit 7"
+
+
+def a_program_that_stops_itself_gives_her_the_shell_until_fg():
+    window = Window(*SHELL)
+    window.enter(f"{PROGRAM} run -- sh -c '{SUSPENDS}'".encode())
+    window.expect(b"leaving2")
+    window.expect(b"Stopped")
+    window.enter(b"fg; exit")
+    window.expect(b"back2\r\n")
+    window.type(b"\r")
+    assert window.exit_code() == 7
+
+
+def with_no_shell_to_go_back_to_it_carries_on():
+    window = Window("sh", "-c", SUSPENDS)
+    window.expect(b"back2\r\n")
+    window.type(b"\r")
+    assert window.exit_code() == 7
+    assert window.modes() == window.first_modes
+
+
 def a_background_job_neither_holds_the_window_nor_dies_with_it():
     job = "for _ in $(seq 600); do [ -e closed ] && exec touch survived; sleep 0.1; done"
     assert Window("sh", "-c", f"trap '' HUP; ({job}) &").exit_code() == 0
@@ -143,6 +166,8 @@ so_does_the_size_in_pixels()
 rows_and_columns_follow_if_perl_is_missing_fails_or_hangs()
 the_program_gets_the_terminals_own_modes()
 job_control_works()
+a_program_that_stops_itself_gives_her_the_shell_until_fg()
+with_no_shell_to_go_back_to_it_carries_on()
 a_background_job_neither_holds_the_window_nor_dies_with_it()
 a_stopped_relay_restores_the_terminal_and_lets_the_program_save()
 any_signal_that_stops_it_restores_the_terminal()
