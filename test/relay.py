@@ -118,6 +118,18 @@ def with_no_shell_to_go_back_to_it_carries_on():
     assert window.modes() == window.first_modes
 
 
+def a_program_can_open_its_terminal_again():
+    # A script that logs to a file does this when it runs sudo or ssh.
+    window = Window("sh", "-c", """
+        exec < /dev/null > /dev/null 2>&1
+        sleep 0.5; echo password: > /dev/tty
+        sleep 0.5; read code < /dev/tty; exit $code
+    """)
+    window.expect(b"password:")
+    window.type(b"7\r")
+    assert window.exit_code() == 7
+
+
 def a_background_job_neither_holds_the_window_nor_dies_with_it():
     job = "for _ in $(seq 600); do [ -e closed ] && exec touch survived; sleep 0.1; done"
     assert Window("sh", "-c", f"trap '' HUP; ({job}) &").exit_code() == 0
@@ -168,6 +180,7 @@ the_program_gets_the_terminals_own_modes()
 job_control_works()
 a_program_that_stops_itself_gives_her_the_shell_until_fg()
 with_no_shell_to_go_back_to_it_carries_on()
+a_program_can_open_its_terminal_again()
 a_background_job_neither_holds_the_window_nor_dies_with_it()
 a_stopped_relay_restores_the_terminal_and_lets_the_program_save()
 any_signal_that_stops_it_restores_the_terminal()
