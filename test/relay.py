@@ -1,5 +1,6 @@
 #!/usr/bin/env python3
 """A terminal works through the relay as it does without it."""
+import itertools
 import os
 import shutil
 import signal
@@ -130,6 +131,24 @@ def a_program_can_open_its_terminal_again():
     assert window.exit_code() == 7
 
 
+def whatever_a_program_has_done_she_can_talk_to_it_until_it_ends():
+    deeds = [
+        "kill -STOP $$",
+        "kill -STOP 0 | cat",
+        "kill -TSTP 0",
+        "exec < /dev/null > /dev/null 2>&1; sleep 0.2",
+        "head -c 200000 /dev/zero > /dev/tty",
+    ]
+    ask = "echo asking > /dev/tty; read code < /dev/tty; echo bye > /dev/tty; exit $code"
+    for first, second in itertools.product(deeds, repeat=2):
+        window = Window("sh", "-c", f"{first}; {second}; {ask}")
+        window.expect(b"asking")
+        window.type(b"7\r")
+        window.expect(b"bye")
+        assert window.exit_code() == 7, (first, second)
+        assert window.modes() == window.first_modes, (first, second)
+
+
 def a_background_job_neither_holds_the_window_nor_dies_with_it():
     job = "for _ in $(seq 600); do [ -e closed ] && exec touch survived; sleep 0.1; done"
     assert Window("sh", "-c", f"trap '' HUP; ({job}) &").exit_code() == 0
@@ -181,6 +200,7 @@ job_control_works()
 a_program_that_stops_itself_gives_her_the_shell_until_fg()
 with_no_shell_to_go_back_to_it_carries_on()
 a_program_can_open_its_terminal_again()
+whatever_a_program_has_done_she_can_talk_to_it_until_it_ends()
 a_background_job_neither_holds_the_window_nor_dies_with_it()
 a_stopped_relay_restores_the_terminal_and_lets_the_program_save()
 any_signal_that_stops_it_restores_the_terminal()
