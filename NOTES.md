@@ -60,5 +60,7 @@
   many.
 - A program learns the window's size in pixels a few milliseconds after it starts, by a SIGWINCH.
   Without `perl` on the PATH, that size is 0 by 0, and only rows and columns are passed on.
+- If the program that `run` started is stopped by SIGSTOP, as nano is at Ctrl-Z, the relay is
+  suspended with it until `fg`. With no shell to go back to, the program is continued at once.
 - `run` needs a terminal, and exits with its program's code. Otherwise a wrong command line exits
   with 2, and a refusal or a failed file with 1.

@@ -32,16 +32,24 @@ pub fn run(home: Path, program: Str, arguments: [Text]) -> u8 {
   pty = Exec.stream(child, :input) else panic("the child has a terminal")
   forbid_core_dumps()
   :done(old_mode) = Terminal.set_input_mode(:raw) else fail RelayError.no_terminal
-  (exit_code, _, signal) = sockets.receive_signals([:winch, :hup, :term, :int, :quit], signals => {
-    backlog.saving_to(
-      home,
-      () => tasks.race(
-        () => streams.pass_output(Recorder.new(:output), child, pty),
-        () => streams.pass_input(Recorder.new(:typing), pty),
-        () => follow_signals(signals, keyboard, pty),
-      ),
-    )
-  })
+  (exit_code, _, signal) = sockets.receive_signals(
+    [:winch, :cont, :hup, :term, :int, :quit],
+    signals => {
+      backlog.saving_to(
+        home,
+        () => tasks.race(
+          () => streams.pass_output(
+            Recorder.new(:output),
+            child,
+            pty,
+            () => suspend_with(child, old_mode),
+          ),
+          () => streams.pass_input(Recorder.new(:typing), pty),
+          () => follow_signals(signals, keyboard, pty),
+        ),
+      )
+    },
+  )
 
   Net.close(pty)
   _ = Terminal.set_input_mode(old_mode)  // This fails if the window has closed.
@@ -80,7 +88,21 @@ fn forbid_core_dumps() {
   :done = ProcessControl.set_resource_limit(:core, 0, 0) else panic("a limit can always be lowered")
 }
 
-// Keeps the pseudo-terminal the size of the window, until a signal asks the relay to stop.
+// The child has stopped, as nano does at Ctrl-Z, so the relay stops too until her shell's `fg`. If
+// there's no such shell, Linux drops the signal, and the child goes on at once.
+fn suspend_with(child: exec.ChildId, shells_mode: unix.InputMode) {
+  _ = Terminal.set_input_mode(shells_mode)
+  own_job = Process.identity().process_group
+  if own_job > 1 { _ = ProcessControl.signal_group(own_job, :tstp) }
+
+  // Another thread takes the signal, so the stop comes during this sleep.
+  if tasks.sleep(100ms) is not :woke { return }
+  _ = Terminal.set_input_mode(:raw)
+  _ = Exec.signal(child, :cont, group: true)
+}
+
+// Keeps the pseudo-terminal the size of the window, until a signal asks the relay to end. A relay
+// that's suspended isn't told of a resize, so it also looks when it's continued.
 fn follow_signals(
   signals: sockets.SignalQueue,
   keyboard: net.ConnId,
@@ -92,7 +114,8 @@ fn follow_signals(
     }
 
     signal = try signals.next()
-    if signal is not :winch { return signal }
+    if signal is not :winch | :cont { return signal }
+    if signal is :cont { _ = Terminal.set_input_mode(:raw) }  // Her shell reset it.
   }
 }
 

@@ -49,8 +49,14 @@ pub fn pass_input(take typing: Recorder, pty: net.ConnId) {
 }
 
 // Returns the child's exit code once all its output is shown, or none if the relay ends first. It
-// doesn't wait for background jobs, which may keep the pseudo-terminal open.
-pub fn pass_output(take printing: Recorder, child: exec.ChildId, pty: net.ConnId) -> u8? {
+// doesn't wait for background jobs, which may keep the pseudo-terminal open. If the child stops,
+// this calls `on_stop` once its output is shown.
+pub fn pass_output(
+  take printing: Recorder,
+  child: exec.ChildId,
+  pty: net.ConnId,
+  on_stop: fn(),
+) -> u8? {
   proved require printing.activity == :output
   claim before Recorder.note(noting, terminal) { noting.activity == :output and terminal == pty }
 
@@ -59,14 +65,25 @@ pub fn pass_output(take printing: Recorder, child: exec.ChildId, pty: net.ConnId
 
   loop {
     var output = List<u8>()
-    (reading, ending) = tasks.race(
-      () => Net.read(pty, edit output, buffer_bytes),
-      () => Exec.wait_without_reaping(child),
-    )
-    if ending is :exited { read_rest(pty, edit output) }
+    (_, change) = tasks.race(() => wait_for_output(pty, edit output), () => Exec.wait(child))
+    if change is :exited(_) | :killed(_) | :stopped(_) { read_rest(pty, edit output) }
     if not output.is_empty() { printing.note(pty) }
     io.write_stdout(output) catch _ { return none }
-    if ending is :exited or reading is not :ok(_) { return wait_for_exit_code(child) }
+    match change {
+      :exited(code) => return u8(code)
+      :killed(signal) => return u8(128 + signal)
+      :stopped(_) => on_stop()
+      :closed | :malformed => return none
+      :canceled | :timed_out => if tasks.is_canceled() { return none }
+    }
+  }
+}
+
+// A pseudo-terminal reads as closed while no process has it open. But one may open /dev/tty later,
+// and there's no way to wait for that.
+fn wait_for_output(pty: net.ConnId, edit output: List<u8>) {
+  while Net.read(pty, edit output, buffer_bytes) is not :ok(_) {
+    if tasks.sleep(100ms) is not :woke { return }
   }
 }
 
@@ -74,13 +91,5 @@ fn read_rest(pty: net.ConnId, edit output: List<u8>) {
   while output.size < buffer_bytes {
     :ok(count) = Net.read_some(pty, edit output, buffer_bytes) else return
     if count == 0 { return }
-  }
-}
-
-fn wait_for_exit_code(child: exec.ChildId) -> u8? {
-  match exec.wait_for_end(child) {
-    :exited(code) => u8(code)
-    :killed(signal) => u8(128 + signal)
-    :gone | :timed_out => none
   }
 }

@@ -48,7 +48,8 @@ test "output is noted once in every minute that has any" {
     :stdout("d"),
     :sleep(1h),
   ])
-  expect backlog.saving_to("home", () => pass_output(Recorder.new(:output), child, pty)) == 0
+  expect backlog.saving_to("home", () => pass_output(Recorder.new(:output), child, pty, () => {}))
+    == 0
   expect noted_since(start) == [(0m, :output), (1m, :output), (8h + 1m, :output)]
 }
 

@@ -6,6 +6,7 @@ import shutil
 import signal
 import subprocess
 import sys
+import termios
 import threading
 from unittest import mock
 
@@ -97,7 +98,7 @@ def job_control_works():
 
 
 # This is how nano suspends itself at Ctrl-Z.
-SUSPENDS = "echo leaving$((1+1)); kill -STOP 0; echo back$((1+1)); read line; exit 7"
+SUSPENDS = "echo leaving$((1+1)); kill -STOP 0; echo back$((1+1)); read line; eval $line; exit 7"
 
 
 def a_program_that_stops_itself_gives_her_the_shell_until_fg():
@@ -105,13 +106,28 @@ def a_program_that_stops_itself_gives_her_the_shell_until_fg():
     window.enter(f"{PROGRAM} run -- sh -c '{SUSPENDS}'".encode())
     window.expect(b"leaving2")
     window.expect(b"Stopped")
+    window.resize(50, 132)
     window.enter(b"fg; exit")
     window.expect(b"back2\r\n")
-    window.type(b"\r")
+    window.type(b"until stty size | grep 132; do sleep 0.1; done\r")
+    window.expect(b"50 132")
     assert window.exit_code() == 7
 
 
-def with_no_shell_to_go_back_to_it_carries_on():
+def a_relay_thats_stopped_and_continued_takes_the_terminal_back():
+    window = Window("sh", "-c", "echo start; read line")
+    window.expect(b"start")
+    raw = window.modes()
+    window.relay.send_signal(signal.SIGSTOP)
+    os.waitpid(window.relay.pid, os.WUNTRACED)
+    termios.tcsetattr(window.terminal, termios.TCSANOW, window.first_modes)  # as her shell would
+    window.relay.send_signal(signal.SIGCONT)
+    wait_until(lambda: window.modes() == raw)
+    window.type(b"\r")
+    assert window.exit_code() == 0
+
+
+def a_stopped_program_carries_on_if_theres_no_shell():
     window = Window("sh", "-c", SUSPENDS)
     window.expect(b"back2\r\n")
     window.type(b"\r")
@@ -198,7 +214,8 @@ rows_and_columns_follow_if_perl_is_missing_fails_or_hangs()
 the_program_gets_the_terminals_own_modes()
 job_control_works()
 a_program_that_stops_itself_gives_her_the_shell_until_fg()
-with_no_shell_to_go_back_to_it_carries_on()
+a_relay_thats_stopped_and_continued_takes_the_terminal_back()
+a_stopped_program_carries_on_if_theres_no_shell()
 a_program_can_open_its_terminal_again()
 whatever_a_program_has_done_she_can_talk_to_it_until_it_ends()
 a_background_job_neither_holds_the_window_nor_dies_with_it()
