@@ -8,6 +8,7 @@ import subprocess
 import sys
 import termios
 import threading
+from pathlib import Path
 from unittest import mock
 
 from window import PROGRAM, SHELL, Window, wait_until
@@ -80,6 +81,13 @@ def the_program_gets_the_terminals_own_modes():
     window = Window("stty", "-a", erase=b"\x08")
     window.expect(b" erase = ^H;")
     assert window.exit_code() == 0
+
+
+def her_redirections_reach_the_program():
+    window = Window(*SHELL, "-c", f"{PROGRAM} run -- cat <(echo piped) missing 2> errors")
+    window.expect(b"piped")
+    assert window.exit_code() == 1
+    assert "missing" in Path("errors").read_text()
 
 
 def job_control_works():
@@ -212,6 +220,7 @@ the_size_follows_the_window()
 so_does_the_size_in_pixels()
 rows_and_columns_follow_if_perl_is_missing_fails_or_hangs()
 the_program_gets_the_terminals_own_modes()
+her_redirections_reach_the_program()
 job_control_works()
 a_program_that_stops_itself_gives_her_the_shell_until_fg()
 a_relay_thats_stopped_and_continued_takes_the_terminal_back()
