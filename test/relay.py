@@ -90,6 +90,26 @@ def her_redirections_reach_the_program():
     assert "missing" in Path("errors").read_text()
 
 
+def a_program_inherits_what_it_would_with_no_relay():
+    Path("describe").write_text("""
+        env | grep -v ^_= | sort; pwd; umask; cat /proc/self/limits
+        grep -E '^(SigBlk|SigIgn|NoNewPrivs)' /proc/self/status
+        readlink /proc/self/fd/0 /proc/self/fd/2 | sed 's|^/dev/pts/.*|a terminal|'
+        ls /proc/self/fd
+    """)
+    settings = ["", "STET_ROOT=/her/own EMPTY= ODD=$'a=\\xff'", "env -u HOME -u XDG_DATA_HOME"]
+    redirections = ["", "2> errors", "3< describe 7> log"]
+    for setting, redirection in itertools.product(settings, redirections):
+        window = Window(*SHELL, "-c", f"""
+            {setting} sh -c 'sh describe > direct' {redirection}
+            {setting} {PROGRAM} run -- sh -c 'sh describe > relayed' {redirection}
+            true
+        """)
+        assert window.exit_code() == 0
+        direct, relayed = (Path(name).read_bytes().splitlines() for name in ["direct", "relayed"])
+        assert direct == relayed, (setting, redirection, set(direct) ^ set(relayed))
+
+
 def job_control_works():
     window = Window(*SHELL)
     window.enter(b"sh -c 'echo job$((1+1)); exec sleep 60'")
@@ -221,6 +241,7 @@ so_does_the_size_in_pixels()
 rows_and_columns_follow_if_perl_is_missing_fails_or_hangs()
 the_program_gets_the_terminals_own_modes()
 her_redirections_reach_the_program()
+a_program_inherits_what_it_would_with_no_relay()
 job_control_works()
 a_program_that_stops_itself_gives_her_the_shell_until_fg()
 a_relay_thats_stopped_and_continued_takes_the_terminal_back()
