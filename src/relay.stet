@@ -58,7 +58,17 @@ pub fn run(home: Path, program: Str, arguments: [Text]) -> u8 {
 
 // Runs the program in this one's place, with no relay. Returns only if it can't be started.
 pub fn step_aside(program: Str, arguments: [Text]) -> RelayError {
-  :not_started(exec.replace(exec.any_program(program, arguments)))
+  :not_started(exec.replace(exec.any_program(program, arguments), inheritance()))
+}
+
+// Gives the program what it would inherit with no relay, and Stet holds back unless it's asked.
+fn inheritance() -> exec.Start {
+  settings = Env.names().filter(name => name.starts_with("STET_")).filter_map(name => exec.EnvVar {
+    name: system.any_setting(name),
+    value: try Env.get_any(name),
+  })
+
+  exec.Start { passes_inherited_fds: true, settings }
 }
 
 // The child is detached, so that it's never killed. When the relay ends, its terminal hangs up, and
@@ -68,9 +78,10 @@ fn start(keyboard: net.ConnId, program: Str, arguments: [Text]) -> exec.ChildId 
   :ok(modes) = Exec.modes(keyboard) else fail RelayError.no_terminal
   :ok(rows, columns) = Exec.window_size(keyboard) else fail RelayError.no_terminal
   options = exec.Start {
+    ..inheritance(),
     input: :terminal,
     output: :terminal,
-    error: :terminal,
+    error: if Terminal.is_terminal(:error) { :terminal } else { :inherit },
     terminal_modes: modes,
     rows,
     columns,
