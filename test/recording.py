@@ -108,6 +108,15 @@ def output_and_the_terminals_answer_to_it_arent_typing():
     assert str(ACME) in folders("output") and not folders("typing")
 
 
+def nor_is_its_answerback():
+    window = Window("sh", "-c", r"stty raw -echo; printf 'binary\005log'; head -c 5", folder=ACME)
+    window.expect(b"\x05")
+    window.type(b"PuTTY")
+    window.expect(b"PuTTY")
+    assert window.exit_code() == 0
+    assert str(ACME) in folders("output") and not folders("typing")
+
+
 def only_times_and_folders_are_stored_and_only_for_her():
     window = Window(*SHELL, folder=ACME)
     window.enter(b"echo hunter$((1+1))")
@@ -199,6 +208,7 @@ for test in [
     a_multiplexer_is_found_in_a_pipeline_or_under_a_thread,
     many_windows_write_at_once,
     output_and_the_terminals_answer_to_it_arent_typing,
+    nor_is_its_answerback,
     only_times_and_folders_are_stored_and_only_for_her,
     a_crash_cant_dump_the_relays_memory,
     the_terminal_works_when_nothing_can_be_noted,
