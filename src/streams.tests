@@ -62,6 +62,37 @@ test "a key that follows a pause is typing, though it could end an answer" {
   expect notes_of_input([(0s, "\u{1b}[24"), (2100ms, "R")]) == [(0s, :typing)]
 }
 
+// The job prints `output` after 10 seconds, and `input` comes `delay` later.
+fn counts_as_typing(output: Str, delay: Duration, input: Str) -> Bool {
+  (child, pty, start) = start_job([:sleep(10s), :stdout(output), :read_to_end])
+  Stdin.after(10s + delay, input)
+  backlog.saving_to("home", () => {
+    _ = tasks.race(
+      () => pass_output(Recorder.new(:output), child, pty, () => {}),
+      () => pass_input(Recorder.new(:typing), pty),
+    )
+  })
+
+  noted_since(start).any(note => note.1 is :typing)
+}
+
+type Lag = Int where 100 <= it <= 1900  // in milliseconds
+
+test "whatever a terminal answers to ENQ, it isn't typing" (
+  before: Text,
+  after: Text,
+  answer: Text,
+  lag: Lag,
+) {
+  expect not counts_as_typing("{before}\u{5}{after}", Duration.from_ms(lag), "{answer}\r")
+}
+
+test "a key is typing right after any other output" (output: Text, lag: Lag) {
+  expect counts_as_typing(output.replace("\u{5}", "") + "$ ", Duration.from_ms(lag), "a")
+}
+
+test "and 2 seconds after an ENQ" { expect counts_as_typing("\u{5}", 2100ms, "a") }
+
 test "a full disk gets one warning each time, and noting goes on once there's room" {
   (_, pty, start) = start_job([:read_to_end])
   var recorder = Recorder.new(:typing)
