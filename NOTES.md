@@ -27,8 +27,10 @@
 - Any keystroke makes its whole minute hands-on. A paste counts. The mouse, focus changes, a lone
   Escape, Ctrl-S and Ctrl-Q don't. Nor does a key that looks like the start of an answer, such as
   Alt-/.
-- Plain text that something else sends as input, such as `tmux send-keys` or a terminal's answerback
-  string, can't be told from typing. Nor can the rest of an answer that stalls for over 2 seconds.
+- For 2 seconds after a job prints ENQ, as binary data may, nothing in that window counts as typing,
+  since the terminal may answer with plain text.
+- Plain text that something else sends as input, such as `tmux send-keys`, can't be told from
+  typing. Nor can an answerback, or the rest of any answer, that's over 2 seconds late.
 - Escape and then P, X, ^, _ or ] may be vim's commands or the start of an answer. If what follows
   begins as a known answer does, as in Escape P $, keys are missed until Enter, Escape or a 2-second
   pause. So are those after an answer that's framed by 8-bit controls. Anything else is typing

@@ -13,6 +13,21 @@ import ./foreground
 // More than a pseudo-terminal can hold.
 const buffer_bytes = 128 << 10
 
+// A terminal may answer this byte, ENQ, with plain text such as "PuTTY". Only its timing tells that
+// answerback from typing.
+const enquiry: u8 = 0x05
+
+type LastEnquiry { sent: MonotonicTime? = none }
+
+shared port Enquiries = LastEnquiry { record, awaits_answer }
+default Enquiries = LastEnquiry {}
+
+fn LastEnquiry.record(edit self, now: MonotonicTime) { @sent = now }
+
+fn LastEnquiry.awaits_answer(self, now: MonotonicTime) -> Bool {
+  @sent is some(sent) and now - sent <= 2s
+}
+
 // Returns when the window closes.
 pub fn pass_input(take typing: Recorder, pty: net.ConnId) {
   proved require typing.activity == :typing
@@ -20,14 +35,22 @@ pub fn pass_input(take typing: Recorder, pty: net.ConnId) {
   // No key waits for a disk, which may hang.
   claim never uses files except [foreground.folder_of_job]
 
-  // Typing is noted when the scanner finds a key in what was just read, and only then.
+  // Typing is noted when the scanner finds a key in what was just read and it can't be an
+  // answerback, and only then.
   claim before keys.Scanner.finds_key(_, input, _) {
     last Stdin.read returned :ok(sent) and input == sent
   }
 
-  claim before Recorder.note(_, _) { last keys.Scanner.finds_key returned true }
+  claim before Recorder.note(_, _) {
+    last keys.Scanner.finds_key returned true and last Enquiries.awaits_answer returned false
+  }
+
   claim before Recorder.note(noting, terminal) { noting.activity == :typing and terminal == pty }
-  claim after keys.Scanner.finds_key(_, _, _) returned true { Recorder.note called }
+  claim after keys.Scanner.finds_key(_, _, _) returned true {
+    Recorder.note called or Enquiries.awaits_answer returned true
+  }
+
+  claim after Enquiries.awaits_answer(_) returned false { Recorder.note called }
 
   // Each piece of input is handed on unchanged. The last read is the one that finds the end.
   claim before Net.write(terminal, input) {
@@ -41,9 +64,11 @@ pub fn pass_input(take typing: Recorder, pty: net.ConnId) {
   loop {
     asked = Clock.monotonic()
     :ok(input) = Stdin.read(buffer_bytes) else return
+    arrived = Clock.monotonic()
+    has_key = scanner.finds_key(input, waited: arrived - asked)
 
     // The note comes first, since the key may end the job that it was meant for.
-    if scanner.finds_key(input, waited: Clock.monotonic() - asked) { typing.note(pty) }
+    if has_key and not Enquiries.awaits_answer(arrived) { typing.note(pty) }
     _ = Net.write(pty, input)  // If the child has gone, `pass_output` ends the relay.
   }
 }
@@ -68,6 +93,7 @@ pub fn pass_output(
     (_, change) = tasks.race(() => wait_for_output(pty, edit output), () => Exec.wait(child))
     if change is :exited(_) | :killed(_) | :stopped(_) { read_rest(pty, edit output) }
     if not output.is_empty() { printing.note(pty) }
+    if output.has(enquiry) { Enquiries.record(Clock.monotonic()) }
     io.write_stdout(output) catch _ { return none }
     match change {
       :exited(code) => return u8(code)
