@@ -31,28 +31,30 @@ pub fn run(home: Path, program: Str, arguments: [Text]) -> u8 {
   child = start(keyboard, program, arguments)
   pty = Exec.stream(child, :input) else panic("the child has a terminal")
   forbid_core_dumps()
-  :done(old_mode) = Terminal.set_input_mode(:raw) else fail RelayError.no_terminal
-  (exit_code, _, signal) = sockets.receive_signals(
-    [:winch, :cont, :hup, :term, :int, :quit],
-    signals => {
-      backlog.saving_to(
-        home,
-        () => tasks.race(
-          () => streams.pass_output(
-            Recorder.new(:output),
-            child,
-            pty,
-            () => suspend_with(child, old_mode),
-          ),
-          () => streams.pass_input(Recorder.new(:typing), pty),
-          () => follow_signals(signals, keyboard, pty),
-        ),
-      )
-    },
-  )
+  :done(shells_mode) = Terminal.set_input_mode(:raw) else fail RelayError.no_terminal
+  exit_code = sockets.receive_signals([:winch, :cont, :hup, :term, :int, :quit], signals => {
+    backlog.saving_to(home, () => pass_everything(signals, keyboard, child, pty, shells_mode))
+  })
 
   Net.close(pty)
-  _ = Terminal.set_input_mode(old_mode)  // This fails if the window has closed.
+  _ = Terminal.set_input_mode(shells_mode)  // This fails if the window has closed.
+  exit_code
+}
+
+// Returns the exit code once the program ends, the window closes or a signal ends the relay.
+fn pass_everything(
+  signals: sockets.SignalQueue,
+  keyboard: net.ConnId,
+  child: exec.ChildId,
+  pty: net.ConnId,
+  shells_mode: unix.InputMode,
+) -> u8 {
+  (exit_code, _, signal) = tasks.race(
+    () => streams.pass_output(Recorder.new(:output), child, pty, () => suspend(child, shells_mode)),
+    () => streams.pass_input(Recorder.new(:typing), pty),
+    () => follow_signals(signals, keyboard, pty),
+  )
+
   exit_code else (signal else unix.SignalKind.hup).exit_code()
 }
 
@@ -101,7 +103,7 @@ fn forbid_core_dumps() {
 
 // The child has stopped, as nano does at Ctrl-Z, so the relay stops too until her shell's `fg`. If
 // there's no such shell, Linux drops the signal, and the child goes on at once.
-fn suspend_with(child: exec.ChildId, shells_mode: unix.InputMode) {
+fn suspend(child: exec.ChildId, shells_mode: unix.InputMode) {
   _ = Terminal.set_input_mode(shells_mode)
   own_job = Process.identity().process_group
   if own_job > 1 { _ = ProcessControl.signal_group(own_job, :tstp) }

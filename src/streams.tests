@@ -91,7 +91,9 @@ test "a key is typing right after any other output" (output: Text, lag: Lag) {
   expect counts_as_typing(output.replace("\u{5}", "") + "$ ", Duration.from_ms(lag), "a")
 }
 
-test "and 2 seconds after an ENQ" { expect counts_as_typing("\u{5}", 2100ms, "a") }
+test "a key is typing again 2 seconds after an ENQ" {
+  expect counts_as_typing("\u{5}", 2100ms, "a")
+}
 
 test "a full disk gets one warning each time, and noting goes on once there's room" {
   (_, pty, start) = start_job([:read_to_end])

@@ -108,7 +108,7 @@ def output_and_the_terminals_answer_to_it_arent_typing():
     assert str(ACME) in folders("output") and not folders("typing")
 
 
-def nor_is_its_answerback():
+def the_terminals_answerback_isnt_typing():
     window = Window("sh", "-c", r"stty raw -echo; printf 'binary\005log'; head -c 5", folder=ACME)
     window.expect(b"\x05")
     window.type(b"PuTTY")
@@ -208,7 +208,7 @@ for test in [
     a_multiplexer_is_found_in_a_pipeline_or_under_a_thread,
     many_windows_write_at_once,
     output_and_the_terminals_answer_to_it_arent_typing,
-    nor_is_its_answerback,
+    the_terminals_answerback_isnt_typing,
     only_times_and_folders_are_stored_and_only_for_her,
     a_crash_cant_dump_the_relays_memory,
     the_terminal_works_when_nothing_can_be_noted,
