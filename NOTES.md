@@ -11,6 +11,17 @@
   Is that the right side of rule 2 to err on?
 - Stet can't pass on a window's size in pixels, so the relay has `perl` do it. The alternative is a
   C library inside the process that sees her keys. Is Perl acceptable?
+- Work over ssh, in a container or through `emacsclient` goes to the folder where that was started,
+  even if she goes on to another client's work there. Should it be doubtful, as a multiplexer's is?
+- Ctrl-Z does nothing to most programs that `run` starts directly, such as vim, though it works for
+  the jobs of a shell that it starts. That bends rule 6. Is it worth a second process in each
+  window?
+- The relay sets its limit on core dumps to 0, but Linux leaves it to a crash collector to obey
+  that, and Stet has no call to forbid dumps outright. Is that enough for rule 5?
+- A client's name is taken as it's written. So `acme`, `Acme` and `acme ` are three clients, and one
+  named `(dismissed)` looks unbilled in the timeline. Should such names be refused?
+- A relative XDG_DATA_HOME is taken from the working folder, so notes are scattered and a draft
+  misses them. Should it be ignored, as the XDG convention says?
 
 ## Rules that must always hold
 1. No minute is billed to two clients.
@@ -26,7 +37,8 @@
   in that time.
 - Any keystroke makes its whole minute hands-on. A paste counts. The mouse, focus changes, a lone
   Escape, Ctrl-S and Ctrl-Q don't. Nor does a key that looks like the start of an answer, such as
-  Alt-/.
+  Alt-/. But a wheel that sends arrow keys does count, as may the mouse past row or column 95 in
+  xterm's old UTF-8 mode.
 - For 2 seconds after a job prints ENQ, as binary data may, nothing in that window counts as typing,
   since the terminal may answer with plain text.
 - Plain text that something else sends as input, such as `tmux send-keys`, can't be told from
@@ -57,7 +69,8 @@
 - If a note can't be saved, the terminal gets a warning and carries on. With neither HOME nor
   XDG_DATA_HOME, `run` warns and starts the program with no relay.
 - While the disk hangs, notes wait in memory. A window that closes gives them 2 seconds, and then
-  warns. A key waits up to half a second for its job's folder to be found, and is otherwise doubtful.
+  warns. A key waits up to half a second for its job's folder to be found, and is otherwise
+  doubtful.
 - Notes aren't synced, so a power cut may lose the latest. A draft skips damaged lines, and says how
   many.
 - A program learns the window's size in pixels a few milliseconds after it starts, by a SIGWINCH.
