@@ -27,10 +27,18 @@ pub fn folder_of_job(group: Int) -> Text? {
 // `outer` has the jobs whose terminals led to this one's, so that the search can't go in a circle.
 fn folder_behind(group: Int, outer: [Int]) -> Text? {
   members = members_of(group)
-  folder = try members.filter_map(process => working_folder(process.pid)).first()
+  folder = try first_folder(members)
   var seen = copy outer
   seen.push(group)
   if members.any(process => may_lead_elsewhere(process, folder, seen)) { none } else { folder }
+}
+
+fn first_folder(members: [ProcessEntry]) -> Text? {
+  for process in members {
+    if working_folder(process.pid) is some(folder) { return folder }
+  }
+
+  none
 }
 
 // Returns a job's processes, with its leader first. A keystroke waits for this, so it only lists

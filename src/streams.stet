@@ -6,9 +6,9 @@ import exec
 import io
 import net
 import tasks
+import ./foreground
 import ./keys
 import ./recorder { Recorder }
-import ./foreground
 
 // More than a pseudo-terminal can hold.
 const buffer_bytes = 128 << 10
@@ -32,7 +32,7 @@ fn LastEnquiry.awaits_answer(self, now: MonotonicTime) -> Bool {
 pub fn pass_input(take typing: Recorder, pty: net.ConnId) {
   proved require typing.activity == :typing
 
-  // No key waits for a disk, which may hang.
+  // A disk may hang, so a key only waits for the search for its folder, which has a time limit.
   claim never uses files except [foreground.folder_of_job]
 
   // Typing is noted when the scanner finds a key in what was just read and it can't be an
@@ -85,7 +85,7 @@ pub fn pass_output(
   proved require printing.activity == :output
   claim before Recorder.note(noting, terminal) { noting.activity == :output and terminal == pty }
 
-  // No output waits for a disk.
+  // Like a key, output waits for no file outside that search.
   claim never uses files except [foreground.folder_of_job]
 
   loop {
