@@ -284,6 +284,83 @@ test "work in an unknown folder, and builds outside any project, are named as su
   })
 }
 
+test "a name that could pass for another, or for a mark of the draft, is refused" with scenarios {
+  with_tool(() => {
+    (name, why) = each(
+      ("acme ", "white space"),
+      (" acme", "white space"),
+      ("(dismissed)", "can't begin with"),
+      ("? pause", "can't begin with"),
+      ("Whole Day", "whole day"),
+      ("ac\nme", "control character"),
+    )
+    for command in [on_workday("assign 9:00 9:30 '{name}'"), "project add /w/acme '{name}'"] {
+      outcome = run_command(command)
+      expect outcome.exit_code == 2 and outcome.stderr.contains(why)
+    }
+
+    expect hours("project list") == ""
+    expect hours(on_workday("draft")).ends_with("Nothing was noted.\n")
+  })
+}
+
+test "those marks may come later in a name" with scenarios {
+  with_tool(() => {
+    _ = hours(on_workday("assign 9:00 9:30 'Birch & Co (UK)?'"))
+    _ = hours("project add /w/acme 'Birch & Co (UK)?'")
+  })
+}
+
+fn is_refused_for(spelling: Str, command: Str) -> Bool {
+  outcome = run_command(command)
+  outcome.exit_code == 1 and outcome.stderr.contains(spelling)
+}
+
+test "a project's client keeps one spelling, until its only project is replaced" with scenarios {
+  with_tool(() => {
+    _ = hours("project add /w/acme Ölwerk")
+    expect is_refused_for("Ölwerk", on_workday("assign 9:00 9:30 ölwerk"))
+    expect is_refused_for("Ölwerk", "project add /w/birch ÖLWERK")
+    _ = hours("project add /w/acme ölwerk")
+    _ = hours("project add /w/birch ölwerk")
+    expect is_refused_for("ölwerk", "project add /w/acme Ölwerk")
+    _ = hours(on_workday("assign 9:00 9:30 cedar"))
+  })
+}
+
+test "look-alike names that are already saved still open and draft" with scenarios {
+  with_tool(() => {
+    _ = hours("project add /w/acme acme")
+    write_file("{home}/projects.json", `{"clients":{"/w/acme":"acme","/w/birch":"Acme"}}`)
+    write_file(
+      "{home}/assignments.json",
+      `{"oldest_first":[`
+        + `{"start":"2020-05-04T09:00:00.000Z","end":"2020-05-04T09:30:00.000Z",`
+        + `"decision":{"bill":"acme "}},`
+        + `{"start":"2020-05-04T10:00:00.000Z","end":"2020-05-04T10:30:00.000Z",`
+        + `"decision":{"bill":"(dismissed)"}}]}`,
+    )
+    expect hours("project list") == "Acme  /w/birch\nacme  /w/acme\n"
+    expect hours(on_workday("draft")) == """
+      Draft timesheet for 2020-05-04
+
+      09:00  09:30  0:30  acme\u{20}
+      10:00  10:30  0:30  (dismissed)
+
+      client       typing  reading  assigned  exact  rounded
+      (dismissed)    0:00     0:00      0:30   0:30     0:30
+      acme           0:00     0:00      0:30   0:30     0:30
+      whole day      0:00     0:00      1:00   1:00     1:00
+
+      Not billed: 0:00 doubtful (?) and 0:00 unattended.
+
+      """
+    _ = hours(on_workday("assign 9:00 9:30 Acme"))
+    _ = hours("project add /w/birch Acme")
+    expect is_refused_for("acme", on_workday("assign 9:00 9:30 ACME"))
+  })
+}
+
 // The rest of this file compares the printed draft with a plain model of the rules in NOTES.md.
 
 table Folder  | path: Str     | client: Text {
