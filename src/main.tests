@@ -361,6 +361,82 @@ test "look-alike names that are already saved still open and draft" with scenari
   })
 }
 
+// Names with the same `client` are ways to write one client. One with none can't be given.
+table Name     | written: Str   | client: Int? {
+  latin        | "acme"         | 1
+  latin_title  | "Acme"         | 1
+  accented     | "acmé"         | 2
+  german       | "Straße"       | 3
+  german_upper | "STRASSE"      | 3
+  greek        | "οδός"         | 4
+  greek_upper  | "ΟΔΌΣ"         | 4
+  wide_space   | "acme\u{3000}" | none
+  hard_space   | "\u{a0}acme"   | none
+  control      | "ac\u{9b}me"   | none
+}
+
+// A name for one of three projects, or with 0, for an assignment.
+type Target = Int where 0 <= it <= 3
+type Namings = List<(Target, Name)> where it.size <= 12
+
+test "a name is refused just when it's unfit or would split a client, and then nothing is saved" (
+  namings: Namings,
+) with scenarios {
+  with_tool(() => {
+    var projects = Map<Int, Name>()
+    for (target, name) in namings {
+      command = [
+        "assign --date 2020-05-04 9:00 9:30",
+        "project add /w",
+        "project add /w/acme",
+        "project add /w/birch",
+      ][target]
+      saved = saved_names()
+      outcome = run_command("{command} '{name.written}'")
+      rivals = projects.filter(
+        (project, other) => project != target and other != name and other.client == name.client
+      )
+      if name.client is none {
+        expect outcome.exit_code == 2 and saved_names() == saved
+      } else if rivals.values().first() is some(rival) {
+        expect outcome.exit_code == 1 and saved_names() == saved
+        expect outcome.stderr.contains(rival.written)
+      } else {
+        expect outcome.exit_code == 0
+        if target > 0 { projects[target] = name }
+      }
+    }
+  })
+}
+
+fn saved_names() -> (Text?, Text?) {
+  (read_file("{home}/projects.json"), read_file("{home}/assignments.json"))
+}
+
+test "nothing that a draft prints in a client's place can be given as a name" with scenarios {
+  with_workday(() => {
+    _ = hours(on_workday("dismiss 9:00 9:05"))
+    [_, timeline, totals, _] = hours(on_workday("draft")).split_text("\n\n").map(part => Text(part))
+      else panic("not a draft")
+    labels = timeline.lines().map(row => row["09:00  09:05  0:05  ".size..])
+      + totals.lines()[1..].map(row => row.cut_text("  ").0)
+    for label in labels {
+      expect run_command(on_workday("assign 8:00 8:30 '{label}'")).exit_code
+        == if label is "acme" | "birch" { 0 } else { 2 }
+    }
+  })
+}
+
+test "two spellings that are given at once act as if one came after the other" with scenarios {
+  with_tool(() => {
+    check_concurrent(
+      each("project add /w/birch Acme", "assign 9:00 9:30 Acme --date 2020-05-04"),
+      "project add /w/acme acme",
+      reads: ["project list", on_workday("draft")],
+    )
+  })
+}
+
 // The rest of this file compares the printed draft with a plain model of the rules in NOTES.md.
 
 table Folder  | path: Str     | client: Text {
