@@ -18,8 +18,6 @@
   window?
 - The relay sets its limit on core dumps to 0, but Linux leaves it to a crash collector to obey
   that, and Stet has no call to forbid dumps outright. Is that enough for rule 5?
-- A client's name is taken as it's written. So `acme`, `Acme` and `acme ` are three clients, and one
-  named `(dismissed)` looks unbilled in the timeline. Should such names be refused?
 - A relative XDG_DATA_HOME is taken from the working folder, so notes are scattered and a draft
   misses them. Should it be ignored, as the XDG convention says?
 
@@ -31,6 +29,8 @@
 4. The rounded client totals add up to the rounded day, and rounding moves no client by a whole unit.
 5. What I type and what's on my screen are never stored, and only I can read what is.
 6. My terminal works as it does without the relay, even if nothing can be noted.
+7. A name that I give now can't pass for a mark of the draft, or split a project's client by letter
+   case or outer spaces.
 
 ## Other rules
 - Typing is noted to 5 seconds and output to the minute, with the folder at the first key or output
@@ -64,8 +64,13 @@
   written with its offset, as in 02:30+0100.
 - Half a unit rounds the day up. Spare units go to the clients that rounding down cost the most, and
   in a tie to the one that was worked for first.
-- She can assign any past stretch of one day to any name, even a client with no project. Where her
+- She can assign any past stretch of one day to a client, even one with no project. Where her
   decisions overlap, the latest stands.
+- In comparing names, SS is a capital of ß, and İ of i. Since I is that of both i and ı, those two
+  count as one letter if either name has an I. It doesn't matter how an accent was typed.
+- While a project is saved as `acme `, `acme` is refused as its look-alike. She can replace or
+  remove that project.
+- `assign` fails while the list of projects is damaged, since it can't check the name.
 - If a note can't be saved, the terminal gets a warning and carries on. With neither HOME nor
   XDG_DATA_HOME, `run` warns and starts the program with no relay.
 - While the disk hangs, notes wait in memory. A window that closes gives them 2 seconds, and then

@@ -9,7 +9,7 @@ import zone
 import ./assignments { Assignment, Decision }
 import ./days { Day }
 import ./journal
-import ./projects { Client }
+import ./names { NewName }
 import ./relay
 import ./report
 import ./rounding
@@ -26,16 +26,16 @@ claim before journal.append(folder, _) {
 type Hours =
   // start your shell, or the command after --, and note when you type in it
   | run(command: List<Text>)
-  | draft(Draft)                                          // print a day's draft timesheet
-  | assign(from: Text, to: Text, client: Client, OnDate)  // bill a stretch, as in 9:40 10:05 acme
-  | dismiss(from: Text, to: Text, OnDate)                 // bill a stretch to nobody
-  | reset(from: Text, to: Text, OnDate)                   // leave a stretch to the draft again
-  | project(ProjectCommand)                               // say which folders are whose
+  | draft(Draft)                                           // print a day's draft timesheet
+  | assign(from: Text, to: Text, client: NewName, OnDate)  // bill a stretch, as in 9:40 10:05 acme
+  | dismiss(from: Text, to: Text, OnDate)                  // bill a stretch to nobody
+  | reset(from: Text, to: Text, OnDate)                    // leave a stretch to the draft again
+  | project(ProjectCommand)                                // say which folders are whose
 
 type ProjectCommand =
-  | add(folder: cli.File, client: Client)  // bill work in this folder, and below it, to a client
-  | remove(folder: cli.File)               // forget a project
-  | list                                   // print the projects
+  | add(folder: cli.File, client: NewName)  // bill work in this folder, and below it, to a client
+  | remove(folder: cli.File)                // forget a project
+  | list                                    // print the projects
 
 data Draft {
   date: time.Date?,                  // the day, if it isn't today
@@ -150,10 +150,10 @@ fn decide(home: Path, on: OnDate, from: Str, to: Str, decision: Decision) {
   })
 }
 
-fn add_project(home: Path, folder: cli.File, client: Client) {
+fn add_project(home: Path, folder: cli.File, client: NewName) {
   real_folder = io.real_path(folder.path())
   if io.stat(folder.path())?.kind != :folder { fail io.error(folder.path(), :not_folder) }
-  store.change_projects(home, projects => projects.clients[real_folder] = client)
+  store.add_project(home, real_folder, client)
 }
 
 fn remove_project(home: Path, folder: cli.File) {

@@ -361,6 +361,18 @@ test "look-alike names that are already saved still open and draft" with scenari
   })
 }
 
+test "a project that was saved with outer spaces isn't split either, and can be renamed"
+    with scenarios {
+  with_tool(() => {
+    _ = hours("project add /w/acme acme")
+    write_file("{home}/projects.json", `{"clients":{"/w/acme":"acme "}}`)
+    expect run_command(on_workday("assign 9:00 9:30 acme"))
+      == refusal(`a project already spells that client "acme "`)
+    _ = hours("project add /w/acme acme")
+    _ = hours(on_workday("assign 9:00 9:30 acme"))
+  })
+}
+
 // Names with the same `client` are ways to write one client. One with none can't be given.
 table Name     | written: Str   | client: Int? {
   latin        | "acme"         | 1

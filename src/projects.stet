@@ -1,5 +1,6 @@
 // Which client each folder belongs to.
 import json { Json }
+import ./names
 
 pub type Client = Text where not it.is_blank(), "can't be blank"
 
@@ -7,6 +8,21 @@ pub type Client = Text where not it.is_blank(), "can't be blank"
 pub data Projects { clients: Map<Text, Client> = Map() }
 
 pub Projects is Json { is_saved = true }
+
+// Returns a client that this name would split in two. The project in the folder `replaced` is about
+// to lose its spelling, so that isn't held against the name.
+pub fn Projects.look_alike_of(self, name: Str, replaced: Str?) -> Client? {
+  claim (result is not none)
+    == ((every _, client in @clients { client != name })
+      and any folder, client in @clients { folder != replaced and names.are_alike(client, name) })
+
+  if @clients.any((_, client) => client == name) { return none }
+  for folder, client in @clients {
+    if folder != replaced and names.are_alike(client, name) { return client }
+  }
+
+  none
+}
 
 // The folder is the project's own, or lies below it. /w/acme2 isn't in /w/acme.
 spec fn is_in(folder: [u8], project: [u8]) -> Bool {

@@ -3,12 +3,19 @@ import io
 import json { Json }
 import settings
 import ./assignments { Assignment, Assignments }
+import ./names { NewName }
 import ./projects { Projects }
 
 pub data Damaged { file: Text, cause: json.Error }
 
 pub Damaged is Shown {
   fn text(self) -> LogLine { "{@file} is damaged: {@cause}" }
+}
+
+pub data LookAlike { existing: Text }
+
+pub LookAlike is Shown {
+  fn text(self) -> LogLine { "a project already spells that client {@existing}" }
 }
 
 // The folder is made when something is first saved.
@@ -29,15 +36,27 @@ pub fn change_projects<E>(home: Path, change: fn(edit Projects) fails E) {
   io.save_private("{home}/projects.json", json.encode(projects))
 }
 
+pub fn add_project(home: Path, folder: Str, client: NewName) {
+  change_projects(home, projects => {
+    check_spelling(projects, client, replaced: folder)
+    projects.clients[folder] = client
+  })
+}
+
 pub fn load_assignments(home: Path) -> Assignments {
   load<Assignments>(home, "assignments.json") else Assignments {}
 }
 
 pub fn add_assignment(home: Path, assignment: Assignment) {
   _lock = take_turn(home)
+  if assignment.decision is :bill(client) { check_spelling(load_projects(home), client) }
   var assignments = load_assignments(home)
   assignments.oldest_first.push(assignment)
   io.save_private("{home}/assignments.json", json.encode(assignments))
+}
+
+fn check_spelling(projects: Projects, name: Str, replaced: Str? = none) {
+  if projects.look_alike_of(name, replaced) is some(existing) { fail LookAlike { existing } }
 }
 
 fn take_turn(home: Path) -> io.Lock {
