@@ -7,6 +7,7 @@ import re
 import resource
 import shutil
 import signal
+import subprocess
 import sys
 from contextlib import contextmanager
 from datetime import datetime, timedelta, timezone
@@ -197,6 +198,24 @@ def the_terminal_works_when_she_has_no_home():
     assert window.exit_code() == 7
 
 
+def a_relative_data_home_counts_as_unset():
+    home = Path("ann").resolve()
+    os.environ["XDG_DATA_HOME"] = str(home / ".local/share")  # This is where `notes` looks.
+    with mock.patch.dict(os.environ, XDG_DATA_HOME="data", HOME=str(home)):
+        subprocess.run([PROGRAM, "project", "add", ".", "acme"], cwd=ACME, check=True)
+        answer(Window("sh", "-c", ASK, folder=ACME))
+        listed = subprocess.check_output([PROGRAM, "project", "list"], cwd=BIRCH, text=True)
+        assert listed == f"acme  {ACME}\n"
+
+        del os.environ["HOME"]
+        window = Window("sh", "-c", ASK, folder=ACME)
+        window.expect(b"nothing is being noted")
+        answer(window)
+        assert subprocess.run([PROGRAM, "project", "list"], capture_output=True).returncode == 1
+    assert folders("typing") == {str(ACME)} and (data() / "hours/projects.json").exists()
+    assert not any(ACME.iterdir())
+
+
 os.umask(0)
 for test in [
     the_foreground_jobs_folder_is_noted_and_not_the_shells,
@@ -215,6 +234,7 @@ for test in [
     the_terminal_works_while_the_disk_hangs_and_its_notes_are_saved_later,
     a_hung_disk_doesnt_keep_the_window_open,
     the_terminal_works_when_she_has_no_home,
+    a_relative_data_home_counts_as_unset,
 ]:
     os.environ["XDG_DATA_HOME"] = os.path.abspath(test.__name__)
     test()
