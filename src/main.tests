@@ -80,6 +80,25 @@ test "whatever fails, a project is added whole or not at all" with scenarios {
   })
 }
 
+test "her data is kept under the first variable that doesn't depend on where she is"
+    with scenarios {
+  with_tool(() => {
+    (data_home, user_home) = (each_path("/xdg"), each_path("/ann"))
+    outcome = run_command("XDG_DATA_HOME='{data_home}' HOME='{user_home}' project add /w/acme acme")
+    if data_home == "/xdg" {
+      expect read_file("/xdg/hours/projects.json") is not none
+    } else if user_home == "/ann" {
+      expect read_file("/ann/.local/share/hours/projects.json") is not none
+    } else {
+      expect outcome.exit_code == 1 and outcome.stderr.contains("HOME")
+    }
+  })
+}
+
+fn each_path(absolute: Str) -> Text {
+  each(absolute, "", "data", ".", "../data", "~/data", " /data")
+}
+
 // A note in each minute of 4 May 2020 from `first` through `last`, in UTC.
 fn noted(activity: Str, folder: Str, first: Duration, last: Duration) -> Text {
   var lines = ""
