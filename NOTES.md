@@ -18,8 +18,6 @@
   window?
 - The relay sets its limit on core dumps to 0, but Linux leaves it to a crash collector to obey
   that, and Stet has no call to forbid dumps outright. Is that enough for rule 5?
-- A relative XDG_DATA_HOME is taken from the working folder, so notes are scattered and a draft
-  misses them. Should it be ignored, as the XDG convention says?
 
 ## Rules that must always hold
 1. No minute is billed to two clients.

@@ -18,12 +18,21 @@ pub LookAlike is Shown {
   fn text(self) -> LogLine { "a project already spells that client {@existing}" }
 }
 
-// The folder is made when something is first saved.
+// The folder is made when something is first saved. A relative path counts as unset, since it would
+// name another folder wherever she went.
 pub fn find_home() -> Path {
-  settings.path("XDG_DATA_HOME/hours")
-    else settings.path("HOME/.local/share/hours")
-    else fail settings.invalid("HOME", "it isn't set")
+  home = if is_absolute(settings.text("XDG_DATA_HOME")) {
+    settings.path("XDG_DATA_HOME/hours")
+  } else if is_absolute(settings.text("HOME")) {
+    settings.path("HOME/.local/share/hours")
+  } else {
+    none
+  }
+
+  home else fail settings.invalid("HOME", "it isn't set to a path that begins with /")
 }
+
+fn is_absolute(value: Setting?) -> Bool { value is some(path) and path.starts_with("/") }
 
 pub fn load_projects(home: Path) -> Projects {
   load<Projects>(home, "projects.json") else Projects {}

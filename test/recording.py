@@ -199,7 +199,7 @@ def the_terminal_works_when_she_has_no_home():
 
 
 def a_relative_data_home_counts_as_unset():
-    home = Path("ann").resolve()
+    home, in_acme = Path("ann").resolve(), set(ACME.iterdir())
     os.environ["XDG_DATA_HOME"] = str(home / ".local/share")  # This is where `notes` looks.
     with mock.patch.dict(os.environ, XDG_DATA_HOME="data", HOME=str(home)):
         subprocess.run([PROGRAM, "project", "add", ".", "acme"], cwd=ACME, check=True)
@@ -213,7 +213,7 @@ def a_relative_data_home_counts_as_unset():
         answer(window)
         assert subprocess.run([PROGRAM, "project", "list"], capture_output=True).returncode == 1
     assert folders("typing") == {str(ACME)} and (data() / "hours/projects.json").exists()
-    assert not any(ACME.iterdir())
+    assert set(ACME.iterdir()) == in_acme
 
 
 os.umask(0)
