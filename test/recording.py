@@ -95,6 +95,18 @@ def a_multiplexer_is_found_in_a_pipeline_or_under_a_thread():
     assert folders("typing") == {None}
 
 
+def a_suspended_programs_typing_is_saved_at_once_and_with_its_folder():
+    window = Window(*SHELL, folder=ACME, relayed=False)
+    window.enter(f"{PROGRAM} run -- {ASK}".encode())
+    window.expect(b"asking\r")
+    window.type(b"\x1a")
+    window.expect(b"Stopped")
+    assert folders("typing") == {str(ACME)}
+    window.enter(b"fg; exit\r")
+    assert window.exit_code() == 0
+    assert folders("typing") == {str(ACME)}
+
+
 def many_windows_write_at_once():
     answer(*[Window("sh", "-c", ASK) for _ in range(20)])
     assert sum(note["activity"] == "typing" for note in notes()) == 20
@@ -225,6 +237,7 @@ for test in [
     work_in_a_tmux_pane_isnt_noted_where_tmux_was_started,
     work_in_a_jobs_own_terminal_isnt_noted_where_the_job_was_started,
     a_multiplexer_is_found_in_a_pipeline_or_under_a_thread,
+    a_suspended_programs_typing_is_saved_at_once_and_with_its_folder,
     many_windows_write_at_once,
     output_and_the_terminals_answer_to_it_arent_typing,
     the_terminals_answerback_isnt_typing,

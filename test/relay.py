@@ -125,6 +125,44 @@ def job_control_works():
     assert window.exit_code() == 129
 
 
+def is_raw(window):
+    return not window.modes()[3] & termios.ISIG
+
+
+def ctrl_z_gives_her_the_shell_until_fg():
+    window = Window(*SHELL, relayed=False)
+    window.enter(f"{PROGRAM} run -- sh -c 'read line; exit 7'".encode())
+    wait_until(lambda: is_raw(window))
+    window.type(b"\x1a")
+    window.expect(b"Stopped")
+    window.enter(b"echo sum$((1+1))")
+    assert b"echo sum$((1+1))" in window.expect(b"sum2")
+    window.enter(b"fg; exit\r")
+    assert window.exit_code() == 7
+
+
+def vim_is_suspended_and_resumed():
+    if not shutil.which("vim"):
+        return
+    window = Window(*SHELL, relayed=False)
+    window.enter(f"{PROGRAM} run -- vim -u NONE -i NONE notes.txt".encode())
+    window.expect(b"[New")
+    window.type(b"\x1a")
+    window.expect(b"Stopped")
+    window.enter(b"fg; exit")
+    window.expect(b"\x1b[?1049h")  # It's back on the alternate screen.
+    window.type(b"iback\x1b:wq\r")
+    assert window.exit_code() == 0
+    assert Path("notes.txt").read_text() == "back\n"
+
+
+def ctrl_z_does_nothing_if_theres_no_shell():
+    window = Window("sh", "-c", "read line; exit 7")
+    wait_until(lambda: is_raw(window))
+    window.type(b"\x1a\r")
+    assert window.exit_code() == 7
+
+
 # This is how nano suspends itself at Ctrl-Z.
 SUSPENDS = "echo leaving$((1+1)); kill -STOP 0; echo back$((1+1)); read line; eval $line; exit 7"
 
@@ -243,6 +281,9 @@ the_program_gets_the_terminals_own_modes()
 her_redirections_reach_the_program()
 a_program_inherits_what_it_would_with_no_relay()
 job_control_works()
+ctrl_z_gives_her_the_shell_until_fg()
+vim_is_suspended_and_resumed()
+ctrl_z_does_nothing_if_theres_no_shell()
 a_program_that_stops_itself_gives_her_the_shell_until_fg()
 a_relay_thats_stopped_and_continued_takes_the_terminal_back()
 a_stopped_program_carries_on_if_theres_no_shell()

@@ -22,7 +22,7 @@ def wait_until(condition):
 
 
 class Window:
-    def __init__(self, *command, folder=".", cell=(0, 0), erase=b"\x7f"):
+    def __init__(self, *command, folder=".", cell=(0, 0), erase=b"\x7f", relayed=True):
         self.cell = cell  # a character's width and height in pixels, which not every terminal gives
         self.master, self.terminal = os.openpty()
         self.resize(24, 80)
@@ -31,7 +31,7 @@ class Window:
         termios.tcsetattr(self.terminal, termios.TCSANOW, self.first_modes)
         self.unread = b""
         self.relay = subprocess.Popen(
-            [PROGRAM, "run", "--", *command],
+            [PROGRAM, "run", "--", *command] if relayed else command,
             cwd=folder,
             stdin=self.terminal,
             stdout=self.terminal,
