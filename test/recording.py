@@ -102,7 +102,8 @@ def a_suspended_programs_typing_is_saved_at_once_and_with_its_folder():
     window.type(b"\x1a")
     window.expect(b"Stopped")
     assert folders("typing") == {str(ACME)}
-    window.enter(b"fg; exit\r")
+    window.enter(b"fg; exit")
+    window.type(b"\n")
     assert window.exit_code() == 0
     assert folders("typing") == {str(ACME)}
 

@@ -99,8 +99,9 @@ def a_program_inherits_what_it_would_with_no_relay():
     """)
     settings = ["", "STET_ROOT=/her/own EMPTY= ODD=$'a=\\xff'", "env -u HOME -u XDG_DATA_HOME"]
     redirections = ["", "2> errors", "3< describe 7> log"]
-    for setting, redirection in itertools.product(settings, redirections):
+    for setting, redirection, job_control in itertools.product(settings, redirections, ["+m", "-m"]):
         window = Window(*SHELL, "-c", f"""
+            set {job_control}; ulimit -Sn 1000; ulimit -Sc hard
             {setting} sh -c 'sh describe > direct' {redirection}
             {setting} {PROGRAM} run -- sh -c 'sh describe > relayed' {redirection}
             true
@@ -137,7 +138,8 @@ def ctrl_z_gives_her_the_shell_until_fg():
     window.expect(b"Stopped")
     window.enter(b"echo sum$((1+1))")
     assert b"echo sum$((1+1))" in window.expect(b"sum2")
-    window.enter(b"fg; exit\r")
+    window.enter(b"fg; exit")
+    window.type(b"\n")
     assert window.exit_code() == 7
 
 
@@ -247,6 +249,23 @@ def a_stopped_relay_restores_the_terminal_and_lets_the_program_save():
     wait_until(lambda: os.path.exists("saved"))
 
 
+def under_a_shell_the_program_gets_one_hangup_and_time_to_save():
+    saves = "trap 'echo hangup >> log; sleep 0.3; echo saved >> log; exit' HUP; echo start"
+    for number, waits in [
+        (signal.SIGHUP, "read line"),  # This would just end if its input did before the signal came.
+        (signal.SIGTERM, "read line"),
+        (signal.SIGKILL, "for _ in $(seq 600); do sleep 0.05; done"),
+    ]:
+        Path("log").write_text("")
+        Path("saver").write_text(f"{saves}; {waits}")
+        window = Window(*SHELL, relayed=False)
+        window.enter(f"{PROGRAM} run -- sh saver".encode())
+        window.expect(b"start\r")
+        os.killpg(os.tcgetpgrp(window.master), number)
+        wait_until(lambda: Path("log").read_text() == "hangup\nsaved\n")
+        window.close()
+
+
 def any_signal_that_stops_it_restores_the_terminal():
     for number in [signal.SIGHUP, signal.SIGINT, signal.SIGQUIT]:
         window = Window("sh", "-c", "echo start; read line")
@@ -267,6 +286,14 @@ def failures_to_start_are_reported():
     window = Window("no-such-program")
     window.expect(b"can't start the program")
     assert window.exit_code() == 1
+
+    Path("plain").write_text("true")
+    os.chmod("plain", 0o755)
+    for program, why in [("no-such-program", b"no such file"), ("./plain", b"neither a binary")]:
+        window = Window(*SHELL, relayed=False)
+        window.enter(f"{PROGRAM} run -- {program}; exit".encode())
+        window.expect(why)
+        assert window.exit_code() == 1
 
     piped = subprocess.run([PROGRAM, "run", "true"], input=b"", capture_output=True)
     assert piped.returncode == 1 and b"needs a terminal" in piped.stderr, piped
@@ -291,6 +318,7 @@ a_program_can_open_its_terminal_again()
 whatever_a_program_has_done_she_can_talk_to_it_until_it_ends()
 a_background_job_neither_holds_the_window_nor_dies_with_it()
 a_stopped_relay_restores_the_terminal_and_lets_the_program_save()
+under_a_shell_the_program_gets_one_hangup_and_time_to_save()
 any_signal_that_stops_it_restores_the_terminal()
 the_default_is_her_shell()
 failures_to_start_are_reported()
