@@ -13,9 +13,6 @@
   C library inside the process that sees her keys. Is Perl acceptable?
 - Work over ssh, in a container or through `emacsclient` goes to the folder where that was started,
   even if she goes on to another client's work there. Should it be doubtful, as a multiplexer's is?
-- Ctrl-Z does nothing to most programs that `run` starts directly, such as vim, though it works for
-  the jobs of a shell that it starts. That bends rule 6. Is it worth a second process in each
-  window?
 - The relay sets its limit on core dumps to 0, but Linux leaves it to a crash collector to obey
   that, and Stet has no call to forbid dumps outright. Is that enough for rule 5?
 
@@ -71,14 +68,15 @@
 - `assign` fails while the list of projects is damaged, since it can't check the name.
 - If a note can't be saved, the terminal gets a warning and carries on. With neither HOME nor
   XDG_DATA_HOME, `run` warns and starts the program with no relay.
-- While the disk hangs, notes wait in memory. A window that closes gives them 2 seconds, and then
-  warns. A key waits up to half a second for its job's folder to be found, and is otherwise
-  doubtful.
+- While the disk hangs, notes wait in memory. A window that closes gives them 2 seconds, or half a
+  second if it's only being suspended, and then warns. A key waits up to half a second for its job's
+  folder to be found, and is otherwise doubtful.
 - Notes aren't synced, so a power cut may lose the latest. A draft skips damaged lines, and says how
   many.
 - A program learns the window's size in pixels a few milliseconds after it starts, by a SIGWINCH.
   Without `perl` on the PATH, that size is 0 by 0, and only rows and columns are passed on.
-- If the program that `run` started is stopped by SIGSTOP, as nano is at Ctrl-Z, the relay is
-  suspended with it until `fg`. With no shell to go back to, the program is continued at once.
+- When the program that `run` started stops, as at Ctrl-Z, the relay is suspended with it. Keys that
+  it had already passed on stay with the program. With no shell to go back to, Ctrl-Z stops nothing,
+  and a program that's stopped by SIGSTOP is continued at once.
 - `run` needs a terminal, and exits with its program's code. Otherwise a wrong command line exits
   with 2, and a refusal or a failed file with 1.

@@ -34,14 +34,18 @@ pub fn saving_to<R: Owned>(home: Path, window: fn() -> R) -> R {
   tasks.cancel_when(
     () => {
       outcome = window()
-      if not changed.wait_until(patience, () => Backlog.oldest() is none) {
-        warn("the disk isn't answering, so the latest notes may not be saved")
-      }
-
+      catch_up(patience)
       outcome
     },
     () => save_each(home),
   )
+}
+
+// Waits for the notes so far to be saved, and warns if that takes too long.
+pub fn catch_up(limit: Duration) {
+  if not changed.wait_until(limit, () => Backlog.oldest() is none) {
+    warn("the disk isn't answering, so the latest notes may not be saved")
+  }
 }
 
 // A full disk mustn't take her terminal away, so this only warns, once each time that an activity's

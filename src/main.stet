@@ -8,6 +8,7 @@ import unicode
 import zone
 import ./assignments { Assignment, Decision }
 import ./days { Day }
+import ./jobs
 import ./journal
 import ./names { NewName }
 import ./relay
@@ -83,7 +84,7 @@ fn run_terminal(command: [Text]) -> u8 {
 fn run_program(program: Str, arguments: [Text]) -> u8 {
   home = store.find_home() catch e {
     io.print_error("hours: nothing is being noted: {e}")
-    fail relay.step_aside(program, arguments)
+    fail jobs.step_aside(program, arguments)
   }
 
   relay.run(home, program, arguments)
@@ -191,6 +192,8 @@ fn run(command: Hours) -> u8 {
 }
 
 fn main() -> u8 {
+  part = jobs.play_part() catch e { return io.report(1, "hours: {e}") }
+  if part is some(exit_code) { return exit_code }
   command = cli.read<Hours>("hours") catch e { return cli.report(e) }
   run(command) catch e { io.report(1, "hours: {e}") }
 }

@@ -3,40 +3,34 @@
 import exec
 import net
 import sockets
-import system
 import tasks
 import unix
 import ./backlog
+import ./jobs { Job }
 import ./journal
 import ./recorder { Recorder }
 import ./streams
 
-pub type RelayError = no_terminal | not_runnable | not_started(system.FsError)
+pub data NoTerminal {}
 
-pub RelayError is Shown {
-  fn text(self) -> LogLine {
-    match self {
-      :no_terminal => "run needs a terminal for both input and output"
-      :not_runnable => "can't start the program: it's neither a binary nor a #! script"
-      :not_started(cause) => "can't start the program: {cause}"
-    }
-  }
+pub NoTerminal is Shown {
+  fn text(self) -> LogLine { "run needs a terminal for both input and output" }
 }
 
 // Returns the program's exit code, as a shell would report it.
 pub fn run(home: Path, program: Str, arguments: [Text]) -> u8 {
   claim before journal.append(folder, _) { folder == home }
 
-  :ok(keyboard) = Exec.standard_stream(:input) else fail RelayError.no_terminal
-  child = start(keyboard, program, arguments)
-  pty = Exec.stream(child, :input) else panic("the child has a terminal")
+  :ok(keyboard) = Exec.standard_stream(:input) else fail NoTerminal {}
+  job = start(keyboard, program, arguments)
   forbid_core_dumps()
-  :done(shells_mode) = Terminal.set_input_mode(:raw) else fail RelayError.no_terminal
+  :done(shells_mode) = Terminal.set_input_mode(:raw) else fail NoTerminal {}
   exit_code = sockets.receive_signals([:winch, :cont, :hup, :term, :int, :quit], signals => {
-    backlog.saving_to(home, () => pass_everything(signals, keyboard, child, pty, shells_mode))
+    code = backlog.saving_to(home, () => pass_everything(signals, keyboard, job, shells_mode))
+    job.hang_up()
+    code
   })
 
-  Net.close(pty)
   _ = Terminal.set_input_mode(shells_mode)  // This fails if the window has closed.
   exit_code
 }
@@ -45,42 +39,29 @@ pub fn run(home: Path, program: Str, arguments: [Text]) -> u8 {
 fn pass_everything(
   signals: sockets.SignalQueue,
   keyboard: net.ConnId,
-  child: exec.ChildId,
-  pty: net.ConnId,
+  job: Job,
   shells_mode: unix.InputMode,
 ) -> u8 {
   (exit_code, _, signal) = tasks.race(
-    () => streams.pass_output(Recorder.new(:output), child, pty, () => suspend(child, shells_mode)),
-    () => streams.pass_input(Recorder.new(:typing), pty),
-    () => follow_signals(signals, keyboard, pty),
+    () => streams.pass_output(
+      Recorder.new(:output),
+      job.child,
+      job.pty,
+      () => suspend(job, shells_mode),
+    ),
+    () => streams.pass_input(Recorder.new(:typing), job.pty),
+    () => follow_signals(signals, keyboard, job.pty),
   )
 
   exit_code else (signal else unix.SignalKind.hup).exit_code()
 }
 
-// Runs the program in this one's place, with no relay. Returns only if it can't be started.
-pub fn step_aside(program: Str, arguments: [Text]) -> RelayError {
-  :not_started(exec.replace(exec.any_program(program, arguments), inheritance()))
-}
-
-// Gives the program what it would inherit with no relay, and Stet holds back unless it's asked.
-fn inheritance() -> exec.Start {
-  settings = Env.names().filter(name => name.starts_with("STET_")).filter_map(name => exec.EnvVar {
-    name: system.any_setting(name),
-    value: try Env.get_any(name),
-  })
-
-  exec.Start { passes_inherited_fds: true, settings }
-}
-
-// The child is detached, so that it's never killed. When the relay ends, its terminal hangs up, and
-// it has as long to save its work as it would in any other window.
-fn start(keyboard: net.ConnId, program: Str, arguments: [Text]) -> exec.ChildId {
-  if not Terminal.is_terminal(:output) { fail RelayError.no_terminal }
-  :ok(modes) = Exec.modes(keyboard) else fail RelayError.no_terminal
-  :ok(rows, columns) = Exec.window_size(keyboard) else fail RelayError.no_terminal
+fn start(keyboard: net.ConnId, program: Str, arguments: [Text]) -> Job {
+  if not Terminal.is_terminal(:output) { fail NoTerminal {} }
+  :ok(modes) = Exec.modes(keyboard) else fail NoTerminal {}
+  :ok(rows, columns) = Exec.window_size(keyboard) else fail NoTerminal {}
   options = exec.Start {
-    ..inheritance(),
+    ..jobs.inheritance(),
     input: :terminal,
     output: :terminal,
     error: if Terminal.is_terminal(:error) { :terminal } else { :inherit },
@@ -89,11 +70,7 @@ fn start(keyboard: net.ConnId, program: Str, arguments: [Text]) -> exec.ChildId 
     columns,
   }
 
-  match exec.start_detached(exec.any_program(program, arguments), options) {
-    :started(child) => child
-    :not_runnable => fail RelayError.not_runnable
-    :failed(cause) => fail RelayError.not_started(cause)
-  }
+  Job.start(program, arguments, options)
 }
 
 // A core dump would store the latest keys and screens. The running child keeps her own limit.
@@ -101,17 +78,18 @@ fn forbid_core_dumps() {
   :done = ProcessControl.set_resource_limit(:core, 0, 0) else panic("a limit can always be lowered")
 }
 
-// The child has stopped, as nano does at Ctrl-Z, so the relay stops too until her shell's `fg`. If
-// there's no such shell, Linux drops the signal, and the child goes on at once.
-fn suspend(child: exec.ChildId, shells_mode: unix.InputMode) {
+// The job has stopped, so the relay stops too until her shell's `fg`. If there's no such shell,
+// Linux drops the signal, and the job goes on at once.
+fn suspend(job: Job, shells_mode: unix.InputMode) {
   _ = Terminal.set_input_mode(shells_mode)
+  backlog.catch_up(500ms)  // She may ask for a draft next, or kill the job.
   own_job = Process.identity().process_group
   if own_job > 1 { _ = ProcessControl.signal_group(own_job, :tstp) }
 
   // Another thread takes the signal, so the stop comes during this sleep.
   if tasks.sleep(100ms) is not :woke { return }
   _ = Terminal.set_input_mode(:raw)
-  _ = Exec.signal(child, :cont, group: true)
+  job.resume()
 }
 
 // Keeps the pseudo-terminal the size of the window, until a signal asks the relay to end. A relay

@@ -1,0 +1,156 @@
+// Starts her program so that Ctrl-Z does to it what it would with no relay.
+//
+// The first process on a new terminal leads a session, and Linux doesn't let Ctrl-Z stop that one's
+// group. So where she has a shell to go back to, a second copy of this program, the leader, takes
+// that place and runs hers as a job. The leader reads neither keys nor screens. It stops when the
+// job does, and ends with its exit code.
+import exec
+import net
+import sockets
+import system
+import tasks
+import unix
+
+// A copy of this program knows its part by the name that it's started with.
+const leader_name: Setting = "hours-leader"
+const starter_name: Setting = "hours-starter"
+
+pub type StartError = not_runnable | not_started(system.FsError)
+
+pub StartError is Shown {
+  fn text(self) -> LogLine {
+    match self {
+      :not_runnable => "can't start the program: it's neither a binary nor a #! script"
+      :not_started(cause) => "can't start the program: {cause}"
+    }
+  }
+}
+
+// `child` is the leader if there is one, and otherwise her program.
+pub type Job { pub readonly child: exec.ChildId, pub readonly pty: net.ConnId, has_leader: Bool }
+
+// `options` has to give the program a terminal for its input.
+pub fn Job.start(program: Str, arguments: [Text], options: exec.Start) -> Job {
+  // A shell with job control would have given the relay a group of its own.
+  relay = Process.identity()
+  has_leader = relay.process_group != relay.session
+  command = exec.any_program(program, arguments)
+  child = if has_leader {
+    exec.check_exists(command) catch cause { fail StartError.not_started(cause) }
+    start_copy(command.words(), exec.Start { ..options, argv0: leader_name })
+  } else {
+    start_child(command, options)
+  }
+
+  // No key may be passed on while the leader still has the terminal.
+  pty = Exec.stream(child, :input) else panic("the child has a terminal")
+  while has_leader and Exec.foreground(pty) is :ok(group) and group == Exec.pid(child) {
+    if tasks.sleep(1ms) is not :woke { break }
+  }
+
+  Job { child, pty, has_leader }
+}
+
+pub fn Job.resume(self) { _ = Exec.signal(@child, :cont, group: true) }
+
+// A program that saves its work at SIGHUP may just quit if its input ends first. So the terminal
+// stays open until the leader has passed that signal on, which it shows by stopping.
+pub fn Job.hang_up(self) {
+  if @has_leader and Exec.signal(@child, :hup, group: false) is :done {
+    _ = Exec.signal(@child, :cont, group: false)
+    _ = tasks.within(1s, () => Exec.wait(@child))
+  }
+
+  Net.close(@pty)  // Linux then continues the leader.
+}
+
+// Runs the program in this one's place. Returns only if it can't be started.
+pub fn step_aside(program: Str, arguments: [Text]) -> StartError {
+  cause = exec.replace(exec.any_program(program, arguments), inheritance())
+  if cause is :invalid { :not_runnable } else { :not_started(cause) }
+}
+
+// Gives the program what it would inherit with no relay, and Stet holds back unless it's asked.
+pub fn inheritance() -> exec.Start {
+  settings = Env.names().filter(name => name.starts_with("STET_")).filter_map(name => exec.EnvVar {
+    name: system.any_setting(name),
+    value: try Env.get_any(name),
+  })
+
+  exec.Start { passes_inherited_fds: true, settings }
+}
+
+fn start_copy(words: [Text], options: exec.Start) -> exec.ChildId {
+  start_child(exec.any_program("/proc/self/exe", words), options)
+}
+
+// The child is detached, so that it's never killed. When the relay ends, its terminal hangs up, and
+// it has as long to save its work as it would in any other window.
+fn start_child(command: Command, options: exec.Start) -> exec.ChildId {
+  match exec.start_detached(command, options) {
+    :started(child) => child
+    :not_runnable => fail StartError.not_runnable
+    :failed(cause) => fail StartError.not_started(cause)
+  }
+}
+
+// Returns this process's exit code, or none if it isn't a copy that was started here.
+pub fn play_part() -> u8? {
+  :ok(name) = Process.program_name() else return none
+  words: List<Text> = Env.args().map(word => "{word}")
+  if name == leader_name { return lead(words) }
+  if name != starter_name { return none }
+
+  // The starter takes the terminal for its group, and then becomes her program. If the leader
+  // handed it over, the program could find itself in the background first.
+  if Exec.standard_stream(:input) is :ok(terminal) { _ = Exec.reclaim_foreground(terminal) }
+  fail step_aside(try words.first(), words[1..])
+}
+
+fn lead(words: [Text]) -> u8 {
+  sockets.receive_signals([:hup, :cont], signals => {
+    program = start_copy(words, exec.Start {
+      ..inheritance(),
+      input: :inherit,
+      output: :inherit,
+      error: :inherit,
+      group: :new_group,
+      argv0: starter_name,
+    })
+
+    tasks.race(() => pass_signals(signals, program), () => follow(program)).1
+  })
+}
+
+fn follow(program: exec.ChildId) -> u8 {
+  loop {
+    match Exec.wait(program) {
+      :exited(code) => return u8(code)
+      :killed(signal) => return u8(128 + signal)
+      :stopped(_) => stop_leader()
+      else => panic("nothing else waits for the program, or cancels this")
+    }
+  }
+}
+
+// Returns when it's canceled.
+fn pass_signals(signals: sockets.SignalQueue, program: exec.ChildId) {
+  var has_hung_up = false
+  while signals.next() is some(signal) {
+    match signal {
+      :hup if has_hung_up => {}  // Both the relay and Linux send it.
+      :hup => {
+        has_hung_up = true
+        _ = Exec.signal(program, :hup, group: false)
+        stop_leader()
+      }
+      else => _ = Exec.signal(program, signal, group: true)
+    }
+  }
+}
+
+// Once the terminal has hung up, nobody would continue it.
+fn stop_leader() {
+  leader = Process.pid()
+  if leader > 1 and Terminal.is_terminal(:input) { _ = ProcessControl.signal(leader, :stop) }
+}
