@@ -78,5 +78,7 @@
 - When the program that `run` started stops, as at Ctrl-Z, the relay is suspended with it. Keys that
   it had already passed on stay with the program. With no shell to go back to, Ctrl-Z stops nothing,
   and a program that's stopped by SIGSTOP is continued at once.
+- If some of a job ignores Ctrl-Z, her shell comes back half a second late, and what that part prints
+  waits for `fg` or `bg`.
 - `run` needs a terminal, and exits with its program's code. Otherwise a wrong command line exits
   with 2, and a refusal or a failed file with 1.

@@ -16,7 +16,8 @@ limits src/main.stet
   only src/main, src/relay may use src/jobs.stet
   only src/relay, src/jobs may use exec.any_program, Exec.spawn, Exec.standard_stream, Exec.inherited
   only src/streams may use src/recorder.Recorder.note
-  only src/recorder may use src/backlog.add, src/foreground.stet
+  only src/recorder may use src/backlog.add, src/foreground.folder_of_job
+  only src/recorder, src/jobs may use src/foreground.stet
   only src/backlog may use src/journal.append
   only src/main may use src/journal.read_between
   only src/main, src/store, src/relay, src/jobs, src/backlog may use Log

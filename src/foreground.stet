@@ -1,4 +1,4 @@
-// Finds which folder a job is working in, from /proc.
+// Finds which folder a job is working in, and whether it has stopped, from /proc.
 import cores
 import io
 import tasks
@@ -11,8 +11,16 @@ const multiplexers: List<Text> = ["tmux", "tmux: client", "screen", "zellij", "a
 const longest_search = 500ms
 
 // `terminal` is a device's number, or 0 if it has none. `foreground` is the job that has that
-// terminal's keys.
-type ProcessEntry { pid: Int, name: Text, parent: Int, group: Int, terminal: Int, foreground: Int }
+// terminal's keys. A process that's asleep counts as running, unlike one that has stopped or ended.
+type ProcessEntry {
+  pid: Int,
+  name: Text,
+  is_running: Bool,
+  parent: Int,
+  group: Int,
+  terminal: Int,
+  foreground: Int,
+}
 
 // Returns none if it can't be told, as for another user's job, or one that may pass her keys on to
 // work in another folder.
@@ -23,6 +31,8 @@ pub fn folder_of_job(group: Int) -> Text? {
   :whole(folder) = tasks.within(longest_search, () => folder_behind(group, [])) else return none
   folder
 }
+
+pub fn has_stopped(group: Int) -> Bool { not members_of(group).any(process => process.is_running) }
 
 // `outer` has the jobs whose terminals led to this one's, so that the search can't go in a circle.
 fn folder_behind(group: Int, outer: [Int]) -> Text? {
@@ -104,11 +114,12 @@ fn read_process(pid: Int) -> ProcessEntry? {
 fn parse_stat(stat: Str) -> ProcessEntry? {
   (pid, some(rest)) = stat.cut('(') else return none
   (name, some(fields)) = rest.cut_last(')') else return none
-  [_state, parent, group, _session, terminal, foreground, ..] =
+  [state, parent, group, _session, terminal, foreground, ..] =
     fields.words().list() else return none
   ProcessEntry {
     pid: try pid.trim().to_int(),
     name,
+    is_running: state is "R" | "S" | "D",
     parent: try parent.to_int(),
     group: try group.to_int(),
     terminal: try terminal.to_int(),
@@ -119,6 +130,7 @@ fn parse_stat(stat: Str) -> ProcessEntry? {
 expect parse_stat("71 (a) (b c) S 1 70 69 34816 72 0") == ProcessEntry {
   pid: 71,
   name: "a) (b c",
+  is_running: true,
   parent: 1,
   group: 70,
   terminal: 34816,

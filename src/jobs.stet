@@ -10,6 +10,7 @@ import sockets
 import system
 import tasks
 import unix
+import ./foreground
 
 // A copy of this program knows its part by the name that it's started with.
 const leader_name: Setting = "hours-leader"
@@ -127,9 +128,21 @@ fn follow(program: exec.ChildId) -> u8 {
     match Exec.wait(program) {
       :exited(code) => return u8(code)
       :killed(signal) => return u8(128 + signal)
-      :stopped(_) => stop_leader()
+      :stopped(_) => {
+        wait_for_whole_job(Exec.pid(program))
+        stop_leader()
+      }
       else => panic("nothing else waits for the program, or cancels this")
     }
+  }
+}
+
+// A suspended relay shows nothing, and a pager under her program has yet to put the screen back.
+// There's a limit, since some of the job may ignore Ctrl-Z.
+fn wait_for_whole_job(group: Int) {
+  deadline = Clock.monotonic() + 500ms
+  while not foreground.has_stopped(group) and Clock.monotonic() < deadline {
+    if tasks.sleep(2ms) is not :woke { return }
   }
 }
 
