@@ -80,5 +80,7 @@
   and a program that's stopped by SIGSTOP is continued at once.
 - If some of a job ignores Ctrl-Z, her shell comes back half a second late, and what that part prints
   waits for `fg` or `bg`.
+- `bg` works after Ctrl-Z, but a relay that's started with `&` waits for `fg`. `kill %1` ends the
+  relay, so the program gets SIGHUP, as if its window had closed.
 - `run` needs a terminal, and exits with its program's code. Otherwise a wrong command line exits
   with 2, and a refusal or a failed file with 1.

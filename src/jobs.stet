@@ -16,6 +16,10 @@ import ./foreground
 const leader_name: Setting = "hours-leader"
 const starter_name: Setting = "hours-starter"
 
+// These ask the leader to do what her shell has done to the relay, by `bg` or `fg`.
+const to_background: unix.SignalKind = :usr1
+const to_foreground: unix.SignalKind = :usr2
+
 pub type StartError = not_runnable | not_started(system.FsError)
 
 pub StartError is Shown {
@@ -28,7 +32,11 @@ pub StartError is Shown {
 }
 
 // `child` is the leader if there is one, and otherwise her program.
-pub type Job { pub readonly child: exec.ChildId, pub readonly pty: net.ConnId, has_leader: Bool }
+pub type Job {
+  pub readonly child: exec.ChildId,
+  pub readonly pty: net.ConnId,
+  pub readonly has_leader: Bool,
+}
 
 // `options` has to give the program a terminal for its input.
 pub fn Job.start(program: Str, arguments: [Text], options: exec.Start) -> Job {
@@ -52,7 +60,13 @@ pub fn Job.start(program: Str, arguments: [Text], options: exec.Start) -> Job {
   Job { child, pty, has_leader }
 }
 
-pub fn Job.resume(self) { _ = Exec.signal(@child, :cont, group: true) }
+pub fn Job.resume(self, in_background: Bool) {
+  if @has_leader {
+    _ = Exec.signal(@child, if in_background { to_background } else { to_foreground }, group: false)
+  }
+
+  _ = Exec.signal(@child, :cont, group: true)
+}
 
 // A program that saves its work at SIGHUP may just quit if its input ends first. So the terminal
 // stays open until the leader has passed that signal on, which it shows by stopping.
@@ -99,17 +113,18 @@ fn start_child(command: Command, options: exec.Start) -> exec.ChildId {
 pub fn play_part() -> u8? {
   :ok(name) = Process.program_name() else return none
   words: List<Text> = Env.args().map(word => "{word}")
-  if name == leader_name { return lead(words) }
-  if name != starter_name { return none }
+  if name != leader_name and name != starter_name { return none }
+  :ok(terminal) = Exec.standard_stream(:input) else panic("the relay gave it a terminal")
+  if name == leader_name { return lead(terminal, words) }
 
   // The starter takes the terminal for its group, and then becomes her program. If the leader
   // handed it over, the program could find itself in the background first.
-  if Exec.standard_stream(:input) is :ok(terminal) { _ = Exec.reclaim_foreground(terminal) }
+  _ = Exec.reclaim_foreground(terminal)
   fail step_aside(try words.first(), words[1..])
 }
 
-fn lead(words: [Text]) -> u8 {
-  sockets.receive_signals([:hup, :cont], signals => {
+fn lead(terminal: net.ConnId, words: [Text]) -> u8 {
+  sockets.receive_signals([:hup, :cont, :int, :quit, to_background, to_foreground], signals => {
     program = start_copy(words, exec.Start {
       ..inheritance(),
       input: :inherit,
@@ -119,7 +134,7 @@ fn lead(words: [Text]) -> u8 {
       argv0: starter_name,
     })
 
-    tasks.race(() => pass_signals(signals, program), () => follow(program)).1
+    tasks.race(() => pass_signals(signals, terminal, program), () => follow(program)).1
   })
 }
 
@@ -147,14 +162,18 @@ fn wait_for_whole_job(group: Int) {
 }
 
 // Returns when it's canceled.
-fn pass_signals(signals: sockets.SignalQueue, program: exec.ChildId) {
+fn pass_signals(signals: sockets.SignalQueue, terminal: net.ConnId, program: exec.ChildId) {
   var has_hung_up = false
   while signals.next() is some(signal) {
     match signal {
+      _ if signal == to_background => _ = Exec.reclaim_foreground(terminal)
+      _ if signal == to_foreground => _ = Exec.set_foreground(terminal, program)
       :hup if has_hung_up => {}  // Both the relay and Linux send it.
       :hup => {
         has_hung_up = true
-        _ = Exec.signal(program, :hup, group: false)
+
+        // Once the program ends, Linux tells the rest of its job, but only in the foreground.
+        _ = Exec.signal(program, :hup, group: Exec.foreground(terminal) == :ok(Process.pid()))
         stop_leader()
       }
       else => _ = Exec.signal(program, signal, group: true)

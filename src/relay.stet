@@ -17,6 +17,21 @@ pub NoTerminal is Shown {
   fn text(self) -> LogLine { "run needs a terminal for both input and output" }
 }
 
+// The task that shows output learns of a stop, and the one that reads keys acts on it.
+type PendingStop { pending: Bool = false }
+
+shared port Stops = PendingStop { set, is_pending }
+default Stops = PendingStop {}
+
+const stop_changed = tasks.Notify.new()
+
+fn PendingStop.set(edit self, pending: Bool) {
+  @pending = pending
+  stop_changed.wake_all()
+}
+
+fn PendingStop.is_pending(self) -> Bool { @pending }
+
 // Returns the program's exit code, as a shell would report it.
 pub fn run(home: Path, program: Str, arguments: [Text]) -> u8 {
   claim before journal.append(folder, _) { folder == home }
@@ -31,7 +46,7 @@ pub fn run(home: Path, program: Str, arguments: [Text]) -> u8 {
     code
   })
 
-  _ = Terminal.set_input_mode(shells_mode)  // This fails if the window has closed.
+  set_mode(keyboard, shells_mode)
   exit_code
 }
 
@@ -42,18 +57,43 @@ fn pass_everything(
   job: Job,
   shells_mode: unix.InputMode,
 ) -> u8 {
-  (exit_code, _, signal) = tasks.race(
-    () => streams.pass_output(
-      Recorder.new(:output),
-      job.child,
-      job.pty,
-      () => suspend(job, shells_mode),
-    ),
-    () => streams.pass_input(Recorder.new(:typing), job.pty),
-    () => follow_signals(signals, keyboard, job.pty),
+  (exit_code, signal) = tasks.race(
+    () => streams.pass_output(Recorder.new(:output), job.child, job.pty, () => {
+      // With no leader, there's no shell to go back to.
+      if job.has_leader { Stops.set(true) } else { job.resume(in_background: false) }
+    }),
+    () => attend_keyboard(signals, keyboard, job, shells_mode),
   )
 
   exit_code else (signal else unix.SignalKind.hup).exit_code()
+}
+
+// Passes her keys on, and gives the keyboard back to her shell each time that the job stops.
+// Returns when the window closes, or with a signal that asks the relay to end.
+fn attend_keyboard(
+  signals: sockets.SignalQueue,
+  keyboard: net.ConnId,
+  job: Job,
+  shells_mode: unix.InputMode,
+) -> unix.SignalKind? {
+  var typing = Recorder.new(:typing), in_background = false
+  loop {
+    (_, has_stopped, signal) = tasks.race(
+      () => if not in_background or wait_for_fg(keyboard, job) {
+        streams.pass_input(edit typing, job.pty)
+      },
+      () => stop_changed.wait_until(forever, () => Stops.is_pending()),
+      () => follow_signals(signals, keyboard, job.pty),
+    )
+    if signal is not none or not has_stopped { return signal }
+
+    Stops.set(false)
+    set_mode(keyboard, shells_mode)
+    if suspend(signals) is some(request) { return request }
+    in_background = is_in_background(keyboard)
+    set_mode(keyboard, :raw)
+    job.resume(in_background)
+  }
 }
 
 fn start(keyboard: net.ConnId, program: Str, arguments: [Text]) -> Job {
@@ -78,18 +118,41 @@ fn forbid_core_dumps() {
   :done = ProcessControl.set_resource_limit(:core, 0, 0) else panic("a limit can always be lowered")
 }
 
-// The job has stopped, so the relay stops too until her shell's `fg`. If there's no such shell,
-// Linux drops the signal, and the job goes on at once.
-fn suspend(job: Job, shells_mode: unix.InputMode) {
-  _ = Terminal.set_input_mode(shells_mode)
+// Stops the relay until her shell continues it. Returns any signal that asked it to end meanwhile.
+fn suspend(signals: sockets.SignalQueue) -> unix.SignalKind? {
   backlog.catch_up(500ms)  // She may ask for a draft next, or kill the job.
   own_job = Process.identity().process_group
   if own_job > 1 { _ = ProcessControl.signal_group(own_job, :tstp) }
 
-  // Another thread takes the signal, so the stop comes during this sleep.
-  if tasks.sleep(100ms) is not :woke { return }
-  _ = Terminal.set_input_mode(:raw)
-  job.resume()
+  // Another thread takes the signal, so the stop comes during this wait, unless Linux drops it.
+  loop {
+    signal = try signals.next(wait: 100ms)
+    if signal is :cont { return none }
+    if signal is not :winch { return signal }
+  }
+}
+
+// After `bg`, her keys are her shell's, and its `fg` sends no signal. Returns false if it's
+// canceled.
+fn wait_for_fg(keyboard: net.ConnId, job: Job) -> Bool {
+  while is_in_background(keyboard) {
+    if tasks.sleep(50ms) is not :woke { return false }
+  }
+
+  set_mode(keyboard, :raw)
+  job.resume(in_background: false)
+  copy_size(keyboard, job.pty)
+  true
+}
+
+fn is_in_background(keyboard: net.ConnId) -> Bool {
+  Exec.foreground(keyboard) is :ok(group) and group != Process.identity().process_group
+}
+
+// In the background the mode is her shell's to set, and trying would stop the relay.
+fn set_mode(keyboard: net.ConnId, mode: unix.InputMode) {
+  if is_in_background(keyboard) { return }
+  _ = Terminal.set_input_mode(mode)  // This fails if the window has closed.
 }
 
 // Keeps the pseudo-terminal the size of the window, until a signal asks the relay to end. A relay
@@ -100,13 +163,16 @@ fn follow_signals(
   pty: net.ConnId,
 ) -> unix.SignalKind? {
   loop {
-    if not copy_whole_size(keyboard, pty) and Terminal.size(:input) is :ok(columns, rows) {
-      _ = Exec.resize(pty, rows, columns)
-    }
-
+    copy_size(keyboard, pty)
     signal = try signals.next()
     if signal is not :winch | :cont { return signal }
-    if signal is :cont { _ = Terminal.set_input_mode(:raw) }  // Her shell reset it.
+    if signal is :cont { set_mode(keyboard, :raw) }  // Her shell reset it.
+  }
+}
+
+fn copy_size(keyboard: net.ConnId, pty: net.ConnId) {
+  if not copy_whole_size(keyboard, pty) and Terminal.size(:input) is :ok(columns, rows) {
+    _ = Exec.resize(pty, rows, columns)
   }
 }
 

@@ -28,8 +28,8 @@ fn LastEnquiry.awaits_answer(self, now: MonotonicTime) -> Bool {
   @sent is some(sent) and now - sent <= 2s
 }
 
-// Returns when the window closes.
-pub fn pass_input(take typing: Recorder, pty: net.ConnId) {
+// Returns when the window closes, or it's canceled.
+pub fn pass_input(edit typing: Recorder, pty: net.ConnId) {
   proved require typing.activity == :typing
 
   // A disk may hang, so a key only waits for the search for its folder, which has a time limit.

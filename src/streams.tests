@@ -19,6 +19,11 @@ fn start_job(steps: List<ScriptStep>) -> (exec.ChildId, net.ConnId, Moment) {
   (child, Exec.stream(child, :input) else panic("it has a terminal"), minute)
 }
 
+fn pass_all_input(pty: net.ConnId) {
+  var typing = Recorder.new(:typing)
+  pass_input(edit typing, pty)
+}
+
 fn noted_since(start: Moment) -> List<(Duration, Activity)> {
   journal.read_between("home", start, start + 24h).notes
     .map(note => (note.at - start, note.activity))
@@ -28,7 +33,7 @@ fn noted_since(start: Moment) -> List<(Duration, Activity)> {
 fn notes_of_input(pieces: [(Duration, Str)]) -> List<(Duration, Activity)> {
   (_, pty, start) = start_job([:read_to_end])
   for (time, piece) in pieces { Stdin.after(time, piece) }
-  backlog.saving_to("home", () => pass_input(Recorder.new(:typing), pty))
+  backlog.saving_to("home", () => pass_all_input(pty))
   noted_since(start)
 }
 
@@ -69,7 +74,7 @@ fn counts_as_typing(output: Str, delay: Duration, input: Str) -> Bool {
   backlog.saving_to("home", () => {
     _ = tasks.race(
       () => pass_output(Recorder.new(:output), child, pty, () => {}),
-      () => pass_input(Recorder.new(:typing), pty),
+      () => pass_all_input(pty),
     )
   })
 

@@ -139,13 +139,14 @@ def a_job_can_end_in_the_background_or_be_brought_back(run):
     assert window.exit_code() == 0
 
 
-def a_stopped_job_can_be_killed(run):
-    window = start(run, f"echo $$ > pid; {ECHO}")
-    suspend(window)
-    window.enter(b"kill %1")
-    wait_until(lambda: not os.path.exists(f"/proc/{int(Path('pid').read_text())}/cwd"))
-    window.enter(b"while kill -0 %1; do sleep 0.05; done; exit 7")
-    assert window.exit_code() == 7
+def a_whole_job_can_be_killed_from_the_shell(run):
+    for command in [b"true", b"bg; sleep 0.2"]:
+        window = start(run, "sh -c 'echo $$ > pid; echo started; exec sleep 60'; exit")
+        suspend(window)
+        window.enter(command + b"; kill %1")
+        wait_until(lambda: not os.path.exists(f"/proc/{int(Path('pid').read_text())}/cwd"))
+        window.enter(b"while kill -0 %1; do sleep 0.05; done; exit 7")
+        assert window.exit_code() == 7
 
 
 def keys_that_signal_and_exit_codes_get_through(run):
@@ -182,7 +183,7 @@ for run in [[], [PROGRAM, "run", "--"]]:
         with_no_shell_no_part_of_a_job_stops,
         a_job_runs_in_the_background_until_it_needs_the_terminal,
         a_job_can_end_in_the_background_or_be_brought_back,
-        a_stopped_job_can_be_killed,
+        a_whole_job_can_be_killed_from_the_shell,
         keys_that_signal_and_exit_codes_get_through,
         closing_the_window_lets_a_program_save_even_if_its_stopped,
     ]:
