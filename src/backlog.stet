@@ -16,18 +16,32 @@ shared port Backlog = Unsaved { push, oldest, drop_oldest }
 default Backlog = Unsaved {}
 
 fn Unsaved.push(edit self, take note: Note) {
+  // However many are waiting, the note joins them as it was made, and none of them changes.
+  claim @notes.into_list() == (old @notes).into_list() + [note]
+
   @notes.push_back(note)
   changed.wake_all()
 }
 
-fn Unsaved.oldest(self) -> Note? { @notes.first() }
+fn Unsaved.oldest(self) -> Note? {
+  claim result == @notes.into_list().first()
+
+  @notes.first()
+}
 
 fn Unsaved.drop_oldest(edit self) {
+  claim @notes.into_list() == (old @notes).into_list().last_items(max((old @notes).size - 1, 0))
+
   _ = @notes.pop_front()
   changed.wake_all()
 }
 
-pub fn add(note: Note) { Backlog.push(note) }
+pub fn add(note: Note) {
+  claim Backlog.push.calls.size == 1
+  claim before Backlog.push(pushed) { pushed == note }
+
+  Backlog.push(note)
+}
 
 // Runs `window`, and meanwhile saves the notes that it adds.
 pub fn saving_to<R: Owned>(home: Path, window: fn() -> R) -> R {
@@ -55,8 +69,19 @@ fn save_each(home: Path) {
     folder == home and last Backlog.oldest returned some(oldest) and note == oldest
   }
 
+  // Each note is tried once, and only dropped after that.
+  claim before journal.append(_, _) { journal.append.calls.size == Backlog.drop_oldest.calls.size }
+  claim before Backlog.drop_oldest() {
+    journal.append.calls.size == Backlog.drop_oldest.calls.size + 1
+  }
+
+  // If one is dropped unsaved, this window has had a warning.
+  claim before Backlog.drop_oldest() { last journal.append returned _ or warn called }
+
   var failing = Set<Activity>()
   while changed.wait_until(forever, () => Backlog.oldest() is not none) {
+    invariant failing.is_empty() or warn called
+
     note = Backlog.oldest() else panic("only this task drops notes")
     {
       cores.without_blocking(() => journal.append(home, note))
