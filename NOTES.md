@@ -1,20 +1,7 @@
 # Notes
 
 ## Open questions
-- The spec says that the relay notes "only" typing and the project folder, yet it has to tell
-  unattended builds apart. So it also notes in which minutes a terminal printed something. Is that
-  acceptable?
-- "Project folder" is taken to be the foreground job's working folder, whole, even outside any
-  project. That lets her name a client after the work is done, but folder names are stored.
-- Escape P and some letters may be vim's commands, or the first piece of an answer of a kind that no
-  known terminal sends. They're taken as typing, so such an answer would count if it came in pieces.
-  Is that the right side of rule 2 to err on?
-- Stet can't pass on a window's size in pixels, so the relay has `perl` do it. The alternative is a
-  C library inside the process that sees her keys. Is Perl acceptable?
-- Work over ssh, in a container or through `emacsclient` goes to the folder where that was started,
-  even if she goes on to another client's work there. Should it be doubtful, as a multiplexer's is?
-- The relay sets its limit on core dumps to 0, but Linux leaves it to a crash collector to obey
-  that, and Stet has no call to forbid dumps outright. Is that enough for rule 5?
+None.
 
 ## Rules that must always hold
 1. No minute is billed to two clients.
@@ -26,6 +13,7 @@
 6. My terminal works as it does without the relay, even if nothing can be noted.
 7. A name that I give now can't pass for a mark of the draft, or split a project's client by letter
    case or outer spaces.
+8. Each note is saved once, as it was made, or I'm warned.
 
 ## Other rules
 - Typing is noted to 5 seconds and output to the minute, with the folder at the first key or output
@@ -34,8 +22,6 @@
   Escape, Ctrl-S and Ctrl-Q don't. Nor does a key that looks like the start of an answer, such as
   Alt-/. But a wheel that sends arrow keys does count, as may the mouse past row or column 95 in
   xterm's old UTF-8 mode.
-- For 2 seconds after a job prints ENQ, as binary data may, nothing in that window counts as typing,
-  since the terminal may answer with plain text.
 - Plain text that something else sends as input, such as `tmux send-keys`, can't be told from
   typing. Nor can an answerback, or the rest of any answer, that's over 2 seconds late.
 - Escape and then P, X, ^, _ or ] may be vim's commands or the start of an answer. If what follows
@@ -51,8 +37,7 @@
   doubtful if the pause is at most 30 minutes, and otherwise she was away.
 - A job's folder is that of its first process, or else of the next whose folder can be told.
 - Work is doubtful if its folder can't be told, as under sudo or in a deleted folder. So is work in
-  a job that has a multiplexer in it, or a terminal of its own whose job is in any other folder, as
-  `script` and vim's :terminal may.
+  a job that has a multiplexer anywhere in it.
 - The nearest project above a folder decides its client. A draft uses today's projects, so a change
   to them changes past drafts too.
 - A day runs from midnight to midnight in her time zone. A time that the clock shows twice is
@@ -66,8 +51,8 @@
 - While a project is saved as `acme `, `acme` is refused as its look-alike. She can replace or
   remove that project.
 - `assign` fails while the list of projects is damaged, since it can't check the name.
-- If a note can't be saved, the terminal gets a warning and carries on. With neither HOME nor
-  XDG_DATA_HOME, `run` warns and starts the program with no relay.
+- When notes start to fail, the terminal gets one warning for typing and one for output, and carries
+  on. With neither HOME nor XDG_DATA_HOME, `run` warns and starts the program with no relay.
 - While the disk hangs, notes wait in memory. A window that closes gives them 2 seconds, or half a
   second if it's only being suspended, and then warns. A key waits up to half a second for its job's
   folder to be found, and is otherwise doubtful.
