@@ -61,8 +61,8 @@ None.
 - A program learns the window's size in pixels a few milliseconds after it starts, by a SIGWINCH.
   Without `perl` on the PATH, that size is 0 by 0, and only rows and columns are passed on.
 - When the program that `run` started stops, as at Ctrl-Z, the relay is suspended with it. Keys that
-  it had already passed on stay with the program. With no shell to go back to, Ctrl-Z stops nothing,
-  and a program that's stopped by SIGSTOP is continued at once.
+  it had already read don't reach her shell, and a paste that was under way may lose a piece. With
+  no shell to go back to, a program that's stopped by SIGSTOP is continued at once.
 - If some of a job ignores Ctrl-Z, her shell comes back half a second late, and what that part prints
   waits for `fg` or `bg`.
 - `bg` works after Ctrl-Z, but a relay that's started with `&` waits for `fg`. `kill %1` ends the
