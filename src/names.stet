@@ -15,11 +15,14 @@ pub type NewName = Text
 pub fn are_alike(one: Str, other: Str) -> Bool {
   // Turkish pairs I with ı and İ with i. So ı and i only tell two names apart if neither has an I.
   if one.has('I') or other.has('I') {
-    key(one).replace("ı", "i") == key(other).replace("ı", "i")
+    key(one.replace("ı", "i")) == key(other.replace("ı", "i"))
   } else {
     key(one) == key(other)
   }
 }
 
-// Unicode folds İ to an i with a second dot.
-fn key(name: Str) -> Text { unicode.name_key(name).replace("i\u{307}", "i") }
+// Folding comes first, so that a Greek iota subscript keeps its place among accents, as its capital
+// does. Unicode folds İ to an i with a second dot.
+fn key(name: Str) -> Text {
+  unicode.name_key(unicode.fold_full(name)).replace("i\u{307}", "i")
+}
