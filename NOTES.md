@@ -14,6 +14,9 @@ None.
 7. A name that I give now can't pass for a mark of the draft, or split a project's client by letter
    case or outer spaces.
 8. Each note is saved once, as it was made, or I'm warned.
+9. A closed day's timesheet never changes until I reopen it.
+10. No minute is billed twice in a report, even after I change time zone.
+11. A report agrees with each day's own timesheet, and its totals are the sums of its rows.
 
 ## Other rules
 - Typing is noted to 5 seconds and output to the minute, with the folder at the first key or output
@@ -39,7 +42,7 @@ None.
 - Work is doubtful if its folder can't be told, as under sudo or in a deleted folder. So is work in
   a job that has a multiplexer anywhere in it.
 - The nearest project above a folder decides its client. A draft uses today's projects, so a change
-  to them changes past drafts too.
+  to them changes past days too, unless they're closed.
 - A day runs from midnight to midnight in her time zone. A time that the clock shows twice is
   written with its offset, as in 02:30+0100.
 - Half a unit rounds the day up. Spare units go to the clients that rounding down cost the most, and
@@ -51,13 +54,24 @@ None.
 - While a project is saved as `acme `, `acme` is refused as its look-alike. She can replace or
   remove that project.
 - `assign` fails while the list of projects is damaged, since it can't check the name.
+- A day can be closed from its last midnight on, even if typing just after that would have made its
+  last minutes a pause.
+- A report's `Not billed` counts closed days too.
+- A decision on a closed date is refused in that date's name. Otherwise the refusal names the
+  earliest closed day that holds any of the stretch.
+- Where two zones differ by part of a minute, a minute counts as held if any of it is.
+- All closed days are in closed.json, with a checksum, so an edit by hand counts as damage. While
+  it's damaged, only `run` and `project` work. Deleting it reopens every day.
+- A closed day is printed even if the projects or decisions are damaged. If its notes can't be read,
+  that's only a warning. A TZ that names no zone is refused, as for any day.
 - When notes start to fail, the terminal gets one warning for typing and one for output, and carries
   on. With neither HOME nor XDG_DATA_HOME, `run` warns and starts the program with no relay.
 - While the disk hangs, notes wait in memory. A window that closes gives them 2 seconds, or half a
   second if it's only being suspended, and then warns. A key waits up to half a second for its job's
   folder to be found, and is otherwise doubtful.
-- Notes aren't synced, so a power cut may lose the latest. A draft skips damaged lines, and says how
-  many.
+- Notes aren't synced, so a power cut may lose the latest. `draft`, `report` and `close` skip
+  damaged lines, and say how many, counting each once. `close` reads no notes for days that are
+  already closed.
 - A program learns the window's size in pixels a few milliseconds after it starts, by a SIGWINCH.
   Without `perl` on the PATH, that size is 0 by 0, and only rows and columns are passed on.
 - When the program that `run` started stops, as at Ctrl-Z, the relay is suspended with it. Keys that
