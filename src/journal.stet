@@ -12,7 +12,16 @@ pub fn append(home: Path, note: Note) {
   file_details.append(file_for(home, time.date(note.at)), "\n{json.encode(note)}", 0o600)
 }
 
-pub data Excerpt { notes: List<Note> = [], damaged_lines: Int = 0 }
+pub data Excerpt { notes: List<Note> = [], damage: Damage = Damage {} }
+
+// Damaged lines are counted by file, since the excerpts for neighboring days share files.
+pub data Damage { lines_by_file: Map<time.Date, Int> = Map() }
+
+pub fn Damage.include(edit self, other: Damage) {
+  for date, lines in other.lines_by_file { @lines_by_file[date] = lines }
+}
+
+pub fn Damage.lines(self) -> Int { @lines_by_file.values().sum() }
 
 // Returns the notes from `start` until just before `end`, oldest first.
 pub fn read_between(home: Path, start: Moment, end: Moment) -> Excerpt {
@@ -28,7 +37,7 @@ pub fn read_between(home: Path, start: Moment, end: Moment) -> Excerpt {
     for line in lines.split('\n') {
       if line.is_empty() { continue }
       note = json.decode<Note>(line) catch _ {
-        excerpt.damaged_lines += 1
+        excerpt.damage.lines_by_file.increment(date)
         continue
       }
 

@@ -28,7 +28,8 @@ test "a torn note is counted, and costs no other" {
   size = Fs.files[file].size - each(1..json.encode(typing(2h)).size)
   Fs.files[file].truncate(size)
   append("home", typing(3h))
-  expect excerpt(0h, 24h) == Excerpt { notes: [typing(1h), typing(3h)], damaged_lines: 1 }
+  found = excerpt(0h, 24h)
+  expect found.notes == [typing(1h), typing(3h)] and found.damage.lines() == 1
 }
 
 test "windows that write at once lose nothing" {

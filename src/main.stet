@@ -5,16 +5,19 @@ import settings
 import system
 import time
 import unicode
-import zone
+import zone { Zone }
 import ./assignments { Assignment, Decision }
 import ./days { Day }
 import ./jobs
 import ./journal
 import ./names { NewName }
+import ./periods { Period }
 import ./relay
 import ./report
 import ./rounding
+import ./sheets { DaySheet, Sheet }
 import ./store
+import ./summary
 import ./timesheet
 import ./verdicts
 
@@ -31,6 +34,7 @@ type Hours =
   | assign(from: Text, to: Text, client: NewName, OnDate)  // bill a stretch, as in 9:40 10:05 acme
   | dismiss(from: Text, to: Text, OnDate)                  // bill a stretch to nobody
   | reset(from: Text, to: Text, OnDate)                    // leave a stretch to the draft again
+  | report(Period, Report)                                 // add up a period's timesheets
   | project(ProjectCommand)                                // say which folders are whose
 
 type ProjectCommand =
@@ -38,10 +42,18 @@ type ProjectCommand =
   | remove(folder: cli.File)                // forget a project
   | list                                    // print the projects
 
+const default_pause = 5
+const default_unit = 6
+
 data Draft {
-  date: time.Date?,                  // the day, if it isn't today
-  pause: verdicts.ReadingLimit = 5,  // the longest pause that counts as reading
-  round: rounding.Unit = 6,          // the billing unit
+  date: time.Date?,                              // the day, if it isn't today
+  pause: verdicts.ReadingLimit = default_pause,  // the longest pause that counts as reading
+  round: rounding.Unit = default_unit,           // the billing unit
+}
+
+data Report {
+  pause: verdicts.ReadingLimit = default_pause,  // the longest pause that counts as reading
+  round: rounding.Unit = default_unit,           // the billing unit
 }
 
 data OnDate {
@@ -54,6 +66,8 @@ OnDate is cli.Cli { date as "--date YYYY-MM-DD" }
 Draft is cli.Cli {
   date as "--date YYYY-MM-DD", pause as "--pause MINUTES", round as "--round MINUTES"
 }
+
+Report is cli.Cli { pause as "--pause MINUTES", round as "--round MINUTES" }
 
 type Refusal =
   | not_a_project(folder: Text)
@@ -90,14 +104,56 @@ fn run_program(program: Str, arguments: [Text]) -> u8 {
   relay.run(home, program, arguments)
 }
 
+fn local_zone() -> Zone { zone.local(system.time_zone()) }
+
 fn day_or_today(date: time.Date?) -> Day {
-  time_zone = zone.local(system.time_zone())
-  Day.of(date else time_zone.to_local(Clock.now()).date, time_zone) else fail Refusal.date_too_late
+  time_zone = local_zone()
+  day_of(date else time_zone.to_local(Clock.now()).date, time_zone)
+}
+
+fn day_of(date: time.Date, time_zone: Zone) -> Day {
+  Day.of(date, time_zone) else fail Refusal.date_too_late
 }
 
 fn print_draft(home: Path, options: Draft) {
-  claim before report.draft(day, judged, unit) {
-    unit == options.round and judged.size == day.minute_count
+  claim before read_sheets(_, _, pause, unit) { pause == options.pause and unit == options.round }
+  claim before Stdout.write(text) {
+    last read_sheets returned sheets and sheets is [day] and text == report.text(day)
+  }
+
+  sheets = read_sheets(home, [day_or_today(options.date)], options.pause, options.round)
+  Stdout.write(report.text(sheets[0]))
+}
+
+fn print_report(home: Path, period: Period, options: Report) {
+  time_zone = local_zone()
+  days = period.dates().map(date => day_of(date, time_zone))
+  sheets = read_sheets(home, days, options.pause, options.round)
+  Stdout.write(summary.text(period, sheets))
+}
+
+// A draft and a report both get their timesheets here, so they agree.
+fn read_sheets(
+  home: Path,
+  days: [Day],
+  pause: verdicts.ReadingLimit,
+  unit: rounding.Unit,
+) -> List<DaySheet> {
+  var damage = journal.Damage {}
+  drafts = draft_days(home, days, pause, unit, edit damage)
+  warn_of_damage(damage)
+  days.map(day => DaySheet { date: day.date, state: :open, sheet: drafts[day.date] })
+}
+
+fn draft_days(
+  home: Path,
+  days: [Day],
+  pause: verdicts.ReadingLimit,
+  unit: rounding.Unit,
+  edit damage: journal.Damage,
+) -> Map<time.Date, Sheet> {
+  claim before report.draft(day, judged, used_unit) {
+    used_unit == unit and judged.size == day.minute_count
   }
 
   // The draft is of what's saved, and bills only what was earned.
@@ -106,34 +162,32 @@ fn print_draft(home: Path, options: Draft) {
       any store.load_projects(_) returned projects {
         any store.load_assignments(_) returned assignments {
           every at, verdict in judged {
-            timesheet.is_earned(
-              verdict, at, day, excerpt.notes, projects, assignments, options.pause,
-            )
+            timesheet.is_earned(verdict, at, day, excerpt.notes, projects, assignments, pause)
           }
         }
       }
     }
   }
 
-  claim before Stdout.write(text) { last report.draft returned draft and text == draft }
-
-  day = day_or_today(options.date)
-  (start, end) = timesheet.span_of(day)
-  excerpt = journal.read_between(home, start, end)
-  if excerpt.damaged_lines > 0 {
-    io.print_error(
-      "hours: skipped {excerpt.damaged_lines.with_noun("damaged line", "damaged lines")} in the journal"
-    )
+  var drafts = Map<time.Date, Sheet>()
+  projects = store.load_projects(home)
+  assignments = store.load_assignments(home)
+  for day in days {
+    (start, end) = timesheet.span_of(day)
+    excerpt = journal.read_between(home, start, end)
+    damage.include(excerpt.damage)
+    judged = timesheet.judge_day(day, excerpt.notes, projects, assignments, pause)
+    drafts[day.date] = report.draft(day, judged, unit)
   }
 
-  judged = timesheet.judge_day(
-    day,
-    excerpt.notes,
-    store.load_projects(home),
-    store.load_assignments(home),
-    options.pause,
+  drafts
+}
+
+fn warn_of_damage(damage: journal.Damage) {
+  if damage.lines() == 0 { return }
+  io.print_error(
+    "hours: skipped {damage.lines().with_noun("damaged line", "damaged lines")} in the journal"
   )
-  Stdout.write(report.draft(day, judged, options.round))
 }
 
 fn decide(home: Path, on: OnDate, from: Str, to: Str, decision: Decision) {
@@ -183,6 +237,7 @@ fn run(command: Hours) -> u8 {
     :assign(from, to, client, on) => decide(store.find_home(), on, from, to, :bill(client))
     :dismiss(from, to, on) => decide(store.find_home(), on, from, to, :dismiss)
     :reset(from, to, on) => decide(store.find_home(), on, from, to, :undecided)
+    :report(period, options) => print_report(store.find_home(), period, options)
     :project(:add(folder, client)) => add_project(store.find_home(), folder, client)
     :project(:remove(folder)) => remove_project(store.find_home(), folder)
     :project(:list) => list_projects(store.find_home())

@@ -468,6 +468,106 @@ test "two spellings that are given at once act as if one came after the other" w
   })
 }
 
+// Typing in each minute up to `end`. Times count from the start of 4 May 2020, in UTC.
+fn add_typing(client: Str, start: Duration, end: Duration) {
+  for second in start.seconds()..end.seconds() by 60 {
+    at = time.Date { year: 2020, month: 5, day: 4 }.start_of_day() + 1s * second
+    file = "{home}/journal/{time.date(at)}.jsonl"
+    lines = (read_file(file) else "") + noted("typing", "/w/{client}", 1s * second, 1s * second)
+    write_file(file, lines)
+  }
+}
+
+fn with_three_days(scene: fn()) {
+  with_tool(() => {
+    _ = hours("project add /w/acme acme")
+    _ = hours("project add /w/birch birch")
+    add_typing("acme", 9h, 9h + 40m)
+    add_typing("birch", 9h + 40m, 10h + 26m)
+    add_typing("acme", 48h + 9h, 48h + 9h + 5m)
+    add_typing("acme", 48h + 9h + 15m, 48h + 9h + 20m)
+    scene()
+  })
+}
+
+const three_days_totals = """
+  client  exact  rounded
+  acme     0:50     0:54
+  birch    0:46     0:42
+  (all)    1:36     1:36
+  """
+
+test "a leap year's report adds up its days, and doesn't round again" with scenarios {
+  with_three_days(() => {
+    expect hours("report 2020-01-01 2020-12-31") == """
+      Timesheet for 2020-01-01 to 2020-12-31
+
+      date        state  client  exact  rounded
+      2020-05-04  open   acme     0:40     0:42
+      2020-05-04  open   birch    0:46     0:42
+      2020-05-06  open   acme     0:10     0:12
+
+      {three_days_totals}
+
+      Not billed: 0:10 doubtful (?) and 0:00 unattended.
+      Still to decide: 2020-05-06
+
+      """
+  })
+}
+
+test "a report with nothing billed has only its headings and (all)" with scenarios {
+  with_three_days(() => {
+    expect hours("report 2020-05-05") == """
+      Timesheet for 2020-05-05 to 2020-05-05
+
+      date  state  client  exact  rounded
+
+      client  exact  rounded
+      (all)    0:00     0:00
+
+      Not billed: 0:00 doubtful (?) and 0:00 unattended.
+
+      """
+  })
+}
+
+test "a report orders its clients by name, and lists each day that's still to decide"
+    with scenarios {
+  with_workday(() => {
+    add_typing("nobody", 30h, 30h + 2m)
+    _ = hours("assign 9:00 9:06 Zeta --date 2020-05-05")
+    expect hours("report 2020-05-04 2020-05-06").ends_with("""
+      client  exact  rounded
+      Zeta     0:06     0:06
+      acme     0:40     0:42
+      birch    0:46     0:42
+      (all)    1:32     1:30
+
+      Not billed: 0:21 doubtful (?) and 0:40 unattended.
+      Still to decide: 2020-05-04, 2020-05-05
+
+      """)
+  })
+}
+
+test "a period has real dates, runs forwards and has at most 366 days" with scenarios {
+  with_tool(() => {
+    period = each("2020-01-01 2021-01-01", "2020-05-06 2020-05-04", "2020-02-30", "")
+    expect run_command("report {period}").exit_code == 2
+  })
+}
+
+test "a damaged line is counted once, though three days read its file" with scenarios {
+  with_three_days(() => {
+    write_file("{home}/journal/2020-05-05.jsonl", "torn")
+    write_file("{home}/journal/2020-05-09.jsonl", "torn\nagain")
+    outcome = run_command("report 2020-05-03 2020-05-11")
+    expect (outcome.exit_code, outcome.stderr)
+      == (0, "hours: skipped 3 damaged lines in the journal\n")
+  })
+}
+
 // The rest of this file compares the printed draft with a plain model of the rules in NOTES.md.
 
 table Folder  | path: Str     | client: Text {

@@ -1,20 +1,32 @@
-// Words a day's draft timesheet.
+// Words a day's timesheet.
 import unicode
 import ./days { Day }
 import ./minutes { Place }
 import ./rounding { Unit, round_day }
+import ./sheets { DaySheet, Line, Sheet }
 import ./totals
 import ./verdicts { Basis, Doubt, Verdict }
 
-pub fn draft(day: Day, verdicts: [Verdict], unit: Unit) -> Text {
-  title = "Draft timesheet for {day.date}\n\n"
-  if verdicts.all(verdict => verdict is :away) { return title + "Nothing was noted.\n" }
-  title
-    + timeline(day, verdicts)
-    + "\n"
-    + totals_table(verdicts, unit)
-    + "\n"
-    + not_billed(verdicts)
+pub fn draft(day: Day, verdicts: [Verdict], unit: Unit) -> Sheet {
+  (client_rows, day_row) = totals_rows(verdicts, unit)
+  doubtful = verdicts.count(verdict => verdict is :doubtful(_))
+  unattended = verdicts.count(verdict => verdict is :unattended(_))
+  body: Text = if verdicts.all(verdict => verdict is :away) {
+    "Nothing was noted.\n"
+  } else {
+    timeline(day, verdicts)
+      + "\n"
+      + totals_table(client_rows, day_row)
+      + "\n"
+      + not_billed(doubtful, unattended)
+  }
+
+  billed = client_rows.map(row => Line { client: row.name, exact: row.exact, rounded: row.rounded })
+  Sheet { body, billed, doubtful, unattended }
+}
+
+pub fn text(day: DaySheet) -> Text {
+  "{day.state.title} timesheet for {day.date}\n\n{day.sheet.body}"
 }
 
 fn timeline(day: Day, verdicts: [Verdict]) -> Text {
@@ -130,8 +142,7 @@ fn totals_rows(verdicts: [Verdict], unit: Unit) -> (List<TotalsRow>, TotalsRow) 
   (client_rows, day_row)
 }
 
-fn totals_table(verdicts: [Verdict], unit: Unit) -> Text {
-  (client_rows, day_row) = totals_rows(verdicts, unit)
+fn totals_table(client_rows: [TotalsRow], day_row: TotalsRow) -> Text {
   heading: List<Text> = ["client"] + Basis.all.map(basis => "{basis.name}") + ["exact", "rounded"]
   rows = [heading] + client_rows.map(cells) + [cells(day_row)]
   unicode.format_table(rows, List.filled_by(rows[0].size, column => if column == 0 {
@@ -145,10 +156,8 @@ fn cells(row: TotalsRow) -> List<Text> {
   [row.name] + row.parts.map(length) + [length(row.exact), length(row.rounded)]
 }
 
-fn not_billed(verdicts: [Verdict]) -> Text {
-  doubtful = verdicts.count(verdict => verdict is :doubtful(_))
-  unattended = verdicts.count(verdict => verdict is :unattended(_))
+pub fn not_billed(doubtful: Int, unattended: Int) -> Text {
   "Not billed: {length(doubtful)} doubtful (?) and {length(unattended)} unattended.\n"
 }
 
-fn length(minutes: Int) -> Text { "{minutes / 60}:{(minutes % 60).zero_pad(2)}" }
+pub fn length(minutes: Int) -> Text { "{minutes / 60}:{(minutes % 60).zero_pad(2)}" }

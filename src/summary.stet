@@ -1,0 +1,63 @@
+// Words the report of a period, from its days' timesheets.
+import unicode
+import ./periods { Period }
+import ./report { length, not_billed }
+import ./sheets { DaySheet, Line }
+
+pub fn text(period: Period, days: [DaySheet]) -> Text {
+  "Timesheet for {period.first} to {period.last else period.first}\n\n"
+    + days_table(days)
+    + "\n"
+    + totals_table(days.flat_map(day => day.sheet.billed))
+    + "\n"
+    + not_billed(days.sum(day => day.sheet.doubtful), days.sum(day => day.sheet.unattended))
+    + still_to_decide(days)
+}
+
+fn days_table(days: [DaySheet]) -> Text {
+  heading: List<Text> = ["date", "state", "client", "exact", "rounded"]
+  unicode.format_table([heading] + day_rows(days), [:left, :left, :left, :right, :right])
+}
+
+fn day_rows(days: [DaySheet]) -> List<List<Text>> {
+  var rows = List<List<Text>>()
+  for day in days {
+    for line in day.sheet.billed {
+      rows.push([
+        "{day.date}",
+        day.state.name,
+        line.client,
+        length(line.exact),
+        length(line.rounded),
+      ])
+    }
+  }
+
+  rows
+}
+
+fn totals_table(lines: [Line]) -> Text {
+  var rows: List<List<Text>> = [["client", "exact", "rounded"]]
+  for total in client_totals(lines) + [sum_of(lines, "(all)")] {
+    rows.push([total.client, length(total.exact), length(total.rounded)])
+  }
+
+  unicode.format_table(rows, [:left, :right, :right])
+}
+
+// Returns a total for each client, in order of name.
+fn client_totals(lines: [Line]) -> List<Line> {
+  clients = Set.of(lines.map(line => line.client)).keys().sorted()
+  clients.map(client => sum_of(lines.filter(line => line.client == client), client))
+}
+
+// Each day has been rounded, so the sum isn't rounded again.
+fn sum_of(lines: [Line], client: Str) -> Line {
+  Line { client, exact: lines.sum(line => line.exact), rounded: lines.sum(line => line.rounded) }
+}
+
+fn still_to_decide(days: [DaySheet]) -> Text {
+  undecided = days.filter(day => day.sheet.doubtful > 0)
+  if undecided.is_empty() { return "" }
+  "Still to decide: {undecided.map(day => day.date.text()).join(", ")}\n"
+}
