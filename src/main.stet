@@ -54,6 +54,7 @@ data Draft {
 data Report {
   pause: verdicts.ReadingLimit = default_pause,  // the longest pause that counts as reading
   round: rounding.Unit = default_unit,           // the billing unit
+  csv: Bool,                                     // print only the days, as CSV
 }
 
 data OnDate {
@@ -129,7 +130,7 @@ fn print_report(home: Path, period: Period, options: Report) {
   time_zone = local_zone()
   days = period.dates().map(date => day_of(date, time_zone))
   sheets = read_sheets(home, days, options.pause, options.round)
-  Stdout.write(summary.text(period, sheets))
+  Stdout.write(if options.csv { summary.as_csv(sheets) } else { summary.text(period, sheets) })
 }
 
 // A draft and a report both get their timesheets here, so they agree.

@@ -568,6 +568,20 @@ test "a damaged line is counted once, though three days read its file" with scen
   })
 }
 
+test "CSV has the days in minutes, and quotes a name that needs it" with scenarios {
+  with_three_days(() => {
+    _ = hours(`assign 12:00 12:06 'Elm, "E" Ltd' --date 2020-05-05`)
+    expect hours("report 2020-05-04 2020-05-06 --csv") == """
+      date,state,client,exact_minutes,rounded_minutes
+      2020-05-04,open,acme,40,42
+      2020-05-04,open,birch,46,42
+      2020-05-05,open,"Elm, ""E"" Ltd",6,6
+      2020-05-06,open,acme,10,12
+
+      """
+  })
+}
+
 // The rest of this file compares the printed draft with a plain model of the rules in NOTES.md.
 
 table Folder  | path: Str     | client: Text {

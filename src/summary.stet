@@ -1,4 +1,5 @@
 // Words the report of a period, from its days' timesheets.
+import csv
 import unicode
 import ./periods { Period }
 import ./report { length, not_billed }
@@ -14,22 +15,26 @@ pub fn text(period: Period, days: [DaySheet]) -> Text {
     + still_to_decide(days)
 }
 
-fn days_table(days: [DaySheet]) -> Text {
-  heading: List<Text> = ["date", "state", "client", "exact", "rounded"]
-  unicode.format_table([heading] + day_rows(days), [:left, :left, :left, :right, :right])
+// Only the first table, in whole minutes.
+pub fn as_csv(days: [DaySheet]) -> Text {
+  var output = "date,state,client,exact_minutes,rounded_minutes\n"
+  for row in day_rows(days, minutes => "{minutes}") {
+    csv.add_exact_row(edit output, row, ',', :lf)
+  }
+
+  output
 }
 
-fn day_rows(days: [DaySheet]) -> List<List<Text>> {
+fn days_table(days: [DaySheet]) -> Text {
+  heading: List<Text> = ["date", "state", "client", "exact", "rounded"]
+  unicode.format_table([heading] + day_rows(days, length), [:left, :left, :left, :right, :right])
+}
+
+fn day_rows(days: [DaySheet], show: fn(Int) -> Text) -> List<List<Text>> {
   var rows = List<List<Text>>()
   for day in days {
     for line in day.sheet.billed {
-      rows.push([
-        "{day.date}",
-        day.state.name,
-        line.client,
-        length(line.exact),
-        length(line.rounded),
-      ])
+      rows.push(["{day.date}", day.state.name, line.client, show(line.exact), show(line.rounded)])
     }
   }
 
