@@ -20,6 +20,8 @@ pub fn Day.of(date: time.Date, time_zone: Zone) -> Day? {
 
 pub fn Day.moment_at(self, minute: Int) -> Moment { @start + 1m * minute }
 
+pub fn Day.is_over(self, now: Moment) -> Bool { @moment_at(@minute_count) <= now }
+
 // A time that the clock shows twice gets its offset, as in 02:30+0100.
 pub fn Day.clock_time(self, minute: Size) -> Text {
   if minute == @minute_count { return "24:00" }

@@ -35,6 +35,8 @@ type Hours =
   | dismiss(from: Text, to: Text, OnDate)                  // bill a stretch to nobody
   | reset(from: Text, to: Text, OnDate)                    // leave a stretch to the draft again
   | report(Period, Report)                                 // add up a period's timesheets
+  | close(Period, Close)                                   // freeze a period's timesheets
+  | reopen(Period)                                         // draft a period's days afresh
   | project(ProjectCommand)                                // say which folders are whose
 
 type ProjectCommand =
@@ -57,6 +59,12 @@ data Report {
   csv: Bool,                                     // print only the days, as CSV
 }
 
+data Close {
+  pause: verdicts.ReadingLimit = default_pause,  // the longest pause that counts as reading
+  round: rounding.Unit = default_unit,           // the billing unit
+  leave_doubtful: Bool,                          // leave any doubtful time unbilled
+}
+
 data OnDate {
   date: time.Date?,  // the day, if it isn't today
 }
@@ -69,6 +77,7 @@ Draft is cli.Cli {
 }
 
 Report is cli.Cli { pause as "--pause MINUTES", round as "--round MINUTES" }
+Close is cli.Cli { pause as "--pause MINUTES", round as "--round MINUTES" }
 
 type Refusal =
   | not_a_project(folder: Text)
@@ -76,6 +85,8 @@ type Refusal =
   | no_such_time(Text)
   | empty_stretch
   | in_future
+  | not_over(time.Date)
+  | still_doubtful(time.Date)
 
 Refusal is Shown {
   fn text(self) -> LogLine {
@@ -85,9 +96,14 @@ Refusal is Shown {
       :no_such_time(written) => "{written} isn't one time on that day: write it as the draft does"
       :empty_stretch => "the stretch has to end after it starts"
       :in_future => "that stretch isn't over yet: for another day, add --date"
+      :not_over(date) => "{unquoted(date)} isn't over yet"
+      :still_doubtful(date) =>
+        "{unquoted(date)} has doubtful time: decide it, or add --leave-doubtful"
     }
   }
 }
+
+fn unquoted(date: time.Date) -> LogLine { system.unquoted_line(date.text()) }
 
 fn run_terminal(command: [Text]) -> u8 {
   if command.first() is some(program) { return run_program(program, command[1..]) }
@@ -140,10 +156,14 @@ fn read_sheets(
   pause: verdicts.ReadingLimit,
   unit: rounding.Unit,
 ) -> List<DaySheet> {
+  closed = store.load_closed_days(home)
   var damage = journal.Damage {}
-  drafts = draft_days(home, days, pause, unit, edit damage)
+  drafts = draft_days(home, days.filter(day => not closed.has(day.date)), pause, unit, edit damage)
   warn_of_damage(damage)
-  days.map(day => DaySheet { date: day.date, state: :open, sheet: drafts[day.date] })
+  days.map(day => match closed.by_date.get(day.date) {
+    some(frozen) => DaySheet { date: day.date, state: :closed, sheet: frozen.sheet }
+    none => DaySheet { date: day.date, state: :open, sheet: drafts[day.date] }
+  })
 }
 
 fn draft_days(
@@ -171,6 +191,7 @@ fn draft_days(
   }
 
   var drafts = Map<time.Date, Sheet>()
+  if days.is_empty() { return drafts }  // Closed days mustn't depend on the files below.
   projects = store.load_projects(home)
   assignments = store.load_assignments(home)
   for day in days {
@@ -189,6 +210,29 @@ fn warn_of_damage(damage: journal.Damage) {
   io.print_error(
     "hours: skipped {damage.lines().with_noun("damaged line", "damaged lines")} in the journal"
   )
+}
+
+fn close_days(home: Path, period: Period, options: Close) {
+  (time_zone, now) = (local_zone(), Clock.now())
+
+  // The days are drafted inside the change, so that no decision can slip in before they're saved.
+  store.change_closed_days(home, closed => {
+    dates = period.dates().filter(date => not closed.has(date))
+    past = dates.filter_map(date => Day.of(date, time_zone)).filter(day => day.is_over(now))
+    var damage = journal.Damage {}
+    drafts = draft_days(home, past, options.pause, options.round, edit damage)
+    warn_of_damage(damage)
+    for date in dates {
+      day = past.first_where(other => other.date == date) else fail Refusal.not_over(date)
+      sheet = drafts[date]
+      if sheet.doubtful > 0 and not options.leave_doubtful { fail Refusal.still_doubtful(date) }
+      closed.close(day, sheet)
+    }
+  })
+}
+
+fn reopen_days(home: Path, period: Period) {
+  store.change_closed_days(home, closed => closed.reopen(period.dates()))
 }
 
 fn decide(home: Path, on: OnDate, from: Str, to: Str, decision: Decision) {
@@ -239,6 +283,8 @@ fn run(command: Hours) -> u8 {
     :dismiss(from, to, on) => decide(store.find_home(), on, from, to, :dismiss)
     :reset(from, to, on) => decide(store.find_home(), on, from, to, :undecided)
     :report(period, options) => print_report(store.find_home(), period, options)
+    :close(period, options) => close_days(store.find_home(), period, options)
+    :reopen(period) => reopen_days(store.find_home(), period)
     :project(:add(folder, client)) => add_project(store.find_home(), folder, client)
     :project(:remove(folder)) => remove_project(store.find_home(), folder)
     :project(:list) => list_projects(store.find_home())

@@ -1,6 +1,7 @@
 // These tests run the real main on a simulated machine.
 import server/scenarios {
-  CommandResult, check_all_or_nothing, check_concurrent, read_file, run_command, write_file,
+  CommandResult, check_all_or_nothing, check_concurrent, main_host, read_file, run_command,
+  write_file,
 }
 import ./notes { Activity }
 
@@ -553,8 +554,9 @@ test "a report orders its clients by name, and lists each day that's still to de
 
 test "a period has real dates, runs forwards and has at most 366 days" with scenarios {
   with_tool(() => {
+    command = each("report", "close", "reopen")
     period = each("2020-01-01 2021-01-01", "2020-05-06 2020-05-04", "2020-02-30", "")
-    expect run_command("report {period}").exit_code == 2
+    expect run_command("{command} {period}").exit_code == 2
   })
 }
 
@@ -562,7 +564,8 @@ test "a damaged line is counted once, though three days read its file" with scen
   with_three_days(() => {
     write_file("{home}/journal/2020-05-05.jsonl", "torn")
     write_file("{home}/journal/2020-05-09.jsonl", "torn\nagain")
-    outcome = run_command("report 2020-05-03 2020-05-11")
+    command = each("report", "close --leave-doubtful")
+    outcome = run_command("{command} 2020-05-03 2020-05-11")
     expect (outcome.exit_code, outcome.stderr)
       == (0, "hours: skipped 3 damaged lines in the journal\n")
   })
@@ -571,14 +574,140 @@ test "a damaged line is counted once, though three days read its file" with scen
 test "CSV has the days in minutes, and quotes a name that needs it" with scenarios {
   with_three_days(() => {
     _ = hours(`assign 12:00 12:06 'Elm, "E" Ltd' --date 2020-05-05`)
+    _ = hours("close 2020-05-05")
     expect hours("report 2020-05-04 2020-05-06 --csv") == """
       date,state,client,exact_minutes,rounded_minutes
       2020-05-04,open,acme,40,42
       2020-05-04,open,birch,46,42
-      2020-05-05,open,"Elm, ""E"" Ltd",6,6
+      2020-05-05,closed,"Elm, ""E"" Ltd",6,6
       2020-05-06,open,acme,10,12
 
       """
+  })
+}
+
+const three_days_report = """
+  Timesheet for 2020-05-04 to 2020-05-06
+
+  date        state   client  exact  rounded
+  2020-05-04  closed  acme     0:40     0:42
+  2020-05-04  closed  birch    0:46     0:42
+  2020-05-06  open    acme     0:10     0:12
+
+  {three_days_totals}
+
+  Not billed: 0:10 doubtful (?) and 0:00 unattended.
+  Still to decide: 2020-05-06
+
+  """
+
+fn is_open(date: Str) -> Bool { hours("draft --date {date}").starts_with("Draft timesheet") }
+
+fn as_closed(draft: Str) -> Text { draft.replace("Draft timesheet", "Closed timesheet") }
+
+test "doubtful time keeps a whole period open, and an empty day can be closed" with scenarios {
+  with_three_days(() => {
+    expect run_command("close 2020-05-04 2020-05-06")
+      == refusal("2020-05-06 has doubtful time: decide it, or add --leave-doubtful")
+    expect is_open("2020-05-04")
+    expect hours("close 2020-05-04 2020-05-05") == ""
+    expect hours("report 2020-05-04 2020-05-06") == three_days_report
+    expect hours("draft --date 2020-05-05")
+      == "Closed timesheet for 2020-05-05\n\nNothing was noted.\n"
+  })
+}
+
+test "a report's options apply only to open days" with scenarios {
+  with_three_days(() => {
+    _ = hours("close 2020-05-04")
+    command = "report 2020-05-04 2020-05-06 --pause 10 --round 15"
+    expect hours(command).ends_with("""
+      2020-05-04  closed  acme     0:40     0:42
+      2020-05-04  closed  birch    0:46     0:42
+      2020-05-06  open    acme     0:20     0:15
+
+      client  exact  rounded
+      acme     1:00     0:57
+      birch    0:46     0:42
+      (all)    1:46     1:39
+
+      Not billed: 0:00 doubtful (?) and 0:00 unattended.
+
+      """)
+    _ = hours("close 2020-05-06 --leave-doubtful")
+    expect hours(command)
+      == three_days_report.replace("open  ", "closed").replace("Still to decide: 2020-05-06\n", "")
+  })
+}
+
+test "a day is closed with the pause that she gives" with scenarios {
+  with_three_days(() => {
+    draft = hours("draft --date 2020-05-06 --pause 10")
+    _ = hours("close 2020-05-06 --pause 10")
+    expect hours("draft --date 2020-05-06") == as_closed(draft)
+  })
+}
+
+test "a closed day outlasts its project, its notes, its options and its zone" with scenarios {
+  with_three_days(() => {
+    draft = hours(on_workday("draft --round 15"))
+    _ = hours("close 2020-05-04 --round 15")
+    expect hours("report 2020-05-04 --csv").ends_with("acme,40,45\n2020-05-04,closed,birch,46,45\n")
+    _ = hours("project remove /w/acme")
+    main_host().edit_disk(disk => disk.files.retain((path, _) => not path.ends_with(".jsonl")))
+    _ = hours("close 2020-05-04")
+    expect hours(on_workday("TZ=JST-9 draft --round 60")) == as_closed(draft)
+    write_file("{home}/projects.json", "oops")
+    write_file("{home}/assignments.json", "oops")
+    expect hours(on_workday("draft")) == as_closed(draft)
+  })
+}
+
+test "reopening drafts just its own days afresh, and skips open ones" with scenarios {
+  with_three_days(() => {
+    expect hours("reopen 2020-05-04") == ""
+    _ = hours("close 2020-05-04 2020-05-06 --pause 10")
+    expect hours("reopen 2020-05-05 2020-05-31") == ""
+    expect hours("report 2020-05-04 2020-05-06") == three_days_report
+  })
+}
+
+test "a day can't be closed until it's over, and the first obstacle is named" with scenarios {
+  with_tool(() => {
+    _ = hours("report 2027-02-28 2027-03-02")
+    expect run_command("close 2027-02-28 2027-03-02 --leave-doubtful")
+      == refusal("2027-03-01 isn't over yet")
+    expect is_open("2027-02-28")
+    expect run_command("close 9999-12-31") == refusal("9999-12-31 isn't over yet")
+    write_file(
+      "{home}/journal/2027-02-27.jsonl",
+      `{"at":"2027-02-27T09:00:00Z","activity":"typing"}`,
+    )
+    expect is_refused_for("2027-02-27", "close 2027-02-26 2027-03-02")
+
+    // In these zones it's a minute to midnight, and just after it.
+    expect is_refused_for("2027-02-28", "TZ=ODD9:01 close 2027-02-28")
+    _ = hours("TZ=ODD9 close 2027-02-28")
+  })
+}
+
+test "whatever fails, all of a period's days are closed or reopened, or none" with scenarios {
+  with_three_days(() => {
+    _ = hours("assign 9:00 9:30 acme --date 2020-05-05")
+    command = each("close 2020-05-04 2020-05-05", "reopen 2020-05-04 2020-05-05")
+    if command.starts_with("reopen") { _ = hours("close 2020-05-04 2020-05-06 --leave-doubtful") }
+    check_all_or_nothing(command, reads: ["report 2020-05-04 2020-05-06"])
+  })
+}
+
+test "a close at the same time as another change acts as if one came first" with scenarios {
+  with_three_days(() => {
+    _ = hours("close 2020-05-06 --leave-doubtful")
+    check_concurrent(
+      "close 2020-05-04",
+      each("close 2020-05-04 --round 15", "reopen 2020-05-04 2020-05-06", "project remove /w/acme"),
+      reads: ["report 2020-05-04 2020-05-06"],
+    )
   })
 }
 

@@ -13,6 +13,7 @@ pub data Line { client: Text, exact: Int, rounded: Int }
 
 pub table State | title: Str {
   open          | "Draft"
+  closed        | "Closed"
 }
 
 pub data DaySheet { date: time.Date, state: State, sheet: Sheet }

@@ -3,6 +3,7 @@ import io
 import json { Json }
 import settings
 import ./assignments { Assignment, Assignments }
+import ./closing { ClosedDays }
 import ./names { NewName }
 import ./projects { Projects }
 
@@ -62,6 +63,18 @@ pub fn add_assignment(home: Path, assignment: Assignment) {
   var assignments = load_assignments(home)
   assignments.oldest_first.push(assignment)
   io.save_private("{home}/assignments.json", json.encode(assignments))
+}
+
+pub fn load_closed_days(home: Path) -> ClosedDays {
+  load<ClosedDays>(home, "closed.json") else ClosedDays.new()
+}
+
+// All closed days share one file, so that one save changes a whole period or none of it.
+pub fn change_closed_days<E>(home: Path, change: fn(edit ClosedDays) fails E) {
+  _lock = take_turn(home)
+  var closed = load_closed_days(home)
+  change(edit closed)
+  io.save_private("{home}/closed.json", json.encode(closed))
 }
 
 fn check_spelling(projects: Projects, name: Str, replaced: Str? = none) {

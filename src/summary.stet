@@ -62,7 +62,7 @@ fn sum_of(lines: [Line], client: Str) -> Line {
 }
 
 fn still_to_decide(days: [DaySheet]) -> Text {
-  undecided = days.filter(day => day.sheet.doubtful > 0)
+  undecided = days.filter(day => day.state is :open and day.sheet.doubtful > 0)
   if undecided.is_empty() { return "" }
   "Still to decide: {undecided.map(day => day.date.text()).join(", ")}\n"
 }

@@ -11,9 +11,11 @@ test "$("$PROGRAM" project list)" = "Acme Ltd  $(pwd -P)/acme"
 (cd acme && "$PROGRAM" project remove .)
 test -z "$("$PROGRAM" project list)"
 
-# Only she can read her projects and her decisions, whatever her umask is.
+# Only she can read her projects, her decisions and her closed days, whatever her umask is.
 umask 0
 rm -r data
 "$PROGRAM" project add acme acme
 "$PROGRAM" assign 9:00 10:00 acme --date 2020-05-04
 test "$(cd data/hours && stat -c %a . projects.json assignments.json | tr '\n' ' ')" = '700 600 600 '
+"$PROGRAM" close 2020-05-04
+test "$(stat -c %a data/hours/closed.json)" = 600
