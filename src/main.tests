@@ -711,6 +711,26 @@ test "a close at the same time as another change acts as if one came first" with
   })
 }
 
+test "damage to what was frozen is named, and isn't saved over" with scenarios {
+  with_three_days(() => {
+    _ = hours("close 2020-05-04")
+    saved = read_file("{home}/closed.json") else panic("it was saved")
+    damaged: Text = each(
+      saved[..saved.size / 2],
+      "",
+      `{}`,
+      saved.replace("2020-05-04", "2020-05-03"),
+      saved.replace(`"rounded":42`, `"rounded":48`),
+    )
+    write_file("{home}/closed.json", damaged)
+    for command in ["draft --date", "report", "close", "reopen"] {
+      expect is_refused_for(`"closed.json" is damaged`, "{command} 2020-05-04")
+    }
+
+    expect read_file("{home}/closed.json") == damaged
+  })
+}
+
 // The rest of this file compares the printed draft with a plain model of the rules in NOTES.md.
 
 table Folder  | path: Str     | client: Text {

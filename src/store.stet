@@ -1,4 +1,5 @@
 // The member's private folder, which has all that the program saves.
+import crc
 import io
 import json { Json }
 import settings
@@ -65,8 +66,16 @@ pub fn add_assignment(home: Path, assignment: Assignment) {
   io.save_private("{home}/assignments.json", json.encode(assignments))
 }
 
+// Without the checksum, one wrong digit could change an invoice, or make a closed day look open.
+data Checksummed { crc32: u32, closed: json.RawJson }
+  where crc32 == crc.crc32(0, closed.text()), "its checksum is wrong"
+
+Checksummed is Json { is_saved = true }
+
 pub fn load_closed_days(home: Path) -> ClosedDays {
-  load<ClosedDays>(home, "closed.json") else ClosedDays.new()
+  file = "closed.json"
+  saved = load<Checksummed>(home, file) else return ClosedDays.new()
+  json.decode_saved<ClosedDays>(saved.closed.text()) catch cause { fail Damaged { file, cause } }
 }
 
 // All closed days share one file, so that one save changes a whole period or none of it.
@@ -74,7 +83,13 @@ pub fn change_closed_days<E>(home: Path, change: fn(edit ClosedDays) fails E) {
   _lock = take_turn(home)
   var closed = load_closed_days(home)
   change(edit closed)
-  io.save_private("{home}/closed.json", json.encode(closed))
+  save_closed_days(home, closed)
+}
+
+fn save_closed_days(home: Path, days: ClosedDays) {
+  closed = json.encode_raw(days)
+  saved = Checksummed { crc32: crc.crc32(0, closed.text()), closed }
+  io.save_private("{home}/closed.json", json.encode(saved))
 }
 
 fn check_spelling(projects: Projects, name: Str, replaced: Str? = none) {
