@@ -20,6 +20,15 @@ pub fn Day.of(date: time.Date, time_zone: Zone) -> Day? {
 
 pub fn Day.moment_at(self, minute: Int) -> Moment { @start + 1m * minute }
 
+// A stretch of real time, whatever the zone. It ends just before `end`.
+pub data Span { start: Moment, end: Moment }
+
+pub fn Span.overlaps(self, other: Span) -> Bool { @start < other.end and other.start < @end }
+
+pub fn Day.span(self, first: Int, end: Int) -> Span {
+  Span { start: @moment_at(first), end: @moment_at(end) }
+}
+
 pub fn Day.is_over(self, now: Moment) -> Bool { @moment_at(@minute_count) <= now }
 
 // A time that the clock shows twice gets its offset, as in 02:30+0100.

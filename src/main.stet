@@ -7,6 +7,7 @@ import time
 import unicode
 import zone { Zone }
 import ./assignments { Assignment, Decision }
+import ./closing { ClosedDays }
 import ./days { Day }
 import ./jobs
 import ./journal
@@ -158,7 +159,8 @@ fn read_sheets(
 ) -> List<DaySheet> {
   closed = store.load_closed_days(home)
   var damage = journal.Damage {}
-  drafts = draft_days(home, days.filter(day => not closed.has(day.date)), pause, unit, edit damage)
+  open_days = days.filter(day => not closed.has(day.date))
+  drafts = draft_days(home, open_days, closed, pause, unit, edit damage)
   warn_of_damage(damage)
   days.map(day => match closed.by_date.get(day.date) {
     some(frozen) => DaySheet { date: day.date, state: :closed, sheet: frozen.sheet }
@@ -169,6 +171,7 @@ fn read_sheets(
 fn draft_days(
   home: Path,
   days: [Day],
+  closed: ClosedDays,
   pause: verdicts.ReadingLimit,
   unit: rounding.Unit,
   edit damage: journal.Damage,
@@ -183,7 +186,9 @@ fn draft_days(
       any store.load_projects(_) returned projects {
         any store.load_assignments(_) returned assignments {
           every at, verdict in judged {
-            timesheet.is_earned(verdict, at, day, excerpt.notes, projects, assignments, pause)
+            timesheet.is_earned(
+              verdict, at, day, excerpt.notes, projects, assignments, closed, pause,
+            )
           }
         }
       }
@@ -198,7 +203,7 @@ fn draft_days(
     (start, end) = timesheet.span_of(day)
     excerpt = journal.read_between(home, start, end)
     damage.include(excerpt.damage)
-    judged = timesheet.judge_day(day, excerpt.notes, projects, assignments, pause)
+    judged = timesheet.judge_day(day, excerpt.notes, projects, assignments, closed, pause)
     drafts[day.date] = report.draft(day, judged, unit)
   }
 
@@ -220,7 +225,7 @@ fn close_days(home: Path, period: Period, options: Close) {
     dates = period.dates().filter(date => not closed.has(date))
     past = dates.filter_map(date => Day.of(date, time_zone)).filter(day => day.is_over(now))
     var damage = journal.Damage {}
-    drafts = draft_days(home, past, options.pause, options.round, edit damage)
+    drafts = draft_days(home, past, closed, options.pause, options.round, edit damage)
     warn_of_damage(damage)
     for date in dates {
       day = past.first_where(other => other.date == date) else fail Refusal.not_over(date)

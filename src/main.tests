@@ -469,14 +469,12 @@ test "two spellings that are given at once act as if one came after the other" w
   })
 }
 
-// Typing in each minute up to `end`. Times count from the start of 4 May 2020, in UTC.
+// Typing in each minute up to `end`, all on one date. Times count from 4 May 2020, in UTC.
 fn add_typing(client: Str, start: Duration, end: Duration) {
-  for second in start.seconds()..end.seconds() by 60 {
-    at = time.Date { year: 2020, month: 5, day: 4 }.start_of_day() + 1s * second
-    file = "{home}/journal/{time.date(at)}.jsonl"
-    lines = (read_file(file) else "") + noted("typing", "/w/{client}", 1s * second, 1s * second)
-    write_file(file, lines)
-  }
+  date = time.date(time.Date { year: 2020, month: 5, day: 4 }.start_of_day() + start)
+  file = "{home}/journal/{date}.jsonl"
+  lines = (read_file(file) else "") + noted("typing", "/w/{client}", start, end - 1m)
+  write_file(file, lines)
 }
 
 fn with_three_days(scene: fn()) {
@@ -728,6 +726,61 @@ test "damage to what was frozen is named, and isn't saved over" with scenarios {
     }
 
     expect read_file("{home}/closed.json") == damaged
+  })
+}
+
+const berlin = "TZ=CET-1CEST,M3.5.0,M10.5.0/3"
+const new_york = "TZ=EST5EDT,M3.2.0,M11.1.0"
+
+fn with_late_night(scene: fn()) {
+  with_three_days(() => {
+    add_typing("acme", 23h, 24h)
+    add_typing("acme", 24h, 24h + 30m)
+    _ = hours("close 2020-05-04")
+    scene()
+  })
+}
+
+fn timeline_of(draft: Str) -> Text { draft.split_text("\n\n").get(1) else panic("not a draft") }
+
+test "after a move east, an open day leaves out what a closed day holds" with scenarios {
+  with_late_night(() => {
+    expect timeline_of(hours("{berlin} draft --date 2020-05-05")) == "02:00  02:30  0:30  acme"
+    printed = hours("{berlin} report 2020-05-04 2020-05-05")
+    expect printed.contains("\n2020-05-04  closed  acme     1:40     1:42\n")
+    expect printed.contains("\nacme     2:10     2:12\n")
+  })
+}
+
+test "a closed day doesn't take over the minutes of a neighbor that's reopened" with scenarios {
+  with_late_night(() => {
+    _ = hours("{berlin} close 2020-05-05")
+    _ = hours("reopen 2020-05-04")
+    expect hours("report 2020-05-04 2020-05-05").contains("\nacme     2:10     2:12\n")
+  })
+}
+
+test "a pause that begins in held time is still reading" with scenarios {
+  with_three_days(() => {
+    add_typing("acme", 23h + 57m, 23h + 58m)
+    add_typing("acme", 24h + 2m, 24h + 3m)
+    _ = hours("close 2020-05-04")
+    expect timeline_of(hours("{berlin} draft --date 2020-05-05")) == "02:00  02:03  0:03  acme"
+  })
+}
+
+test "a minute that's partly held is left out" with scenarios {
+  with_late_night(() => {
+    expect timeline_of(hours("TZ=ODD-0:00:30 draft --date 2020-05-05"))
+      == "00:01  00:30  0:29  acme"
+  })
+}
+
+test "a day when the clocks go back holds all of its 25 hours" with scenarios {
+  with_tool(() => {
+    _ = hours("{new_york} assign 0:00 24:00 acme --date 2020-11-01")
+    _ = hours("{new_york} close 2020-11-01")
+    expect hours("report 2020-10-31 2020-11-02").contains("\n(all)   25:00    25:00\n")
   })
 }
 

@@ -1,5 +1,6 @@
 // Judges a day from what was saved. Its claims say in terms of the notes who may be billed.
 import ./assignments { Assignments }
+import ./closing { ClosedDays }
 import ./days { Day }
 import ./minutes { Minute, is_typing_in }
 import ./notes { Note }
@@ -54,7 +55,7 @@ spec fn paused_for(
   }
 }
 
-// Rule 3 of NOTES.md, for one minute. It doesn't mention output.
+// Rules 3 and 10 of NOTES.md, for one minute. It doesn't mention output.
 pub spec fn is_earned(
   verdict: Verdict,
   at: Int,
@@ -62,9 +63,11 @@ pub spec fn is_earned(
   notes: [Note],
   projects: Projects,
   assignments: Assignments,
+  closed: ClosedDays,
   limit: Int,
 ) -> Bool {
   if not 0 <= at < day.minute_count { return false }
+  if closed.holds_any_of(day.span(at, at + 1)) { return verdict is :away }
   match assignments.decision_at(day.moment_at(at)) {
     :bill(client) => verdict == :billed(client, :assigned)
     :dismiss => verdict is :dismissed
@@ -85,12 +88,13 @@ pub fn judge_day(
   notes: [Note],
   projects: Projects,
   assignments: Assignments,
+  closed: ClosedDays,
   limit: ReadingLimit,
 ) -> List<Verdict> {
   proved require every note in notes { span_of(day).0 <= note.at }
   claim result.size == day.minute_count
   claim every at, verdict in result {
-    is_earned(verdict, at, day, notes, projects, assignments, limit)
+    is_earned(verdict, at, day, notes, projects, assignments, closed, limit)
   }
 
   (start, _) = span_of(day)
@@ -107,7 +111,9 @@ pub fn judge_day(
     }
   }
 
-  copy judged[margin..margin + day.minute_count]
+  // Held minutes are left out last, so that the pauses and shared minutes beside them don't change.
+  held = closed.held_minutes(day)
+  List.filled_by(day.minute_count, at => if held[at] { Verdict.away } else { judged[margin + at] })
 }
 
 spec fn agrees(minute: Minute, at: Int, day: Day, notes: [Note], projects: Projects) -> Bool {
