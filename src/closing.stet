@@ -21,6 +21,12 @@ pub spec fn ClosedDays.holds_any_of(self, span: Span) -> Bool {
   }
 }
 
+// Returns the closed day that forbids a decision about this stretch of this date.
+pub fn ClosedDays.obstacle_to(self, date: time.Date, stretch: Span) -> time.Date? {
+  if @has(date) { return date }
+  @by_date.filter((_, day) => day.held.any(held => held.overlaps(stretch))).keys().min()
+}
+
 // Says for each minute of the day whether a closed day holds any of it.
 pub fn ClosedDays.held_minutes(self, day: Day) -> List<Bool> {
   nearby = @held_during(day.span(0, day.minute_count))

@@ -242,13 +242,16 @@ fn reopen_days(home: Path, period: Period) {
 
 fn decide(home: Path, on: OnDate, from: Str, to: Str, decision: Decision) {
   day = day_or_today(on.date)
+
+  // The store refuses this too, but a closed day's times may make no sense in her present zone.
+  if store.load_closed_days(home).has(day.date) { fail store.Closed { date: day.date } }
   first = day.find_minute(from) else fail Refusal.no_such_time(from)
   end = day.find_minute(to) else fail Refusal.no_such_time(to)
   if end <= first { fail Refusal.empty_stretch }
 
   // Otherwise a forgotten --date would silently overrule work that she has yet to do.
   if day.moment_at(end - 1) > Clock.now() { fail Refusal.in_future }
-  store.add_assignment(home, Assignment {
+  store.add_assignment(home, day.date, Assignment {
     start: day.moment_at(first),
     end: day.moment_at(end),
     decision,

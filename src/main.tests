@@ -701,11 +701,16 @@ test "whatever fails, all of a period's days are closed or reopened, or none" wi
 test "a close at the same time as another change acts as if one came first" with scenarios {
   with_three_days(() => {
     _ = hours("close 2020-05-06 --leave-doubtful")
-    check_concurrent(
-      "close 2020-05-04",
-      each("close 2020-05-04 --round 15", "reopen 2020-05-04 2020-05-06", "project remove /w/acme"),
-      reads: ["report 2020-05-04 2020-05-06"],
+    close = "close 2020-05-04"
+    other: Text = each(
+      "close 2020-05-04 --round 15",
+      "reopen 2020-05-04 2020-05-06",
+      "project remove /w/acme",
+      on_workday("assign 9:00 9:10 birch"),
+      "{berlin} assign 1:00 3:00 birch --date 2020-05-05",
     )
+    (first, second) = each((close, other[..]), (other[..], close))
+    check_concurrent(first, second, reads: ["report 2020-05-04 2020-05-06"])
   })
 }
 
@@ -721,11 +726,12 @@ test "damage to what was frozen is named, and isn't saved over" with scenarios {
       saved.replace(`"rounded":42`, `"rounded":48`),
     )
     write_file("{home}/closed.json", damaged)
-    for command in ["draft --date", "report", "close", "reopen"] {
+    for command in ["draft --date", "report", "close", "reopen", "assign 9:00 9:30 acme --date"] {
       expect is_refused_for(`"closed.json" is damaged`, "{command} 2020-05-04")
     }
 
     expect read_file("{home}/closed.json") == damaged
+    expect read_file("{home}/assignments.json") is none
   })
 }
 
@@ -781,6 +787,44 @@ test "a day when the clocks go back holds all of its 25 hours" with scenarios {
     _ = hours("{new_york} assign 0:00 24:00 acme --date 2020-11-01")
     _ = hours("{new_york} close 2020-11-01")
     expect hours("report 2020-10-31 2020-11-02").contains("\n(all)   25:00    25:00\n")
+  })
+}
+
+test "a closed day takes no decision until it's reopened, with her earlier ones" with scenarios {
+  with_three_days(() => {
+    _ = hours(on_workday("assign 9:00 9:10 birch"))
+    _ = hours("close 2020-05-04")
+    saved = saved_names()
+    for decision in [
+      "assign 12:00 12:30 acme",
+      "dismiss 9:00 9:30",
+      "reset 9:00 9:10",
+      "reset 02:30+0100 9:10",
+    ] {
+      expect run_command(on_workday(decision))
+        == refusal("that would change 2020-05-04, which is closed: reopen it first")
+    }
+
+    expect saved_names() == saved
+    _ = hours("reopen 2020-05-01 2020-05-31")
+    expect is_open("2020-05-04")
+    expect hours(on_workday("draft")).contains("""
+      acme         0:30     0:00      0:00   0:30     0:30
+      birch        0:46     0:00      0:10   0:56     0:54
+      """)
+    _ = hours(on_workday("reset 9:00 9:10"))
+  })
+}
+
+test "a decision on an open date can't touch a held minute, but may be next to one" with scenarios {
+  with_late_night(() => {
+    expect is_refused_for("2020-05-04", "{berlin} assign 1:30 2:10 birch --date 2020-05-05")
+    expect is_refused_for("2020-05-04", "{berlin} reset 1:59 2:00 --date 2020-05-05")
+    expect is_refused_for("2020-05-04", "{new_york} dismiss 19:00 20:01 --date 2020-05-03")
+    expect is_refused_for("2020-05-04", "{new_york} dismiss 21:00 22:00 --date 2020-05-04")
+    expect read_file("{home}/assignments.json") is none
+    _ = hours("{berlin} assign 2:00 2:10 birch --date 2020-05-05")
+    _ = hours("{new_york} dismiss 19:00 20:00 --date 2020-05-03")
   })
 }
 

@@ -3,8 +3,11 @@ import crc
 import io
 import json { Json }
 import settings
+import system
+import time
 import ./assignments { Assignment, Assignments }
 import ./closing { ClosedDays }
+import ./days { Span }
 import ./names { NewName }
 import ./projects { Projects }
 
@@ -18,6 +21,14 @@ pub data LookAlike { existing: Text }
 
 pub LookAlike is Shown {
   fn text(self) -> LogLine { "a project already spells that client {@existing}" }
+}
+
+pub data Closed { date: time.Date }
+
+pub Closed is Shown {
+  fn text(self) -> LogLine {
+    "that would change {system.unquoted_line(@date.text())}, which is closed: reopen it first"
+  }
 }
 
 // The folder is made when something is first saved. A relative path counts as unset, since it would
@@ -58,8 +69,13 @@ pub fn load_assignments(home: Path) -> Assignments {
   load<Assignments>(home, "assignments.json") else Assignments {}
 }
 
-pub fn add_assignment(home: Path, assignment: Assignment) {
+pub fn add_assignment(home: Path, date: time.Date, assignment: Assignment) {
   _lock = take_turn(home)
+  stretch = Span { start: assignment.start, end: assignment.end }
+  if load_closed_days(home).obstacle_to(date, stretch) is some(closed) {
+    fail Closed { date: closed }
+  }
+
   if assignment.decision is :bill(client) { check_spelling(load_projects(home), client) }
   var assignments = load_assignments(home)
   assignments.oldest_first.push(assignment)
