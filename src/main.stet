@@ -161,6 +161,10 @@ fn read_sheets(
   var damage = journal.Damage {}
   open_days = days.filter(day => not closed.has(day.date))
   drafts = draft_days(home, open_days, closed, pause, unit, edit damage)
+  for day in days {
+    if closed.has(day.date) { warn_of_unheld_typing(home, day, closed, edit damage) }
+  }
+
   warn_of_damage(damage)
   days.map(day => match closed.by_date.get(day.date) {
     some(frozen) => DaySheet { date: day.date, state: :closed, sheet: frozen.sheet }
@@ -208,6 +212,20 @@ fn draft_days(
   }
 
   drafts
+}
+
+fn warn_of_unheld_typing(home: Path, day: Day, closed: ClosedDays, edit damage: journal.Damage) {
+  // A closed day's timesheet doesn't need its notes, so it's printed even if they can't be read.
+  excerpt = journal.read_between(home, day.start, day.moment_at(day.minute_count)) catch e {
+    return io.print_error("hours: can't check {day.date} for typing that no day holds: {e}")
+  }
+
+  damage.include(excerpt.damage)
+  if timesheet.has_unheld_typing(day, excerpt.notes, closed) {
+    io.print_error(
+      "hours: a change of time zone left some typing on {day.date} in no day, so it isn't billed"
+    )
+  }
 }
 
 fn warn_of_damage(damage: journal.Damage) {

@@ -828,6 +828,33 @@ test "a decision on an open date can't touch a held minute, but may be next to o
   })
 }
 
+test "after a move west, typing that no day holds is unbilled, with a warning" with scenarios {
+  with_late_night(() => {
+    warning =
+      "hours: a change of time zone left some typing on 2020-05-04 in no day, so it isn't billed\n"
+    outcome = run_command("{new_york} report 2020-05-04 2020-05-05")
+    expect (outcome.exit_code, outcome.stderr) == (0, warning)
+    expect outcome.stdout.contains("\nacme     1:40     1:42\n")
+    expect run_command(on_workday("{new_york} draft"))
+      == CommandResult { exit_code: 0, stdout: hours(on_workday("draft")), stderr: warning }
+
+    // There's no warning once another day holds it, nor for output alone.
+    write_file("{home}/journal/2020-05-06.jsonl", noted("output", "/w/acme", 48h, 49h))
+    _ = hours("close 2020-05-05")
+    _ = hours("{new_york} report 2020-05-04 2020-05-05")
+  })
+}
+
+test "a closed day is printed even if its notes can't be read" with scenarios {
+  with_late_night(() => {
+    frozen = hours(on_workday("draft"))
+    main_host().edit_disk(disk => disk.denied = ["{home}/journal/2020-05-04.jsonl"])
+    outcome = run_command(on_workday("draft"))
+    expect (outcome.exit_code, outcome.stdout) == (0, frozen)
+    expect outcome.stderr.contains("2020-05-04.jsonl")
+  })
+}
+
 // The rest of this file compares the printed draft with a plain model of the rules in NOTES.md.
 
 table Folder  | path: Str     | client: Text {

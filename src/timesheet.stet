@@ -116,6 +116,13 @@ pub fn judge_day(
   List.filled_by(day.minute_count, at => if held[at] { Verdict.away } else { judged[margin + at] })
 }
 
+// After a change of zone, a closed date may have minutes that no day holds. The notes have to be
+// those of the day itself.
+pub fn has_unheld_typing(day: Day, notes: [Note], closed: ClosedDays) -> Bool {
+  held = closed.held_minutes(day)
+  notes.any(note => note.activity == :typing and not held[(note.at - day.start).seconds() / 60])
+}
+
 spec fn agrees(minute: Minute, at: Int, day: Day, notes: [Note], projects: Projects) -> Bool {
   minute.typing.is_empty() == not typed_at_all(at, day, notes) and every client: Client {
     if minute.typing.has(:client(client)) { typed_for(client, at, day, notes, projects) }
