@@ -27,3 +27,14 @@ pub fn Assignments.decision_at(self, moment: Moment) -> Decision {
   @oldest_first.last_where(stretch => stretch.start <= moment < stretch.end)?.decision
     else :undecided
 }
+
+// Returns those that bear on this time, so that each of its minutes needn't search years of others.
+pub fn Assignments.during(self, start: Moment, end: Moment) -> Assignments {
+  claim every moment: Moment {
+    if start <= moment < end { result.decision_at(moment) == @decision_at(moment) }
+  }
+
+  Assignments {
+    oldest_first: @oldest_first.filter(stretch => stretch.start < end and start < stretch.end),
+  }
+}

@@ -70,8 +70,9 @@ pub fn merge(
     every note in notes { is_kept(note, minute, start, at, projects) }
   }
 
+  nearby = assignments.during(start, start + 1m * count)
   var minutes =
-    List.filled_by(count, at => Minute { decision: assignments.decision_at(start + 1m * at) })
+    List.filled_by(count, at => Minute { decision: nearby.decision_at(start + 1m * at) })
   slots = notes.chunks_by(note => note.at)
   prove every note in notes {
     any slot in slots { slot.has(note) }
