@@ -23,7 +23,17 @@ pub fn Day.moment_at(self, minute: Int) -> Moment { @start + 1m * minute }
 // A stretch of real time, whatever the zone. It ends just before `end`.
 pub data Span { start: Moment, end: Moment }
 
-pub fn Span.overlaps(self, other: Span) -> Bool { @start < other.end and other.start < @end }
+pub spec fn Span.has(self, moment: Moment) -> Bool { @start <= moment < @end }
+
+pub fn Span.overlaps(self, other: Span) -> Bool {
+  claim every moment: Moment {
+    if @has(moment) and other.has(moment) { result }
+  }
+
+  claim if @end <= other.start or other.end <= @start { not result }
+
+  @start < other.end and other.start < @end
+}
 
 pub fn Day.span(self, first: Int, end: Int) -> Span {
   Span { start: @moment_at(first), end: @moment_at(end) }

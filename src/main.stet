@@ -27,6 +27,12 @@ claim before journal.append(folder, _) {
   any store.find_home() returned home { folder == home }
 }
 
+// Only `reopen` changes or forgets a closed day.
+claim before store.save_closed_days(_, now) {
+  (any cli.read<Hours>(_, _, _, _, _) returned command { command is :reopen(_) })
+    or last store.load_closed_days returned was and closing.keeps_closed(was, now)
+}
+
 // Drafts a timesheet from when you type in your terminals, without keeping what you type.
 type Hours =
   // start your shell, or the command after --, and note when you type in it
@@ -157,6 +163,26 @@ fn read_sheets(
   pause: verdicts.ReadingLimit,
   unit: rounding.Unit,
 ) -> List<DaySheet> {
+  // A closed day gets the timesheet that was saved, and only an open one is drafted.
+  claim if succeeds { result.size == days.size }
+  claim if succeeds {
+    last store.load_closed_days returned closed
+      and last draft_days returned drafts
+      and every at, day in result {
+        day.date == days[at].date and match closed.by_date.get(day.date) {
+          some(frozen) => day.state is :closed and day.sheet == frozen.sheet
+          none => day.state is :open and drafts.get(day.date) == day.sheet
+        }
+      }
+  }
+
+  claim before draft_days(_, _, used_closed, used_pause, used_unit, _) {
+    used_pause == pause
+      and used_unit == unit
+      and last store.load_closed_days returned closed
+      and identical(used_closed, closed)
+  }
+
   closed = store.load_closed_days(home)
   var damage = journal.Damage {}
   open_days = days.filter(day => not closed.has(day.date))
@@ -186,16 +212,18 @@ fn draft_days(
 
   // The draft is of what's saved, and bills only what was earned.
   claim before report.draft(day, judged, _) {
-    any journal.read_between(_, _, _) returned excerpt {
-      any store.load_projects(_) returned projects {
-        any store.load_assignments(_) returned assignments {
-          every at, verdict in judged {
-            timesheet.is_earned(
-              verdict, at, day, excerpt.notes, projects, assignments, closed, pause,
-            )
-          }
+    last journal.read_between returned excerpt and any store.load_projects(_) returned projects {
+      any store.load_assignments(_) returned assignments {
+        every at, verdict in judged {
+          timesheet.is_earned(verdict, at, day, excerpt.notes, projects, assignments, closed, pause)
         }
       }
+    }
+  }
+
+  claim if succeeds {
+    every date, sheet in result {
+      any report.draft(day, _, _) returned drafted { day.date == date and drafted == sheet }
     }
   }
 
@@ -236,6 +264,13 @@ fn warn_of_damage(damage: journal.Damage) {
 }
 
 fn close_days(home: Path, period: Period, options: Close) {
+  claim before closing.ClosedDays.close(_, day, sheet) {
+    last draft_days returned drafts
+      and drafts.get(day.date) == sheet
+      and (sheet.doubtful == 0 or options.leave_doubtful)
+      and any Clock.now() returned moment { day.moment_at(day.minute_count) <= moment }
+  }
+
   (time_zone, now) = (local_zone(), Clock.now())
 
   // The days are drafted inside the change, so that no decision can slip in before they're saved.
@@ -255,6 +290,12 @@ fn close_days(home: Path, period: Period, options: Close) {
 }
 
 fn reopen_days(home: Path, period: Period) {
+  claim before store.save_closed_days(_, now) {
+    last store.load_closed_days returned was and every date: time.Date {
+      now.by_date.get(date) == if period.dates().has(date) { none } else { was.by_date.get(date) }
+    }
+  }
+
   store.change_closed_days(home, closed => closed.reopen(period.dates()))
 }
 

@@ -8,6 +8,14 @@ import ./totals
 import ./verdicts { Basis, Doubt, Verdict }
 
 pub fn draft(day: Day, verdicts: [Verdict], unit: Unit) -> Sheet {
+  // A report gets the day's own figures.
+  claim result.billed.sum(line => line.exact) == totals.billed_minutes(verdicts)
+  claim result.billed.sum(line => line.rounded) == round_day(totals.billed_minutes(verdicts), unit)
+  claim every line in result.billed {
+    line.exact == totals.minutes_of(line.client, verdicts)
+      and -unit < line.rounded - line.exact < unit
+  }
+
   (client_rows, day_row) = totals_rows(verdicts, unit)
   doubtful = verdicts.count(verdict => verdict is :doubtful(_))
   unattended = verdicts.count(verdict => verdict is :unattended(_))

@@ -4,8 +4,8 @@ import time
 pub data Sheet {
   body: Text,          // all that's below the title
   billed: List<Line>,  // in order of name
-  doubtful: Int,
-  unattended: Int,
+  doubtful: Size,
+  unattended: Size,
 }
 
 // A client's minutes.

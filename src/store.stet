@@ -70,6 +70,12 @@ pub fn load_assignments(home: Path) -> Assignments {
 }
 
 pub fn add_assignment(home: Path, date: time.Date, assignment: Assignment) {
+  claim before io.save_private(_, _) {
+    last load_closed_days returned closed
+      and not closed.has(date)
+      and not closed.holds_any_of(Span { start: assignment.start, end: assignment.end })
+  }
+
   _lock = take_turn(home)
   stretch = Span { start: assignment.start, end: assignment.end }
   if load_closed_days(home).obstacle_to(date, stretch) is some(closed) {

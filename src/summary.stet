@@ -52,6 +52,21 @@ fn totals_table(lines: [Line]) -> Text {
 
 // Returns a total for each client, in order of name.
 fn client_totals(lines: [Line]) -> List<Line> {
+  claim every total in result {
+    total.exact == lines.filter(line => line.client == total.client).sum(line => line.exact)
+      and total.rounded
+        == lines.filter(line => line.client == total.client).sum(line => line.rounded)
+  }
+
+  // No row is in two totals, or in none.
+  claim every line in lines {
+    any total in result { total.client == line.client }
+  }
+
+  claim every at, total in result {
+    every earlier in 0..at { result[earlier].client != total.client }
+  }
+
   clients = Set.of(lines.map(line => line.client)).keys().sorted()
   clients.map(client => sum_of(lines.filter(line => line.client == client), client))
 }
