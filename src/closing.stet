@@ -87,6 +87,7 @@ fn free_spans(day: Day, held_minutes: [Bool]) -> List<Span> {
 
   var spans = List<Span>()
   for at, is_held in held_minutes {
+    // A span only ever grows, so a minute that it has covered stays covered.
     invariant every earlier in 0..at {
       held_minutes[earlier] or covers(spans, day.span(earlier, earlier + 1))
     }
