@@ -264,6 +264,13 @@ fn warn_of_damage(damage: journal.Damage) {
 }
 
 fn close_days(home: Path, period: Period, options: Close) {
+  claim before draft_days(_, _, used_closed, pause, unit, _) {
+    pause == options.pause
+      and unit == options.round
+      and last store.load_closed_days returned saved
+      and identical(used_closed, saved)
+  }
+
   claim before closing.ClosedDays.close(_, day, sheet) {
     last draft_days returned drafts
       and drafts.get(day.date) == sheet
