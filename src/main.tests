@@ -690,6 +690,7 @@ test "a day can't be closed until it's over, and the first obstacle is named" wi
 }
 
 test "whatever fails, all of a period's days are closed or reopened, or none" with scenarios {
+  set_time_limit(120s)
   with_three_days(() => {
     _ = hours("assign 9:00 9:30 acme --date 2020-05-05")
     command = each("close 2020-05-04 2020-05-05", "reopen 2020-05-04 2020-05-05")
@@ -699,6 +700,7 @@ test "whatever fails, all of a period's days are closed or reopened, or none" wi
 }
 
 test "a close at the same time as another change acts as if one came first" with scenarios {
+  set_time_limit(120s)
   with_three_days(() => {
     _ = hours("close 2020-05-06 --leave-doubtful")
     close = "close 2020-05-04"
