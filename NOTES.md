@@ -1,7 +1,10 @@
 # Notes
 
 ## Open questions
-None.
+- Should a rename reach closed days? The ticket wants the new name "for past days too", but doesn't
+  mention closed ones, and rule 9 says that they never change. Rule 9 wins for now: they keep the old
+  name until they're reopened, and `rename` warns of that. So a report that includes them totals the
+  two names apart, and if she gives the old name to another client, it adds those two together.
 
 ## Rules that must always hold
 1. No minute is billed to two clients.
@@ -17,6 +20,8 @@ None.
 9. A closed day's timesheet never changes until I reopen it.
 10. No minute is billed twice in a report, even after I change time zone.
 11. A report agrees with each day's own timesheet, and its totals are the sums of its rows.
+12. A rename to a name that no client has moves no minute, and changes no exact or rounded figure.
+13. A rename changes no project or decision of any other client.
 
 ## Other rules
 - Typing is noted to 5 seconds and output to the minute, with the folder at the first key or output
@@ -52,8 +57,15 @@ None.
 - In comparing names, SS is a capital of ß, and İ of i. Since I is that of both i and ı, those two
   count as one letter if either name has an I. It doesn't matter how an accent was typed.
 - While a project is saved as `acme `, `acme` is refused as its look-alike. She can replace or
-  remove that project.
+  remove that project, or rename its client.
 - `assign` fails while the list of projects is damaged, since it can't check the name.
+- `rename` covers every saved assignment, even one that was overruled or is on a closed day. A name
+  that only closed days have is no client's.
+- Renaming a client to its own name exits 0 even if a project has a look-alike. But NEW has to be a
+  name that she could give, so `rename "acme " "acme "` exits 2.
+- `rename` saves her decisions and then her projects, and only those that change. Until it has saved
+  both, a draft may show both names, and a `close` after an interrupted rename freezes both.
+- `rename` warns if closed days bill the old name, or if it can't read them, and still exits 0.
 - A day can be closed from its last midnight on, even if typing just after that would have made its
   last minutes a pause.
 - A report's `Not billed` counts closed days too.
@@ -61,7 +73,7 @@ None.
   earliest closed day that holds any of the stretch.
 - Where two zones differ by part of a minute, a minute counts as held if any of it is.
 - All closed days are in closed.json, with a checksum, so an edit by hand counts as damage. While
-  it's damaged, only `run` and `project` work. Deleting it reopens every day.
+  it's damaged, only `run`, `project` and `rename` work. Deleting it reopens every day.
 - A closed day is printed even if the projects or decisions are damaged. If its notes can't be read,
   that's only a warning. A TZ that names no zone is refused, as for any day.
 - When notes start to fail, the terminal gets one warning for typing and one for output, and carries
