@@ -11,6 +11,17 @@ pub data Assignments { oldest_first: List<Assignment> = [] }
 
 pub Assignments is Json { is_saved = true }
 
+// A stretch counts even if a later one has overruled it.
+pub fn Assignments.has_client(self, name: Str) -> Bool {
+  @oldest_first.any(stretch => stretch.decision is :bill(client) and client == name)
+}
+
+pub fn Assignments.rename(edit self, from: Str, to: Client) {
+  for edit stretch in @oldest_first {
+    if stretch.decision is :bill(client) and client == from { stretch.decision = :bill(to) }
+  }
+}
+
 spec fn covers(stretch: Assignment, moment: Moment) -> Bool {
   stretch.start <= moment < stretch.end
 }

@@ -44,6 +44,7 @@ type Hours =
   | report(Period, Report)                                 // add up a period's timesheets
   | close(Period, Close)                                   // freeze a period's timesheets
   | reopen(Period)                                         // draft a period's days afresh
+  | rename(old: Text, new: NewName)                        // give a client another name
   | project(ProjectCommand)                                // say which folders are whose
 
 type ProjectCommand =
@@ -359,6 +360,7 @@ fn run(command: Hours) -> u8 {
     :report(period, options) => print_report(store.find_home(), period, options)
     :close(period, options) => close_days(store.find_home(), period, options)
     :reopen(period) => reopen_days(store.find_home(), period)
+    :rename(from, to) => store.rename_client(store.find_home(), from, to)
     :project(:add(folder, client)) => add_project(store.find_home(), folder, client)
     :project(:remove(folder)) => remove_project(store.find_home(), folder)
     :project(:list) => list_projects(store.find_home())

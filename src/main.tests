@@ -1,4 +1,5 @@
 // These tests run the real main on a simulated machine.
+import json
 import server/scenarios {
   CommandResult, check_all_or_nothing, check_concurrent, main_host, read_file, run_command,
   write_file,
@@ -854,6 +855,151 @@ test "a closed day is printed even if its notes can't be read" with scenarios {
     outcome = run_command(on_workday("draft"))
     expect (outcome.exit_code, outcome.stdout) == (0, frozen)
     expect outcome.stderr.contains("2020-05-04.jsonl")
+  })
+}
+
+// /w/site and /w/docs are acme's, and /w/shop is birch's.
+fn with_two_clients(scene: fn()) {
+  with_tool(() => {
+    main_host().edit_disk(disk => {
+      for folder in ["site", "docs", "shop"] { disk.files["/w/{folder}/README"] = [] }
+    })
+
+    for project in ["site acme", "docs acme", "shop birch"] {
+      _ = hours("project add /w/{project}")
+    }
+
+    add_typing("site", 9h, 9h + 40m)
+    add_typing("shop", 9h + 42m, 10h + 28m)
+    add_typing("docs", 48h + 9h, 48h + 9h + 5m)
+    add_typing("docs", 48h + 9h + 15m, 48h + 9h + 20m)
+    _ = hours("assign 12:00 12:30 acme --date 2020-05-05")
+    scene()
+  })
+}
+
+const report_of_three_days = "report 2020-05-04 2020-05-06"
+
+fn expect_acme_is_zenith() {
+  expect hours("project list") == "birch   /w/shop\nzenith  /w/docs\nzenith  /w/site\n"
+  expect hours("{report_of_three_days} --csv") == """
+    date,state,client,exact_minutes,rounded_minutes
+    2020-05-04,open,birch,46,42
+    2020-05-04,open,zenith,40,42
+    2020-05-05,open,zenith,30,30
+    2020-05-06,open,zenith,10,12
+
+    """
+}
+
+// Returns each client's exact and rounded total, from a draft or a report.
+fn totals_of(command: Str) -> List<Text> {
+  [_, _, totals, _] = hours(command).split_text("\n\n").list() else panic("there are no totals")
+  rows = totals.lines()
+  rows[1..rows.size - 1].map(row => {
+    words = row.words().list()
+    "{words[0]} {words.last_items(2).join(" ")}"
+  })
+}
+
+test "a renamed client's projects and past stretches get the new name" with scenarios {
+  with_two_clients(() => {
+    expect hours("rename acme zenith") == ""
+    expect_acme_is_zenith()
+    expect hours(on_workday("draft")).contains("? pause between zenith and birch\n")
+    expect hours("draft --date 2020-05-06").contains("? pause in zenith\n")
+  })
+}
+
+test "a name that was only mistyped in an assignment joins its client" with scenarios {
+  with_two_clients(() => {
+    projects = hours("project list")
+    _ = hours("assign 12:30 12:44 acmee --date 2020-05-05")
+    _ = hours("rename acmee acme")
+    expect timeline_of(hours("draft --date 2020-05-05")) == "12:00  12:44  0:44  acme"
+    expect totals_of("draft --date 2020-05-05") == ["acme 0:44 0:42"]
+    expect hours("project list") == projects
+  })
+}
+
+test "two clients that become one are drafted and rounded as one" with scenarios {
+  with_two_clients(() => {
+    _ = hours("rename birch acme")
+    draft = hours(on_workday("draft"))
+    expect timeline_of(draft) == "09:00  10:28  1:28  acme"
+    expect draft.contains("\nacme         1:26     0:02      0:00   1:28     1:30\n")
+    expect totals_of(report_of_three_days) == ["acme 2:08 2:12"]
+    printed = hours(report_of_three_days)
+    expect printed.ends_with("\nStill to decide: 2020-05-06\n") and not printed.contains("birch")
+  })
+}
+
+test "decisions keep their order through a rename, and the old name is then free" with scenarios {
+  with_two_clients(() => {
+    _ = hours("assign 12:10 12:20 birch --date 2020-05-05")
+    _ = hours("dismiss 12:25 12:30 --date 2020-05-05")
+    _ = hours("rename acme zenith")
+    _ = hours("assign 13:00 13:06 acme --date 2020-05-05")
+    expect timeline_of(hours("draft --date 2020-05-05")) == """
+      12:00  12:10  0:10  zenith
+      12:10  12:20  0:10  birch
+      12:20  12:25  0:05  zenith
+      12:25  12:30  0:05  (dismissed)
+      13:00  13:06  0:06  acme
+      """
+    expect totals_of("draft --date 2020-05-05")
+      == ["acme 0:06 0:06", "birch 0:10 0:12", "zenith 0:15 0:12"]
+  })
+}
+
+test "a rename needs a client and a fit name, and may change just the letter case" with scenarios {
+  with_two_clients(() => {
+    saved = saved_names()
+    expect run_command("rename Acme {each("zenith", "Acme")}")
+      == refusal("no project or assignment has the client Acme")
+    expect is_refused_for("acme", "rename birch ACME")
+    for new in ["'? b'", "'birch '", ""] { expect run_command("rename birch {new}").exit_code == 2 }
+    expect hours("rename acme acme") == ""
+    expect saved_names() == saved
+    _ = hours("rename acme Acme")
+    expect totals_of(report_of_three_days) == ["Acme 1:20 1:24", "birch 0:46 0:42"]
+  })
+}
+
+test "a saved name that she couldn't give today can be renamed" with scenarios {
+  with_two_clients(() => {
+    old_name = each("acme ", "Acme", "(dismissed)", "ac\nme")
+    write_file(
+      "{home}/projects.json",
+      `{"clients":{"/w/site":"acme","/w/shop":"birch","/w/docs":` + json.encode(old_name) + `}}`,
+    )
+    _ = hours("rename '{old_name}' acme")
+    expect totals_of(report_of_three_days) == ["acme 1:20 1:24", "birch 0:46 0:42"]
+  })
+}
+
+test "an overruled assignment is renamed too, and a look-alike can keep its own name"
+    with scenarios {
+  with_tool(() => {
+    _ = hours(on_workday("assign 9:00 9:30 ACME"))
+    _ = hours(on_workday("reset 9:00 9:30"))
+    _ = hours("rename ACME Acme")
+    expect read_file("{home}/projects.json") is none
+    _ = hours("project add /w/acme acme")
+    _ = hours("rename Acme Acme")
+    _ = hours("rename Acme acme")
+    expect is_refused_for("Acme", "rename Acme acme")
+  })
+}
+
+test "damaged projects or decisions stop a rename before it saves either" with scenarios {
+  with_two_clients(() => {
+    file = each("assignments.json", "projects.json")
+    whole = read_file("{home}/{file}") else panic("it was saved")
+    write_file("{home}/{file}", whole[..whole.size / 2])
+    saved = saved_names()
+    expect is_refused_for(file, "rename {each("acme zenith", "birch zenith", "acme acme")}")
+    expect saved_names() == saved
   })
 }
 

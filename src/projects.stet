@@ -9,6 +9,14 @@ pub data Projects { clients: Map<Text, Client> = Map() }
 
 pub Projects is Json { is_saved = true }
 
+pub fn Projects.has_client(self, name: Str) -> Bool { @clients.any((_, client) => client == name) }
+
+pub fn Projects.rename(edit self, from: Str, to: Client) {
+  for _, edit client in @clients {
+    if client == from { client = to }
+  }
+}
+
 // Returns a client that this name would split in two. The project in the folder `replaced` is about
 // to lose its spelling, so that isn't held against the name.
 pub fn Projects.look_alike_of(self, name: Str, replaced: Str?) -> Client? {
@@ -16,7 +24,7 @@ pub fn Projects.look_alike_of(self, name: Str, replaced: Str?) -> Client? {
     == ((every _, client in @clients { client != name })
       and any folder, client in @clients { folder != replaced and names.are_alike(client, name) })
 
-  if @clients.any((_, client) => client == name) { return none }
+  if @has_client(name) { return none }
   for folder, client in @clients {
     if folder != replaced and names.are_alike(client, name) { return client }
   }

@@ -23,6 +23,12 @@ pub LookAlike is Shown {
   fn text(self) -> LogLine { "a project already spells that client {@existing}" }
 }
 
+pub data NoSuchClient { name: Text }
+
+pub NoSuchClient is Shown {
+  fn text(self) -> LogLine { "no project or assignment has the client {@name}" }
+}
+
 pub data Closed { date: time.Date }
 
 pub Closed is Shown {
@@ -55,6 +61,10 @@ pub fn change_projects<E>(home: Path, change: fn(edit Projects) fails E) {
   _lock = take_turn(home)
   var projects = load_projects(home)
   change(edit projects)
+  save_projects(home, projects)
+}
+
+fn save_projects(home: Path, projects: Projects) {
   io.save_private("{home}/projects.json", json.encode(projects))
 }
 
@@ -85,7 +95,32 @@ pub fn add_assignment(home: Path, date: time.Date, assignment: Assignment) {
   if assignment.decision is :bill(client) { check_spelling(load_projects(home), client) }
   var assignments = load_assignments(home)
   assignments.oldest_first.push(assignment)
+  save_assignments(home, assignments)
+}
+
+fn save_assignments(home: Path, assignments: Assignments) {
   io.save_private("{home}/assignments.json", json.encode(assignments))
+}
+
+// Each file is saved whole. If only the first is, the same call finds the old name in the second.
+// Closed days are left as they were invoiced.
+pub fn rename_client(home: Path, from: Str, to: NewName) {
+  _lock = take_turn(home)
+  var projects = load_projects(home), assignments = load_assignments(home)
+  (has_projects, has_assignments) = (projects.has_client(from), assignments.has_client(from))
+  if not has_projects and not has_assignments { fail NoSuchClient { name: from } }
+  if from == to { return }
+  check_spelling(Projects { clients: projects.clients.filter((_, client) => client != from) }, to)
+
+  if has_assignments {
+    assignments.rename(from, to)
+    save_assignments(home, assignments)
+  }
+
+  if has_projects {
+    projects.rename(from, to)
+    save_projects(home, projects)
+  }
 }
 
 // Without the checksum, one wrong digit could change an invoice, or make a closed day look open.

@@ -17,5 +17,7 @@ rm -r data
 "$PROGRAM" project add acme acme
 "$PROGRAM" assign 9:00 10:00 acme --date 2020-05-04
 test "$(cd data/hours && stat -c %a . projects.json assignments.json | tr '\n' ' ')" = '700 600 600 '
+"$PROGRAM" rename acme zenith
+test "$(cd data/hours && stat -c %a projects.json assignments.json | tr '\n' ' ')" = '600 600 '
 "$PROGRAM" close 2020-05-04
 test "$(stat -c %a data/hours/closed.json)" = 600
