@@ -15,6 +15,10 @@ pub fn ClosedDays.new() -> ClosedDays { ClosedDays { by_date: Map() } }
 
 pub fn ClosedDays.has(self, date: time.Date) -> Bool { @by_date.has(date) }
 
+pub fn ClosedDays.dates_that_bill(self, client: Str) -> List<time.Date> {
+  @by_date.filter((_, day) => day.sheet.billed.any(line => line.client == client)).keys()
+}
+
 pub spec fn ClosedDays.holds_any_of(self, span: Span) -> Bool {
   any _, day in @by_date {
     any held in day.held { held.overlaps(span) }

@@ -325,6 +325,23 @@ fn decide(home: Path, on: OnDate, from: Str, to: Str, decision: Decision) {
   })
 }
 
+fn rename_client(home: Path, from: Str, to: NewName) {
+  store.rename_client(home, from, to)
+  if from != to { warn_of_closed_days(home, from) }
+}
+
+// The rename is saved by now, so unreadable closed days are only a warning.
+fn warn_of_closed_days(home: Path, old_name: Str) {
+  closed = store.load_closed_days(home) catch e {
+    return io.print_error("hours: can't check the closed days for the old name: {e}")
+  }
+
+  dates = closed.dates_that_bill(old_name)
+  first = dates.min() else return
+  count = dates.size.with_noun("closed day", "closed days")
+  io.print_error("hours: \"{old_name}\" stays on {count}, from {first}, until reopened")
+}
+
 fn add_project(home: Path, folder: cli.File, client: NewName) {
   real_folder = io.real_path(folder.path())
   if io.stat(folder.path())?.kind != :folder { fail io.error(folder.path(), :not_folder) }
@@ -360,7 +377,7 @@ fn run(command: Hours) -> u8 {
     :report(period, options) => print_report(store.find_home(), period, options)
     :close(period, options) => close_days(store.find_home(), period, options)
     :reopen(period) => reopen_days(store.find_home(), period)
-    :rename(from, to) => store.rename_client(store.find_home(), from, to)
+    :rename(from, to) => rename_client(store.find_home(), from, to)
     :project(:add(folder, client)) => add_project(store.find_home(), folder, client)
     :project(:remove(folder)) => remove_project(store.find_home(), folder)
     :project(:list) => list_projects(store.find_home())

@@ -1003,6 +1003,37 @@ test "damaged projects or decisions stop a rename before it saves either" with s
   })
 }
 
+test "closed days keep the old name, with a warning, until they're reopened" with scenarios {
+  with_two_clients(() => {
+    _ = hours("close 2020-05-05")
+    _ = hours("close 2020-05-03 2020-05-04 --leave-doubtful")
+    frozen = hours(on_workday("draft"))
+    _ = hours("rename acme acme")
+    expect run_command("rename acme zenith") == CommandResult {
+      stderr: "hours: \"acme\" stays on 2 closed days, from 2020-05-04, until reopened\n",
+    }
+
+    expect hours(on_workday("draft")) == frozen
+    expect totals_of(report_of_three_days)
+      == ["acme 1:10 1:12", "birch 0:46 0:42", "zenith 0:10 0:12"]
+    expect is_refused_for("acme", "rename acme zenith")
+    _ = hours("reopen 2020-05-03 2020-05-05")
+    expect_acme_is_zenith()
+  })
+}
+
+test "another client's closed days give no warning, and damaged ones only warn" with scenarios {
+  with_two_clients(() => {
+    _ = hours("close 2020-05-05")
+    _ = hours("rename birch cedar")
+    write_file("{home}/closed.json", "oops")
+    outcome = run_command("rename cedar birch")
+    expect outcome.exit_code == 0 and outcome.stderr.contains(`"closed.json" is damaged`)
+    expect hours("project list").ends_with("birch  /w/shop\n")
+    expect read_file("{home}/closed.json") == "oops"
+  })
+}
+
 // The rest of this file compares what is printed with plain models of the rules.
 
 table Folder  | path: Str     | client: Text {
