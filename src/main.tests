@@ -1034,6 +1034,38 @@ test "another client's closed days give no warning, and damaged ones only warn" 
   })
 }
 
+test "whatever fails, the same rename finishes what's left" with scenarios {
+  set_time_limit(120s)
+  with_two_clients(() => {
+    new = each("zenith", "Acme")
+    command = "rename acme {new}"
+    (projects, assignments) = saved_names()
+    renamed = (projects?.replace("acme", new), assignments?.replace("acme", new))
+    first = simulate(() => run_command(command))
+    was_done = saved_names() == renamed
+    expect was_done or first.exit_code != 0
+    expect run_command(command).exit_code == if was_done { 1 } else { 0 }
+    expect saved_names() == renamed
+    if new == "zenith" { expect_acme_is_zenith() }
+  })
+}
+
+test "a rename at the same time as another change acts as if one came first" with scenarios {
+  set_time_limit(120s)
+  with_two_clients(() => {
+    rename = "rename acme zenith"
+    other: Text = each(
+      "rename acme cedar",
+      "rename birch ZENITH",
+      "project add /w/shop acme",
+      "assign 12:20 13:00 acme --date 2020-05-05",
+      "close 2020-05-04 2020-05-05 --leave-doubtful",
+    )
+    (first, second) = each((rename, other[..]), (other[..], rename))
+    check_concurrent(first, second, reads: ["project list", "report 2020-05-04 2020-05-05"])
+  })
+}
+
 // The rest of this file compares what is printed with plain models of the rules.
 
 table Folder  | path: Str     | client: Text {

@@ -108,7 +108,12 @@ pub fn rename_client(home: Path, from: Str, to: NewName) {
   _lock = take_turn(home)
   var projects = load_projects(home), assignments = load_assignments(home)
   (has_projects, has_assignments) = (projects.has_client(from), assignments.has_client(from))
-  if not has_projects and not has_assignments { fail NoSuchClient { name: from } }
+  if not has_projects and not has_assignments {
+    // She may take this to mean that an interrupted rename is done, so its last save has to last.
+    io.sync(home)
+    fail NoSuchClient { name: from }
+  }
+
   if from == to { return }
   check_spelling(Projects { clients: projects.clients.filter((_, client) => client != from) }, to)
 
