@@ -16,7 +16,21 @@ pub fn Assignments.has_client(self, name: Str) -> Bool {
   @oldest_first.any(stretch => stretch.decision is :bill(client) and client == name)
 }
 
+// The stretches keep their times and order, and just those that were `from`'s have changed hands.
+pub spec fn Assignments.is_renaming_of(self, was: Assignments, from: Str, to: Client) -> Bool {
+  @oldest_first.size == was.oldest_first.size and every at, stretch in was.oldest_first {
+    @oldest_first[at]
+      == if stretch.decision is :bill(client) and client == from {
+        Assignment { ..stretch, decision: :bill(to) }
+      } else {
+        stretch
+      }
+  }
+}
+
 pub fn Assignments.rename(edit self, from: Str, to: Client) {
+  claim @is_renaming_of(old self, from, to)
+
   for edit stretch in @oldest_first {
     if stretch.decision is :bill(client) and client == from { stretch.decision = :bill(to) }
   }

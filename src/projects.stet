@@ -11,7 +11,20 @@ pub Projects is Json { is_saved = true }
 
 pub fn Projects.has_client(self, name: Str) -> Bool { @clients.any((_, client) => client == name) }
 
+// The folders are the same, and just those that were `from`'s have changed hands.
+pub spec fn Projects.is_renaming_of(self, was: Projects, from: Str, to: Str) -> Bool {
+  every folder: Text {
+    match was.clients.get(folder) {
+      some(client) => @clients.get(folder) is some(now)
+        and now == if client == from { to } else { client }
+      none => not @clients.has(folder)
+    }
+  }
+}
+
 pub fn Projects.rename(edit self, from: Str, to: Client) {
+  claim @is_renaming_of(old self, from, to)
+
   for _, edit client in @clients {
     if client == from { client = to }
   }

@@ -105,6 +105,32 @@ fn save_assignments(home: Path, assignments: Assignments) {
 // Each file is saved whole. If only the first is, the same call finds the old name in the second.
 // Closed days are left as they were invoiced.
 pub fn rename_client(home: Path, from: Str, to: NewName) {
+  // Rule 13 of NOTES.md: what's saved is what was read, with only that name changed.
+  claim before save_projects(_, now) {
+    last load_projects returned was and now.is_renaming_of(was, from, to)
+  }
+
+  claim before save_assignments(_, now) {
+    last load_assignments returned was and now.is_renaming_of(was, from, to)
+  }
+
+  // Nothing is left under the old name.
+  claim if succeeds and from != to {
+    last load_projects returned projects
+      and (save_projects returned _ or every _, client in projects.clients { client != from })
+  }
+
+  claim if succeeds and from != to {
+    last load_assignments returned assignments
+      and (save_assignments returned _ or every stretch in assignments.oldest_first {
+        not (stretch.decision is :bill(client) and client == from)
+      })
+  }
+
+  claim if from == to or fails NoSuchClient(_) or fails LookAlike(_) or fails Damaged(_) {
+    io.save_private never called
+  }
+
   _lock = take_turn(home)
   var projects = load_projects(home), assignments = load_assignments(home)
   (has_projects, has_assignments) = (projects.has_client(from), assignments.has_client(from))
