@@ -69,7 +69,7 @@ def typing_is_noted_while_the_closed_days_are_damaged():
     assert any('"typing"' in notes.read_text() for notes in home().glob("journal/*"))
 
 
-def the_longest_period_is_reported_closed_and_reopened():
+def the_longest_period_is_reported_closed_renamed_and_reopened():
     # She works for ten hours a day, and changes client every minute.
     save_typing(
         (day * DAY + 60 * minute, f"client{(day + minute) % 200}")
@@ -86,7 +86,11 @@ def the_longest_period_is_reported_closed_and_reopened():
     rows = hours(f"report {year} --csv").stdout
     hours(f"close {year}")
     assert hours(f"report {year} --csv", "JST-9").stdout == rows.replace(",open,", ",closed,")
+    assert "366 closed days" in hours("rename client0 zenith").stderr
+    assert "client0" not in (home() / "assignments.json").read_text()
     hours(f"reopen {year}")
+    renamed = hours(f"report {year} --csv").stdout
+    assert sorted(renamed.split()) == sorted(rows.replace(",client0,", ",zenith,").split())
     report = hours(f"report {year}")
     assert total("(all)", report) == ["3660:00", "3660:00"] and "closed" not in report.stdout
 
@@ -94,7 +98,7 @@ def the_longest_period_is_reported_closed_and_reopened():
 for test in [
     a_closed_day_keeps_its_minutes_in_named_zones,
     typing_is_noted_while_the_closed_days_are_damaged,
-    the_longest_period_is_reported_closed_and_reopened,
+    the_longest_period_is_reported_closed_renamed_and_reopened,
 ]:
     os.environ["XDG_DATA_HOME"] = os.path.abspath(test.__name__)
     test()
