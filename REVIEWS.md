@@ -73,3 +73,67 @@ weren't run on it. README.md overstated or was unclear on these, and on bug 1.
 - `Period.dates` gives only the first date.
 - `Recorder.note` remembers the next slot, so that typing in that one is skipped.
 - `is_key` counts no letter outside ASCII.
+
+## 2027-01-08, of 9fd47a7
+
+This looked where the review above didn't. The code is the same, so its two bugs are still open.
+
+### Bugs
+Bugs 1 and 3 were tried at an interactive bash, with the relay and without it.
+1. **When a program ends, the rest of its job is killed, and files are silently cut short.**
+   - Input: `hours run -- bash -c 'seq 300000 | tee >(gzip > log) >/dev/null'`.
+   - Right: `zcat < log` gives 300,000 lines, as it did in all 10 bare runs (rule 6). Her window is
+     still open, so nothing has hung up.
+   - Seen: it exits 0 with no warning, and the archive stops after 244,943 lines, in all 10 runs.
+   - A script that logs with `exec > >(tee log); seq 20000` keeps only 8,413 to 12,773 lines, and its
+     end never reaches the screen. `sh -c '(sleep 1; echo done > out) &'` never writes `out`.
+2. **One long paste is billed as typing for as long as the program takes to read it.**
+   - Input: in acme's folder, start `hours run -- sh -c 'while read line; do sleep 0.3; done'`. Paste
+     2,000 lines of 99 `#` and a Ctrl-D, all at once, and leave. This is like pasting a batch of SQL.
+   - Right: 0:01 for acme, and the rest unattended. A paste counts, but she typed in only that one
+     minute (rule 3), and SPEC.md separates unattended work from hands-on work.
+   - Seen: 45 notes of typing over ten minutes. acme is billed 0:10 of typing, with nothing doubtful.
+   - One `tmux paste-buffer` of 50 KB into `hours run -- python3 -q` does it too. With 500 lines of
+     `time.sleep(1)`, each padded to 100 bytes by a comment, it billed 0:07.
+3. **A job outlives both its window and `kill %1`.**
+   - Input: `hours run -- make serve`, where the recipe is
+     `sh -c 'for i in $$(seq 20); do date >> ticks; sleep 1; done'`. After 1.5 seconds, close the
+     window. Or press Ctrl-Z and run `kill %1`.
+   - Right: the job ends, with 2 lines in `ticks`, as it does bare (rule 6). NOTES.md says that the
+     program gets SIGHUP "as if its window had closed", and closing a bare window ends this job.
+   - Seen: all 20 lines are written, either way. `kill %1` sets the stopped job running again, out of
+     sight, while bash reports `Exit 143`. So a deployment that she killed would run to its end.
+   - A script with `trap … HUP TERM` that waits for a child carries on too, and its trap waits.
+
+### For the owner to decide
+Each of these was seen. README.md or NOTES.md gives the rule behind the first four.
+1. **A window that prints every minute, as `top` does, hides doubtful pauses.** A pause of 0:20 in acme
+   is under `Still to decide`, and stops `close`. With output noted in /home/ann meanwhile, it's
+   `(unattended: /home/ann)`, and `close` freezes it unbilled without asking.
+2. **Ties in rounding add up against one client.** After 20 days of 0:33 for acme and then 0:33 for
+   birch, each has an exact 11:00. acme is billed 12:00, and birch 10:00.
+3. Notes that arrive after a day is closed, as from a backup, get no warning. With an hour of typing
+   restored, the day still says `Nothing was noted.`
+4. `vim ../birch/x`, started in acme's folder, is noted as acme's.
+5. If closed.json is a link to a missing file in the same folder, closed days silently pass for open.
+6. The relay bends rule 6 in five more small ways:
+   - After `exit` from `hours run -- bash`, a job left with `&` fails when it next prints.
+   - `trap '' HUP` isn't inherited, so the program dies with its window. Nor are ignored INT and TSTP.
+   - A program that crashes ends without her shell's `Segmentation fault`.
+   - `2>/dev/pts/N`, for another window, goes to this window.
+   - A script with no `#!` is refused, and a missing program exits 1, not 127.
+
+### Tried, with nothing found
+- Clocks: all 402 days of 2026 on which some zone's clock changes, with `assign` given the draft's times.
+- Text: names with U+2028, a byte-order mark, a backslash or 100,000 letters, and `help`, `-x` and
+  `null`, through `close` and the CSV. A working folder whose name isn't UTF-8.
+- Files: a bit flipped in each byte of closed.json, odd values of HOME and XDG_DATA_HOME, a linked
+  `~/.local`, and the data folder or the program replaced under a running relay.
+- Folders: man, top, watch, gdb, node, less, script, strace and an ssh that's still connecting.
+- The relay: inherited limits and variables, a nested shell's `suspend`, Ctrl-S before Ctrl-Z, and
+  `ulimit -f 0`. It stayed under 4 MB through 136 MB of output and 3,000 resizes.
+- Size: with ten closed years of 600 rows a day (99 MB), `report`, `close` and `assign` each take
+  under a second.
+
+Not tried: a live ssh session, containers, `emacsclient`, other multiplexers, a hung mount, a crash
+collector and another user's job.
