@@ -1066,6 +1066,96 @@ test "a rename at the same time as another change acts as if one came first" wit
   })
 }
 
+// Adds output in each minute from 9:00 to 10:00, in the folder `ticking`. For no folder, that's
+// "-".
+fn with_ticking_window(ticking: Str, others: [Text], scene: fn()) {
+  with_tool(() => {
+    _ = hours("project add /w/acme acme")
+    _ = hours("project add /w/birch birch")
+    lines = others.join("") + noted("output", ticking, 9h, 9h + 59m)
+    write_file("{home}/journal/2020-05-04.jsonl", lines.replace(`,"folder":"-"`, ""))
+    scene()
+  })
+}
+
+fn pause_in_acme() -> List<Text> {
+  [noted("typing", "/w/acme", 9h, 9h + 9m), noted("typing", "/w/acme", 9h + 30m, 9h + 39m)]
+}
+
+test "a window that ticks elsewhere doesn't hide a doubtful pause" with scenarios {
+  (ticking, name) =
+    each(("-", "an unknown folder"), ("/home/ann", "/home/ann"), ("/w/birch", "birch"))
+  with_ticking_window(ticking, pause_in_acme(), () => {
+    expect timeline_of(hours(on_workday("draft"))) == """
+      09:00  09:10  0:10  acme
+      09:10  09:30  0:20  ? pause in acme
+      09:30  09:40  0:10  acme
+      09:40  10:00  0:20  (unattended: {name})
+      """
+    expect hours("report 2020-05-04").ends_with("Still to decide: 2020-05-04\n")
+    expect is_refused_for("doubtful time", "close 2020-05-04")
+  })
+}
+
+test "a day that was closed with a pause as unattended stays so" with scenarios {
+  with_ticking_window("-", pause_in_acme(), () => {
+    body = """
+      09:00  09:10  0:10  acme
+      09:10  09:30  0:20  (unattended: an unknown folder)
+      09:30  09:40  0:10  acme
+      09:40  10:00  0:20  (unattended: an unknown folder)
+
+      client     typing  reading  assigned  exact  rounded
+      acme         0:20     0:00      0:00   0:20     0:18
+      whole day    0:20     0:00      0:00   0:20     0:18
+
+      Not billed: 0:00 doubtful (?) and 0:40 unattended.
+
+      """
+    write_file(
+      "{home}/closed.json",
+      `{"crc32":1269918142,"closed":{"by_date":{"2020-05-04":{"held":`
+        + `[{"start":"2020-05-04T00:00:00.000Z","end":"2020-05-05T00:00:00.000Z"}],"sheet":{"body":`
+        + json.encode(body)
+        + `,"billed":[{"client":"acme","exact":20,"rounded":18}],"doubtful":0,"unattended":40}}}}}`,
+    )
+    expect hours(on_workday("draft")) == "Closed timesheet for 2020-05-04\n\n{body}"
+    expect hours("report 2020-05-04")
+      .ends_with("Not billed: 0:00 doubtful (?) and 0:40 unattended.\n")
+  })
+}
+
+fn pause_until_birch(returned: Duration) -> List<Text> {
+  [
+    noted("typing", "/w/acme", 9h, 9h + 9m),
+    noted("output", "/w/acme", 9h + 10m, 9h + 10m),
+    noted("output", "/w/acme", 9h + 14m, 9h + 14m),
+    noted("output", "/w/acme", 9h + 19m, 9h + 19m),
+    noted("output", "/w/birch", 9h + 35m, 9h + 39m),
+    noted("typing", "/w/birch", returned, 9h + 49m),
+  ]
+}
+
+test "a pause is unattended only where a client at one of its ends printed" with scenarios {
+  with_ticking_window("-", pause_until_birch(9h + 40m), () => {
+    expect timeline_of(hours(on_workday("draft"))) == """
+      09:00  09:10  0:10  acme
+      09:10  09:20  0:10  (unattended: acme)
+      09:20  09:35  0:15  ? pause between acme and birch
+      09:35  09:40  0:05  (unattended: birch)
+      09:40  09:50  0:10  birch
+      09:50  10:00  0:10  (unattended: an unknown folder)
+      """
+  })
+}
+
+test "in a pause of over half an hour, any output is unattended" with scenarios {
+  with_ticking_window("-", pause_until_birch(9h + 41m), () => {
+    expect hours(on_workday("draft"))
+      .ends_with("Not billed: 0:00 doubtful (?) and 0:41 unattended.\n")
+  })
+}
+
 // The rest of this file compares what is printed with plain models of the rules.
 
 table Folder  | path: Str     | client: Text {
