@@ -52,10 +52,38 @@ pub spec fn is_fair(verdict: Verdict, minutes: [Minute], at: Int, limit: Int) ->
   }
 }
 
+// The minute is in a pause of at most half an hour, between typing in `first` and in `last`.
+spec fn is_in_pause(minutes: [Minute], first: Int, at: Int, last: Int) -> Bool {
+  0 <= first < at < last < minutes.size
+    and last - first - 1 <= 30
+    and not minutes[first].typing.is_empty()
+    and not minutes[last].typing.is_empty()
+    and every between in first + 1..last { minutes[between].typing.is_empty() }
+}
+
+// No part of such a pause is time away, or put down to any job but those of the clients at its
+// ends.
+spec fn hides_no_pause(verdict: Verdict, minutes: [Minute], at: Int) -> Bool {
+  every first in 0..minutes.size {
+    every last in 0..minutes.size {
+      if is_in_pause(minutes, first, at, last) {
+        verdict is not :away
+          and if verdict is :unattended(jobs) {
+            not jobs.is_empty() and every job in jobs {
+              job is :client(_)
+                and (minutes[first].typing.last() == job or minutes[last].typing.first() == job)
+            }
+          }
+      }
+    }
+  }
+}
+
 pub fn judge(minutes: [Minute], limit: ReadingLimit) -> List<Verdict> {
   // Each minute gets one verdict, and a verdict has room for one client.
   claim result.size == minutes.size
   claim every at, verdict in result { is_fair(verdict, minutes, at, limit) }
+  claim every at, verdict in result { hides_no_pause(verdict, minutes, at) }
 
   // No reading is lost, unless she has decided otherwise.
   claim every at, verdict in result {

@@ -89,6 +89,40 @@ test "output never changes what's billed" (runs: List<(Mark, Mark, u8)>, limit: 
 
 fn only_billed(marks: Str) -> Text { marks.replace("*", ".").replace("?", ".") }
 
+type Marks = List<Mark> where it.size <= 3
+type RunLength = Int where 0 <= it <= 16
+
+// Each run is a minute with the first places' typing, and then some with the second's output.
+type Runs = List<(Marks, Marks, RunLength)> where it.size <= 10
+
+fn minutes_of(runs: Runs) -> List<Minute> {
+  runs.flat_map(((typed, printed, length)) => {
+    output = printed.flat_map(mark => places(mark.byte))
+    [Minute { typing: typed.flat_map(mark => places(mark.byte)), output }]
+      + List.filled(length, Minute { output })
+  })
+}
+
+test "a pause is judged as if only the clients at its ends had printed" (
+  runs: Runs,
+  limit: RunLength,
+) {
+  minutes = minutes_of(runs)
+  judged = judge(minutes, limit)
+  typed = List.filled_by(minutes.size, at => at).filter(at => not minutes[at].typing.is_empty())
+  for next in 1..typed.size {
+    (first, last) = (typed[next - 1], typed[next])
+    if last - first - 1 > 30 { continue }
+    ends = minutes[first].typing.last_items(1) + minutes[last].typing.first_items(1)
+    quiet = minutes.map(minute => Minute {
+      ..minute,
+      output: minute.output.filter(place => place is :client(_) and ends.has(place)),
+    })
+
+    expect judged[first + 1..last] == judge(quiet, limit)[first + 1..last]
+  }
+}
+
 test "deciding one minute of shared work changes no other" {
   var minutes = List.filled(6, Minute { typing: places('a') + places('b') })
   drafted = judge(minutes, 3)
