@@ -22,6 +22,7 @@
 11. A report agrees with each day's own timesheet, and its totals are the sums of its rows.
 12. A rename to a name that no client has moves no minute, and changes no exact or rounded figure.
 13. A rename changes no project or decision of any other client.
+14. Output from anywhere but the clients at its ends never hides a doubtful pause.
 
 ## Other rules
 - Typing is noted to 5 seconds and output to the minute, with the folder at the first key or output
@@ -41,8 +42,11 @@
 - A note with no folder is ignored if another window noted a folder for the same activity and time.
 - A pause is counted in whole minutes with no typing. A short one is reading if she typed in the
   same place just before and after, even if a build ran meanwhile. Otherwise it's doubtful.
-- A longer pause is unattended where a job printed, with short silences bridged. The rest of it is
-  doubtful if the pause is at most 30 minutes, and otherwise she was away.
+- A longer pause of at most 30 minutes is doubtful, but unattended where a client at one of its ends
+  printed. Those are the clients in whose folders she typed last before it and first after it. An
+  end in no project, or in an unknown folder, has no client.
+- All other time is unattended where any job printed, and otherwise she was away. In both rules, a
+  job's short silences are bridged.
 - A job's folder is that of its first process, or else of the next whose folder can be told.
 - Work is doubtful if its folder can't be told, as under sudo or in a deleted folder. So is work in
   a job that has a multiplexer anywhere in it.

@@ -1,6 +1,6 @@
 // Merges the notes from all windows into one record for each minute.
 import ./assignments { Assignments, Decision }
-import ./notes { Activity, Note }
+import ./notes { Note }
 import ./projects { Client, Projects }
 
 // Where a job was working.
@@ -14,13 +14,6 @@ pub data Minute {
   typing: List<Place> = [],
   output: List<Place> = [],
   decision: Decision = :undecided,
-}
-
-pub fn Minute.has(self, activity: Activity) -> Bool {
-  match activity {
-    :typing => not @typing.is_empty()
-    :output => not @output.is_empty()
-  }
 }
 
 // The note is of typing in the minute that's `at` minutes after `start`.

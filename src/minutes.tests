@@ -1,3 +1,5 @@
+import ./notes { Activity }
+
 fn note(after: Duration, folder: Text?, activity: Activity = :typing) -> Note {
   Note { at: Moment.epoch() + after, activity, folder }
 }

@@ -1,6 +1,5 @@
 // Decides what each minute was: a client's, doubtful, an unattended job's, or nobody's.
 import ./minutes { Minute, Place }
-import ./notes { Activity }
 import ./overlap
 import ./projects { Client }
 
@@ -131,41 +130,63 @@ fn judge_idle(minutes: [Minute], at: Size, limit: ReadingLimit) -> Verdict {
   }
 
   claim result is not :dismissed
+  claim hides_no_pause(result, minutes, at)
 
-  jobs = running_jobs(minutes, at, limit)
-  (first, last) = gap_around(minutes, at, longest_pause, :typing)
-    else return if jobs.is_empty() { :away } else { :unattended(jobs) }
+  (first, last) = gap_around(
+    minutes,
+    at,
+    longest_pause,
+    minute => not minute.typing.is_empty(),
+  ) else {
+    running = running_jobs(minutes, at, limit, _ => true)
+    return if running.is_empty() { :away } else { :unattended(running) }
+  }
+
   from = minutes[first].typing.last() else panic("a gap follows typing")
   to = minutes[last].typing[0]
   is_short = last - first - 1 <= limit
   if is_short and from == to { return hands_on(from, :reading) }
+
+  // Any other output, such as a clock in another window, says nothing of why she paused.
+  jobs = running_jobs(minutes, at, limit, job => job is :client(_) and (job == from or job == to))
   if is_short or jobs.is_empty() { :doubtful(:pause(from, to)) } else { :unattended(jobs) }
 }
 
-// A build still counts as running through a short silence.
-fn running_jobs(minutes: [Minute], at: Size, limit: ReadingLimit) -> Set<Place> {
-  if not minutes[at].output.is_empty() { return Set.of(minutes[at].output) }
-  (first, last) = gap_around(minutes, at, limit, :output) else return Set()
-  if minutes[last].has(:typing) { return Set() }  // That output may be just the echo of her keys.
-  Set.of(minutes[first].output).intersection(Set.of(minutes[last].output))
+// Only looks at the output of the places that count. A build still runs through a short silence.
+fn running_jobs(
+  minutes: [Minute],
+  at: Size,
+  limit: ReadingLimit,
+  counts: fn(Place) -> Bool,
+) -> Set<Place> {
+  claim every job in result { counts(job) }
+
+  if minutes[at].output.any(counts) { return Set.of(minutes[at].output.filter(counts)) }
+  (first, last) =
+    gap_around(minutes, at, limit, minute => minute.output.any(counts)) else return Set()
+
+  // That output may be just the echo of her keys.
+  if not minutes[last].typing.is_empty() { return Set() }
+  Set.of(minutes[first].output.filter(counts)).intersection(Set.of(minutes[last].output))
 }
 
-// Returns the nearest minute with the activity on each side, unless the gap is over `longest`.
+// Returns the nearest active minute on each side, unless the gap is over `longest`.
 fn gap_around(
   minutes: [Minute],
   at: Size,
   longest: ReadingLimit,
-  activity: Activity,
+  is_active: fn(Minute) -> Bool,
 ) -> (Size, Size)? {
-  require at < minutes.size and not minutes[at].has(activity)
+  require at < minutes.size and not is_active(minutes[at])
   claim if result is some((first, last)) {
     first < at < last < minutes.size
-      and minutes[first].has(activity)
-      and minutes[last].has(activity)
-      and every between in first + 1..last { not minutes[between].has(activity) }
+      and is_active(minutes[first])
+      and is_active(minutes[last])
+      and every between in first + 1..last { not is_active(minutes[between]) }
   }
 
-  first = try minutes[..at].find_last_where(minute => minute.has(activity))
-  last = at + try minutes[at..].find_where(minute => minute.has(activity))
+  earliest = max(at - longest, 0)
+  first = earliest + try minutes[earliest..at].find_last_where(is_active)
+  last = at + try minutes[at..].first_items(longest + 1).find_where(is_active)
   if last - first - 1 <= longest { (first, last) } else { none }
 }
