@@ -1,22 +1,13 @@
 #!/usr/bin/env python3
 """Job control is the same with the relay as without it. Each test here runs both ways."""
 import os
-import shlex
-import sys
-import tempfile
 from pathlib import Path
 
-from window import PROGRAM, SHELL, Window, wait_until
-
-CTRL_C, CTRL_Z, CTRL_BACKSLASH = b"\x03", b"\x1a", b"\x1c"
+from shell import CTRL_BACKSLASH, CTRL_C, CTRL_Z, python, run_both_ways, start, suspend
+from window import Window, wait_until
 
 # Repeats each line, until an empty one.
 ECHO = 'echo started; while read line && [ "$line" ]; do echo got $line; done; exit 7'
-
-
-def python(code):
-    code = f"import os, time; from signal import *\n{code}"
-    return f"{shlex.quote(sys.executable)} -c {shlex.quote(code)}"
 
 
 def tidies_up_and_stops(number):
@@ -36,20 +27,6 @@ def tidies_up_and_stops(number):
             print("got", line.decode())
         os._exit(7)
     """)
-
-
-def start(run, script):
-    """Returns a window whose own shell, which isn't relayed, has started the script."""
-    Path("job").write_text(script)
-    window = Window(*SHELL, "-b", relayed=False)
-    window.enter(shlex.join([*run, "sh", "job"]).encode())
-    window.expect(b"started")
-    return window
-
-
-def suspend(window):
-    window.type(CTRL_Z)
-    return window.expect(b"Stopped")
 
 
 def talk(window):
@@ -174,19 +151,14 @@ def closing_the_window_lets_a_program_save_even_if_its_stopped(run):
         wait_until(lambda: os.path.exists(f"saved{is_stopped}"))
 
 
-top = os.getcwd()
-for run in [[], [PROGRAM, "run", "--"]]:
-    for test in [
-        any_job_stops_and_resumes_again_and_again,
-        a_pager_under_the_program_gets_to_put_the_screen_back,
-        a_program_that_ignores_ctrl_z_carries_on,
-        with_no_shell_no_part_of_a_job_stops,
-        a_job_runs_in_the_background_until_it_needs_the_terminal,
-        a_job_can_end_in_the_background_or_be_brought_back,
-        a_whole_job_can_be_killed_from_the_shell,
-        keys_that_signal_and_exit_codes_get_through,
-        closing_the_window_lets_a_program_save_even_if_its_stopped,
-    ]:
-        print(test.__name__, "relayed" if run else "bare", flush=True)
-        os.chdir(tempfile.mkdtemp(dir=top))
-        test(run)
+run_both_ways(
+    any_job_stops_and_resumes_again_and_again,
+    a_pager_under_the_program_gets_to_put_the_screen_back,
+    a_program_that_ignores_ctrl_z_carries_on,
+    with_no_shell_no_part_of_a_job_stops,
+    a_job_runs_in_the_background_until_it_needs_the_terminal,
+    a_job_can_end_in_the_background_or_be_brought_back,
+    a_whole_job_can_be_killed_from_the_shell,
+    keys_that_signal_and_exit_codes_get_through,
+    closing_the_window_lets_a_program_save_even_if_its_stopped,
+)

@@ -7,7 +7,6 @@ import signal
 import subprocess
 import sys
 import termios
-import threading
 from pathlib import Path
 from unittest import mock
 
@@ -18,7 +17,7 @@ def every_byte_passes_both_ways():
     paste = bytes(range(256)) * 4096
     window = Window("sh", "-c", f"stty raw -echo; printf start; head -c {len(paste)}; printf end")
     window.expect(b"start")
-    threading.Thread(target=window.type, args=(paste,), daemon=True).start()
+    window.paste(paste)
     assert window.expect(b"end") == paste
     assert window.exit_code() == 0
 

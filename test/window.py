@@ -5,6 +5,7 @@ import select
 import struct
 import subprocess
 import termios
+import threading
 import time
 
 PROGRAM = os.environ["PROGRAM"]
@@ -50,6 +51,24 @@ class Window:
     def type(self, keys):
         while keys:
             keys = keys[os.write(self.master, keys):]
+
+    def paste(self, text):
+        """Returns at once, with the thread that sends the text as fast as it's taken."""
+        sender = threading.Thread(target=self.type, args=(text,), daemon=True)
+        sender.start()
+        return sender
+
+    def show_until(self, condition):
+        """Waits, and meanwhile takes all output, so that none of it holds the program up."""
+        deadline = time.monotonic() + PATIENCE
+        while not condition():
+            assert time.monotonic() < deadline, f"gave up waiting, after {self.unread[-500:]!r}"
+            if select.select([self.master], [], [], 0.01)[0]:
+                self.unread += os.read(self.master, 1 << 16)
+
+    def show_for(self, seconds):
+        end = time.monotonic() + seconds
+        self.show_until(lambda: time.monotonic() >= end)
 
     def expect(self, text):
         """Waits for the text to be shown, and returns what came before it."""

@@ -1,0 +1,44 @@
+"""Helpers for tests that start a job from her own shell, with the relay and without it."""
+import os
+import shlex
+import sys
+import tempfile
+from pathlib import Path
+
+from window import PROGRAM, SHELL, Window
+
+CTRL_C, CTRL_D, CTRL_U, CTRL_Z, CTRL_BACKSLASH = b"\x03", b"\x04", b"\x15", b"\x1a", b"\x1c"
+
+
+def python(code):
+    code = f"import os, time; from signal import *\n{code}"
+    return f"{shlex.quote(sys.executable)} -c {shlex.quote(code)}"
+
+
+def launch(*command):
+    """Returns a window whose own shell, which isn't relayed, has been given the command."""
+    window = Window(*SHELL, "-b", relayed=False)
+    window.enter(shlex.join(command).encode())
+    return window
+
+
+def start(run, script):
+    """Returns that window once the script has printed `started`."""
+    Path("job").write_text(script)
+    window = launch(*run, "sh", "job")
+    window.expect(b"started")
+    return window
+
+
+def suspend(window):
+    window.type(CTRL_Z)
+    return window.expect(b"Stopped")
+
+
+def run_both_ways(*tests):
+    top = os.getcwd()
+    for run in [[], [PROGRAM, "run", "--"]]:
+        for test in tests:
+            print(test.__name__, "relayed" if run else "bare", flush=True)
+            os.chdir(tempfile.mkdtemp(dir=top))
+            test(run)
