@@ -1,5 +1,6 @@
 #!/usr/bin/env python3
 """Her keys get through after a stop during a paste, with the relay as without it."""
+import itertools
 import os
 import signal
 from pathlib import Path
@@ -18,7 +19,14 @@ def stop_during_paste(window, lines, number):
     window.expect(b"Stopped")
     window.show_until(lambda: not sender.is_alive())
     window.paste(CTRL_U + b"fg\r")
+    window.expect(b"fg\r")
     window.show_until(lambda: "stopped" not in Path(f"/proc/{job}/status").read_text())
+
+
+def exit_code_after(window, key):
+    window.type(key)
+    window.enter(b"exit")
+    return window.exit_code()
 
 
 def keys_work_after_a_stop_during_a_long_paste(run):
@@ -28,12 +36,19 @@ def keys_work_after_a_stop_during_a_long_paste(run):
         stop_during_paste(window, 300, signal.SIGTSTP)
         window.type(b"hello\r")
         window.show_until(lambda: Path("got").read_text().endswith("hello\n"))
-        window.unread = b""  # The paste may have made many prompts.
-        window.type(key)
-        window.enter(b"exit")
-        assert window.exit_code() == code
+        assert exit_code_after(window, key) == code
+
+
+def no_paste_is_left_in_the_way_of_ctrl_c_even_if_the_program_never_reads(run):
+    # These fit in the terminal's line buffer, in the buffers behind it, and in neither.
+    for lines, mode in itertools.product([10, 60, 600], ["icanon", "-icanon"]):
+        window = start(run, f"stty {mode}; echo $$ > pid; echo started; exec sleep 60")
+        for number in [signal.SIGTSTP, signal.SIGSTOP]:
+            stop_during_paste(window, lines, number)
+        assert exit_code_after(window, CTRL_C) == 130, (lines, mode)
 
 
 run_both_ways(
     keys_work_after_a_stop_during_a_long_paste,
+    no_paste_is_left_in_the_way_of_ctrl_c_even_if_the_program_never_reads,
 )
