@@ -93,6 +93,8 @@
 - When the program that `run` started stops, as at Ctrl-Z, the relay is suspended with it. Keys that
   it had already read don't reach her shell, and a paste that was under way may lose a piece. With
   no shell to go back to, a program that's stopped by SIGSTOP is continued at once.
+- Once a job has been sent 4,000 bytes, a stop drops any that it hasn't read. Without `perl` they
+  stay, and after `fg` even Ctrl-C may wait until the job has read them.
 - If some of a job ignores Ctrl-Z, her shell comes back half a second late, and what that part prints
   waits for `fg` or `bg`.
 - `bg` works after Ctrl-Z, but a relay that's started with `&` waits for `fg`. `kill %1` ends the

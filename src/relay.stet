@@ -88,6 +88,7 @@ fn attend_keyboard(
     if signal is not none or not has_stopped { return signal }
 
     Stops.set(false)
+    drop_unread_paste(job.pty)
     set_mode(keyboard, shells_mode)
     if suspend(signals) is some(request) { return request }
     in_background = is_in_background(keyboard)
@@ -171,21 +172,32 @@ fn follow_signals(
 }
 
 fn copy_size(keyboard: net.ConnId, pty: net.ConnId) {
-  if not copy_whole_size(keyboard, pty) and Terminal.size(:input) is :ok(columns, rows) {
+  if not run_perl(size_script, [keyboard, pty]) and Terminal.size(:input) is :ok(columns, rows) {
     _ = Exec.resize(pty, rows, columns)
   }
 }
 
-// Copies descriptor 3's size to descriptor 4, by Linux's TIOCGWINSZ and TIOCSWINSZ.
+// Copies descriptor 3's size to descriptor 4, by Linux's TIOCGWINSZ and TIOCSWINSZ. Programs that
+// show pictures need the size in pixels, which Stet can neither read nor set.
 const size_script = `open(FROM, "<&=3") && open(TO, "<&=4")`
   + ` && ioctl(FROM, 0x5413, $size) && ioctl(TO, 0x5414, $size) or exit 1`
 
-// Programs that show pictures need the size in pixels, which Stet can neither read nor set. Perl is
-// on nearly every Linux and starts in 2 ms, where a C library would share memory with her keys.
-// Returns false if that didn't work.
-fn copy_whole_size(keyboard: net.ConnId, pty: net.ConnId) -> Bool {
-  options = exec.Start { extra_fds: [keyboard, pty], settings: [exec.unset("*")] }
-  :started(perl) =
-    exec.start(exec.any_program("perl", ["-e", size_script]), options) else return false
+// Linux doesn't look at a key, even Ctrl-C, that's behind about this much unread input.
+const line_buffer_bytes = 4000
+
+// With no relay, her shell takes what a stopped job hasn't read, so it isn't in her way after `fg`.
+fn drop_unread_paste(pty: net.ConnId) {
+  if Net.bytes_written(pty) >= line_buffer_bytes { _ = run_perl(flush_script, [pty]) }
+}
+
+// Discards the input on the other side of descriptor 3, unseen, by TIOCGPTPEER and TCFLSH.
+const flush_script = `open(PTY, "<&=3") && ($other = ioctl(PTY, 0x5441, 0400))`
+  + ` && open(JOB, "<&=$other") && ioctl(JOB, 0x540B, 0) or exit 1`
+
+// Does to terminals what Stet has no call for, and returns whether that worked. Perl is on nearly
+// every Linux and starts in 2 ms, where a C library would share memory with her keys.
+fn run_perl(script: Str, terminals: List<net.ConnId>) -> Bool {
+  options = exec.Start { extra_fds: terminals, settings: [exec.unset("*")] }
+  :started(perl) = exec.start(exec.any_program("perl", ["-e", script]), options) else return false
   tasks.within(1s, () => exec.wait_for_end(perl)) is :whole(:exited(0))
 }

@@ -53,11 +53,11 @@ pub fn pass_input(edit typing: Recorder, pty: net.ConnId) {
   claim after Enquiries.awaits_answer(_) returned false { Recorder.note called }
 
   // Each piece of input is handed on unchanged. The last read is the one that finds the end.
-  claim before Net.write(terminal, input) {
+  claim before net.write_counted(terminal, input, _) {
     terminal == pty and last Stdin.read returned :ok(sent) and input == sent
   }
 
-  claim Net.write.calls.size == Stdin.read.calls.size - 1
+  claim net.write_counted.calls.size == Stdin.read.calls.size - 1
   claim keys.Scanner.finds_key.calls.size == Stdin.read.calls.size - 1
 
   var scanner = keys.Scanner.new()
@@ -69,7 +69,10 @@ pub fn pass_input(edit typing: Recorder, pty: net.ConnId) {
 
     // The note comes first, since the key may end the job that it was meant for.
     if has_key and not Enquiries.awaits_answer(arrived) { typing.note(pty) }
-    _ = Net.write(pty, input)  // If the child has gone, `pass_output` ends the relay.
+
+    // A stop may cancel this partway, after which `Net.write` would never send again. If the child
+    // has gone, `pass_output` ends the relay.
+    _ = net.write_counted(pty, input, idle: forever)
   }
 }
 
