@@ -9,6 +9,7 @@ import shutil
 import signal
 import subprocess
 import sys
+import time
 from contextlib import contextmanager
 from datetime import datetime, timedelta, timezone
 from pathlib import Path
@@ -131,6 +132,45 @@ def the_terminals_answerback_isnt_typing():
     assert str(ACME) in folders("output") and not folders("typing")
 
 
+def typed_slots():
+    times = [note["at"].replace("Z", "+00:00") for note in notes() if note["activity"] == "typing"]
+    return {datetime.fromisoformat(at).timestamp() // 5 for at in times}
+
+
+def a_paste_into_a_slow_program_counts_when_it_begins_and_a_later_key_does_too():
+    # slow/paste.sh has the program take a minute.
+    delay = os.environ.get("SECONDS_A_LINE", "0.005")
+    slow = f"echo started; while read line; do echo >> got; sleep {delay}; done"
+    got = ACME / "got"
+    got.write_text("")
+    window = Window(*SHELL, folder=ACME, relayed=False)
+    window.enter(f"{PROGRAM} run -- sh -c '{slow}'; exit".encode())
+    window.expect(b"started\r")
+    began = time.time() // 5
+    window.paste((b"#" * 99 + b"\n") * 2000)
+    for lines in range(100, 2001, 100):
+        window.show_until(lambda: got.stat().st_size >= lines)
+    window.show_for(3)
+    assert got.stat().st_size == 2000
+    assert typed_slots() in [{began}, {began + 1}], (began, typed_slots())
+    window.type(b"\r")
+    wait_until(lambda: len(typed_slots()) == 2)
+    window.type(b"\x04")
+    assert window.exit_code() == 0
+
+
+def keys_that_waited_for_an_earlier_command_arrive_but_arent_typing():
+    os.mkfifo(ACME / "go")
+    window = Window(*SHELL, folder=ACME, relayed=False)
+    window.enter(f"echo $((1+1))nd; cat go; {PROGRAM} run -- {ASK}; exit".encode())
+    window.expect(b"2nd")
+    window.type(b"ahead\r")
+    window.expect(b"ahead\r")
+    (ACME / "go").write_text("")
+    assert window.exit_code() == 0
+    assert not folders("typing")
+
+
 def only_times_and_folders_are_stored_and_only_for_her():
     window = Window(*SHELL, folder=ACME)
     window.enter(b"echo hunter$((1+1))")
@@ -242,6 +282,8 @@ for test in [
     many_windows_write_at_once,
     output_and_the_terminals_answer_to_it_arent_typing,
     the_terminals_answerback_isnt_typing,
+    a_paste_into_a_slow_program_counts_when_it_begins_and_a_later_key_does_too,
+    keys_that_waited_for_an_earlier_command_arrive_but_arent_typing,
     only_times_and_folders_are_stored_and_only_for_her,
     a_crash_cant_dump_the_relays_memory,
     the_terminal_works_when_nothing_can_be_noted,
