@@ -67,6 +67,93 @@ test "a key that follows a pause is typing, though it could end an answer" {
   expect notes_of_input([(0s, "\u{1b}[24"), (2100ms, "R")]) == [(0s, :typing)]
 }
 
+// The terminal of a job that takes `pace` to read each byte, and has read them all at `caught_up`.
+type SlowTerminal { pace: Duration, caught_up: MonotonicTime, received: Int = 0 }
+
+const slow_terminal_bytes = 4096  // It holds this many.
+
+fn SlowTerminal.accept_bytes(edit self, count: Int) {
+  @caught_up = max(@caught_up, Clock.monotonic()) + @pace * count
+  @received += count
+}
+
+SlowTerminal is Net {
+  forward listen, listen_as, accept, connect, connect_public, read, write, write_pieces, read_some
+  forward peek, wait_for_any, wait_for_close, bytes_written, unacked_bytes, peer_key
+  forward cancel_on_close, shutdown, cancel_holder, close, reset_on_close, is_open, keep_open
+  forward attach_to_task
+
+  fn write_some(edit self, _c: net.Conn, bytes: [u8]) -> Net.write_some {
+    unread = max(@caught_up - Clock.monotonic(), 0s).micros() / @pace.micros()
+    count = min(bytes.size, slow_terminal_bytes - unread)
+    @accept_bytes(count)
+    :sent(count)
+  }
+
+  fn write_counted(edit self, _c: net.Conn, bytes: [u8], _idle: Duration) -> Net.write_counted {
+    @accept_bytes(bytes.size)
+    _ = tasks.sleep(max(@caught_up - Clock.monotonic() - @pace * slow_terminal_bytes, 0s))
+    :sent(bytes.size)
+  }
+}
+
+type Pace = Int where 1 <= it <= 5000  // in microseconds
+
+// Returns when typing was noted, once the job has been given every byte.
+fn typing_with_slow_job(pace: Pace, pieces: [(Duration, Int)]) -> List<Duration> {
+  (_, pty, start) = start_job([:read_to_end])
+  for (time, size) in pieces { Stdin.after(time, "#".repeat(size)) }
+  var terminal = SlowTerminal { pace: 1us * pace, caught_up: Clock.monotonic() }
+  backlog.saving_to("home", () => with Net = edit terminal { pass_all_input(pty) })
+  expect terminal.received == pieces.sum(piece => piece.1)
+  noted_since(start).map(note => note.0)
+}
+
+table Burst  | size: Int {
+  key        | 1
+  word       | 8
+  page       | 2000
+  long_paste | 200_000
+}
+
+type Seconds = Int where 0 <= it <= 200
+type Bursts = List<(Seconds, Burst)> where it.size <= 12
+
+test "however slowly a job reads, typing is noted only when she typed, and once it has caught up" (
+  pace: Pace,
+  bursts: Bursts,
+) {
+  var pieces = List<(Duration, Int)>(), present = Set<Duration>(), unhindered = Set<Duration>()
+  var now = 3s, caught_up = 0s
+  for (silence, burst) in bursts {
+    now += 1s * silence
+    pieces.push((now, burst.size))
+    slot = 5s * (now.seconds() / 5)
+    present.add(slot)
+    if now >= caught_up + 2s { unhindered.add(slot) }
+    caught_up = max(caught_up, now) + 1us * pace * burst.size
+  }
+
+  noted = Set.of(typing_with_slow_job(pace, pieces))
+  expect present.has_all(noted) and noted.has_all(unhindered)
+}
+
+type Delay = Int where 0 <= it <= 900  // in milliseconds
+
+test "a paste counts only when it begins, even if it comes in pieces over a slow link" (
+  pace: Pace,
+  delay: Delay,
+) {
+  size = each(100, 4095)
+  pieces = List.filled_by(50, at => (1ms * delay * at, if at < 49 { size } else { 1 }))
+  expect typing_with_slow_job(pace, pieces) == [0s]
+}
+
+test "keys that never let up count again once the job has read a paste" {
+  keystrokes = List.filled_by(700, at => (100ms * at, 1))
+  expect typing_with_slow_job(300, [(0s, 200_000)] + keystrokes) == [0s, 60s, 65s]
+}
+
 // The job prints `output` after 10 seconds, and `input` comes `delay` later.
 fn counts_as_typing(output: Str, delay: Duration, input: Str) -> Bool {
   (child, pty, start) = start_job([:sleep(10s), :stdout(output), :read_to_end])
