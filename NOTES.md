@@ -23,6 +23,7 @@
 12. A rename to a name that no client has moves no minute, and changes no exact or rounded figure.
 13. A rename changes no project or decision of any other client.
 14. Output from anywhere but the clients at its ends never hides a doubtful pause.
+15. Input that only waited for a program never counts as my presence.
 
 ## Other rules
 - Typing is noted to 5 seconds and output to the minute, with the folder at the first key or output
@@ -31,6 +32,9 @@
   Escape, Ctrl-S and Ctrl-Q don't. Nor does a key that looks like the start of an answer, such as
   Alt-/. But a wheel that sends arrow keys does count, as may the mouse past row or column 95 in
   xterm's old UTF-8 mode.
+- After input is held up, or over 64 bytes of keys come at once, keys count again when the relay has
+  waited a second in all for more. Input that's already there when it starts, or at `fg`, was held
+  up. A key that the program's terminal has room for isn't, and is noted when it's pressed.
 - Plain text that something else sends as input, such as `tmux send-keys`, can't be told from
   typing. Nor can an answerback, or the rest of any answer, that's over 2 seconds late.
 - Escape and then P, X, ^, _ or ] may be vim's commands or the start of an answer. If what follows

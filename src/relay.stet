@@ -78,9 +78,12 @@ fn attend_keyboard(
 ) -> unix.SignalKind? {
   var typing = Recorder.new(:typing), in_background = false
   loop {
+    is_behind = streams.has_input(keyboard)
     (_, has_stopped, signal) = tasks.race(
-      () => if not in_background or wait_for_fg(keyboard, job) {
-        streams.pass_input(edit typing, job.pty)
+      () => if not in_background {
+        streams.pass_input(edit typing, job.pty, is_behind)
+      } else if wait_for_fg(keyboard, job) {
+        streams.pass_input(edit typing, job.pty, streams.has_input(keyboard))
       },
       () => stop_changed.wait_until(forever, () => Stops.is_pending()),
       () => follow_signals(signals, keyboard, job.pty),

@@ -8,6 +8,7 @@ import net
 import tasks
 import ./foreground
 import ./keys
+import ./pastes { Paste }
 import ./recorder { Recorder }
 
 // More than a pseudo-terminal can hold.
@@ -28,52 +29,82 @@ fn LastEnquiry.awaits_answer(self, now: MonotonicTime) -> Bool {
   @sent is some(sent) and now - sent <= 2s
 }
 
-// Returns when the window closes, or it's canceled.
-pub fn pass_input(edit typing: Recorder, pty: net.ConnId) {
+pub fn has_input(keyboard: net.ConnId) -> Bool { Net.peek(keyboard) is :has_input }
+
+// Returns when the window closes, or it's canceled. `is_behind` says that input was already waiting
+// when the relay took the keyboard.
+pub fn pass_input(edit typing: Recorder, pty: net.ConnId, is_behind: Bool = false) {
   proved require typing.activity == :typing
 
   // A disk may hang, so a key only waits for the search for its folder, which has a time limit.
   claim never uses files except [foreground.folder_of_job]
 
-  // Typing is noted when the scanner finds a key in what was just read and it can't be an
+  // Typing is noted when the scanner finds a key in what was just read, that's new and can't be an
   // answerback, and only then.
   claim before keys.Scanner.finds_key(_, input, _) {
     last Stdin.read returned :ok(sent) and input == sent
   }
 
+  claim before Paste.is_new_key(_, has_key, _, _) { last keys.Scanner.finds_key returned has_key }
   claim before Recorder.note(_, _) {
-    last keys.Scanner.finds_key returned true and last Enquiries.awaits_answer returned false
+    last keys.Scanner.finds_key returned true
+      and last Paste.is_new_key returned true
+      and last Enquiries.awaits_answer returned false
   }
 
   claim before Recorder.note(noting, terminal) { noting.activity == :typing and terminal == pty }
-  claim after keys.Scanner.finds_key(_, _, _) returned true {
+  claim after Paste.is_new_key(_, _, _, _) returned true {
     Recorder.note called or Enquiries.awaits_answer returned true
   }
 
   claim after Enquiries.awaits_answer(_) returned false { Recorder.note called }
 
   // Each piece of input is handed on unchanged. The last read is the one that finds the end.
-  claim before net.write_counted(terminal, input, _) {
+  claim before send(terminal, input) {
     terminal == pty and last Stdin.read returned :ok(sent) and input == sent
   }
 
-  claim net.write_counted.calls.size == Stdin.read.calls.size - 1
+  claim send.calls.size == Stdin.read.calls.size - 1
   claim keys.Scanner.finds_key.calls.size == Stdin.read.calls.size - 1
+  claim Paste.is_new_key.calls.size == Stdin.read.calls.size - 1
 
-  var scanner = keys.Scanner.new()
+  var scanner = keys.Scanner.new(), paste = Paste.over()
+  if is_behind { paste.hold_up() }
   loop {
     asked = Clock.monotonic()
     :ok(input) = Stdin.read(buffer_bytes) else return
     arrived = Clock.monotonic()
     has_key = scanner.finds_key(input, waited: arrived - asked)
+    is_new = paste.is_new_key(has_key, input.size, waited: arrived - asked)
 
     // The note comes first, since the key may end the job that it was meant for.
-    if has_key and not Enquiries.awaits_answer(arrived) { typing.note(pty) }
-
-    // A stop may cancel this partway, after which `Net.write` would never send again. If the child
-    // has gone, `pass_output` ends the relay.
-    _ = net.write_counted(pty, input, idle: forever)
+    if is_new and not Enquiries.awaits_answer(arrived) { typing.note(pty) }
+    if send(pty, input) is :held_up { paste.hold_up() }
   }
+}
+
+type Delivery = at_once | held_up | closed
+
+// If the child has gone, `pass_output` ends the relay.
+fn send(pty: net.ConnId, input: [u8]) -> Delivery {
+  claim before Net.write_some(terminal, bytes) { terminal == pty and bytes == input }
+  claim before net.write_counted(terminal, rest, _) {
+    terminal == pty
+      and last Net.write_some returned :sent(count)
+      and input.slice(count, input.size) == rest
+  }
+
+  claim Net.write_some.calls.size == 1 and net.write_counted.calls.size <= 1
+  claim after Net.write_some(_, _) returned :sent(count) {
+    count == input.size or net.write_counted called
+  }
+
+  :sent(count) = Net.write_some(pty, input) else return :closed
+  if count == input.size { return :at_once }
+
+  // A stop may cancel this partway, after which `Net.write` would never send again.
+  _ = net.write_counted(pty, input[count..], idle: forever)
+  :held_up
 }
 
 // Returns the child's exit code once all its output is shown, or none if the relay ends first. It
