@@ -1,11 +1,12 @@
 #!/usr/bin/env python3
 """A job that she starts from her shell ends as it does with no relay. Each test runs both ways."""
 import gzip
+import itertools
 import os
 import time
 from pathlib import Path
 
-from shell import launch, run_both_ways
+from shell import launch, run_both_ways, start, suspend
 from window import wait_until
 
 
@@ -52,7 +53,57 @@ def her_shell_doesnt_wait_for_the_rest_of_a_job(run):
     window.close()
 
 
+def however_a_program_ends_the_rest_is_shown_and_outlives_the_window(run):
+    # It prints just after the program's end, and finishes only once her shell has gone.
+    Path("rest").write_text("""
+        echo started > $1
+        while [ -e /proc/$2/cwd ]; do sleep 0.01; done
+        sleep 0.3; echo last words > $1
+        for _ in $(seq 600); do [ -e closed ] && exec mv closed survived; sleep 0.05; done
+    """)
+    leftovers = [
+        "sh rest /dev/stdout $$ &",
+        "sh rest /dev/tty $$ > /dev/null 2>&1 &",
+        "timeout 60 sh rest /dev/stdout $$ &",  # in a group of its own
+        "setsid sh rest /dev/stdout $$ &",
+    ]
+    os.mkfifo("go")
+    endings = [("exit 7", 7, False), ("kill -KILL $$", 137, False), ("exit 7", 7, True)]
+    for leftover, (ending, code, in_background) in itertools.product(leftovers, endings):
+        window = start(run, f"{leftover} read go < go; {ending}")
+        if in_background:
+            suspend(window)
+            window.enter(b"bg; echo > go; wait $!")
+        else:
+            Path("go").write_text("\n")
+        window.show_until(lambda: b"last words" in window.unread)
+        assert exit_code(window) == code, (leftover, ending)
+        window.close()
+        Path("closed").touch()
+        wait_until(lambda: not processes(window))
+        os.remove("survived")
+
+
+def what_she_types_after_the_program_ends_is_for_her_shell(run):
+    window = start(run, "sleep 3 & echo $$ > pid; echo started")
+    wait_until(lambda: not is_here(int(Path("pid").read_text())))
+    window.show_for(0.3)
+    window.type(b"exit 9\r")
+    assert window.exit_code() == 9
+
+
+def a_leftover_that_keeps_printing_doesnt_hold_her_shell(run):
+    window = launch("sh", "-c", '"$@"; touch ended', "wrapper", *run, "sh", "-c", "timeout 3 yes &")
+    began = time.monotonic()
+    window.show_until(lambda: os.path.exists("ended"))
+    assert time.monotonic() - began < 2
+    window.close()
+
+
 run_both_ways(
     the_rest_of_a_job_finishes_its_files,
     her_shell_doesnt_wait_for_the_rest_of_a_job,
+    however_a_program_ends_the_rest_is_shown_and_outlives_the_window,
+    what_she_types_after_the_program_ends_is_for_her_shell,
+    a_leftover_that_keeps_printing_doesnt_hold_her_shell,
 )
