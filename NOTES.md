@@ -24,6 +24,8 @@
 13. A rename changes no project or decision of any other client.
 14. Output from anywhere but the clients at its ends never hides a doubtful pause.
 15. Input that only waited for a program never counts as my presence.
+16. A job that I start from my shell lives, dies and gets my keys as it does with no relay, within
+    the limits in README.md.
 
 ## Other rules
 - Typing is noted to 5 seconds and output to the minute, with the folder at the first key or output

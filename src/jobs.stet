@@ -20,6 +20,12 @@ const starter_name: Setting = "hours-starter"
 const to_background: unix.SignalKind = :usr1
 const to_foreground: unix.SignalKind = :usr2
 
+// The leader sends the relay this, since it may outlast her program.
+pub const program_ended: unix.SignalKind = :rt0
+
+// The rest of a job, such as a `tee`, is shown for this long after her program has ended.
+pub const last_output_time = 800ms
+
 pub type StartError = not_runnable | not_started(system.FsError)
 
 pub StartError is Shown {
@@ -124,6 +130,7 @@ pub fn play_part() -> u8? {
 }
 
 fn lead(terminal: net.ConnId, words: [Text]) -> u8 {
+  relay = Process.identity().parent
   sockets.receive_signals([:hup, :cont, :int, :quit, to_background, to_foreground], signals => {
     program = start_copy(words, exec.Start {
       ..inheritance(),
@@ -134,8 +141,22 @@ fn lead(terminal: net.ConnId, words: [Text]) -> u8 {
       argv0: starter_name,
     })
 
-    tasks.race(() => pass_signals(signals, terminal, program), () => follow(program)).1
+    group = Exec.pid(program)
+    (_, code) = tasks.race(() => pass_signals(signals, terminal, program), () => follow(program))
+    leave_rest_running(relay, terminal, group)
+    code
   })
+}
+
+// When the leader ends, Linux takes /dev/tty from the job, and hangs up whatever is in the
+// foreground. So it waits a little, and then takes the terminal back as her shell would.
+fn leave_rest_running(relay: Int, terminal: net.ConnId, group: Int) {
+  if relay > 1 and relay == Process.identity().parent {
+    _ = ProcessControl.signal(relay, program_ended)
+  }
+
+  wait_for_whole_job(group, last_output_time)
+  _ = Exec.reclaim_foreground(terminal)
 }
 
 fn follow(program: exec.ChildId) -> u8 {
@@ -144,7 +165,9 @@ fn follow(program: exec.ChildId) -> u8 {
       :exited(code) => return u8(code)
       :killed(signal) => return u8(128 + signal)
       :stopped(_) => {
-        wait_for_whole_job(Exec.pid(program))
+        // A suspended relay shows nothing, and a pager under her program has yet to put the screen
+        // back. There's a limit, since some of the job may ignore Ctrl-Z.
+        wait_for_whole_job(Exec.pid(program), 500ms)
         stop_leader()
       }
       else => panic("nothing else waits for the program, or cancels this")
@@ -152,10 +175,9 @@ fn follow(program: exec.ChildId) -> u8 {
   }
 }
 
-// A suspended relay shows nothing, and a pager under her program has yet to put the screen back.
-// There's a limit, since some of the job may ignore Ctrl-Z.
-fn wait_for_whole_job(group: Int) {
-  deadline = Clock.monotonic() + 500ms
+// Returns once none of the job is running, or at the limit.
+fn wait_for_whole_job(group: Int, limit: Duration) {
+  deadline = Clock.monotonic() + limit
   while not foreground.has_stopped(group) and Clock.monotonic() < deadline {
     if tasks.sleep(2ms) is not :woke { return }
   }

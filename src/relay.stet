@@ -37,17 +37,19 @@ pub fn run(home: Path, program: Str, arguments: [Text]) -> u8 {
   claim before journal.append(folder, _) { folder == home }
 
   :ok(keyboard) = Exec.standard_stream(:input) else fail NoTerminal {}
-  job = start(keyboard, program, arguments)
-  forbid_core_dumps()
-  :done(shells_mode) = Terminal.set_input_mode(:raw) else fail NoTerminal {}
-  exit_code = sockets.receive_signals([:winch, :cont, :hup, :term, :int, :quit], signals => {
-    code = backlog.saving_to(home, () => pass_everything(signals, keyboard, job, shells_mode))
-    job.hang_up()
-    code
-  })
-
-  set_mode(keyboard, shells_mode)
-  exit_code
+  sockets.receive_signals(
+    [:winch, :cont, :hup, :term, :int, :quit, jobs.program_ended],
+    signals => {
+      job = start(keyboard, program, arguments)
+      forbid_core_dumps()
+      :done(shells_mode) = Terminal.set_input_mode(:raw) else fail NoTerminal {}
+      exit_code =
+        backlog.saving_to(home, () => pass_everything(signals, keyboard, job, shells_mode))
+      job.hang_up()
+      set_mode(keyboard, shells_mode)
+      exit_code
+    },
+  )
 }
 
 // Returns the exit code once the program ends, the window closes or a signal ends the relay.
@@ -57,13 +59,23 @@ fn pass_everything(
   job: Job,
   shells_mode: unix.InputMode,
 ) -> u8 {
-  (exit_code, signal) = tasks.race(
+  (exit_code, (signal, ended)) = tasks.race(
     () => streams.pass_output(Recorder.new(:output), job.child, job.pty, () => {
       // With no leader, there's no shell to go back to.
       if job.has_leader { Stops.set(true) } else { job.resume(in_background: false) }
     }),
-    () => attend_keyboard(signals, keyboard, job, shells_mode),
+    () => {
+      ending = (attend_keyboard(signals, keyboard, job, shells_mode), Clock.monotonic())
+
+      // Her next keys are left for her shell.
+      if ending.0 == jobs.program_ended { _ = tasks.sleep(forever) }
+      ending
+    },
   )
+
+  if job.has_leader and exit_code is not none {
+    streams.pass_last_output(job.pty, deadline: ended + jobs.last_output_time)
+  }
 
   exit_code else (signal else unix.SignalKind.hup).exit_code()
 }

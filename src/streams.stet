@@ -139,6 +139,16 @@ pub fn pass_output(
   }
 }
 
+// Shows what's printed after the child has ended, until no process has the pseudo-terminal open.
+pub fn pass_last_output(pty: net.ConnId, deadline: MonotonicTime) {
+  loop {
+    var output = List<u8>()
+    left = deadline - Clock.monotonic()
+    :ok(_) = tasks.limit_waits(left, () => Net.read(pty, edit output, buffer_bytes)) else return
+    io.write_stdout(output) catch _ { return }
+  }
+}
+
 // A pseudo-terminal reads as closed while no process has it open. But one may open /dev/tty later,
 // and there's no way to wait for that.
 fn wait_for_output(pty: net.ConnId, edit output: List<u8>) {
