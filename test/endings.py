@@ -6,26 +6,8 @@ import os
 import time
 from pathlib import Path
 
-from shell import launch, run_both_ways, start, suspend
+from shell import exit_code, is_here, launch, processes, run_both_ways, start, suspend
 from window import wait_until
-
-
-def processes(window):
-    """Returns all that are working in this test's folder, apart from her shell."""
-    pids = {int(name) for name in os.listdir("/proc") if name.isdigit()}
-    return [pid for pid in pids - {os.getpid(), window.relay.pid} if is_here(pid)]
-
-
-def is_here(pid):
-    try:
-        return os.readlink(f"/proc/{pid}/cwd") == os.getcwd()
-    except OSError:
-        return False
-
-
-def exit_code(window):
-    window.enter(b"exit")
-    return window.exit_code()
 
 
 def the_rest_of_a_job_finishes_its_files(run):

@@ -3,6 +3,7 @@ import os
 import shlex
 import sys
 import tempfile
+from contextlib import suppress
 from pathlib import Path
 
 from window import PROGRAM, SHELL, Window
@@ -33,6 +34,29 @@ def start(run, script):
 def suspend(window):
     window.type(CTRL_Z)
     return window.expect(b"Stopped")
+
+
+def processes(window):
+    """Returns all that are working in this test's folder, apart from her shell."""
+    pids = {int(name) for name in os.listdir("/proc") if name.isdigit()}
+    return [pid for pid in pids - {os.getpid(), window.relay.pid} if is_here(pid)]
+
+
+def is_here(pid):
+    try:
+        return os.readlink(f"/proc/{pid}/cwd") == os.getcwd()
+    except OSError:
+        return False
+
+
+def is_running(name, window):
+    with suppress(OSError):  # One of them has just ended.
+        return any(Path(f"/proc/{pid}/comm").read_text() == f"{name}\n" for pid in processes(window))
+
+
+def exit_code(window):
+    window.enter(b"exit")
+    return window.exit_code()
 
 
 def run_both_ways(*tests):
