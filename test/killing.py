@@ -1,10 +1,12 @@
 #!/usr/bin/env python3
 """Her `kill` and her window's closing reach a job as with no relay. Each test runs both ways."""
+import os
 import shutil
+import signal
 import time
 from pathlib import Path
 
-from shell import exit_code, is_running, launch, processes, run_both_ways, start, suspend
+from shell import exit_code, is_running, launch, processes, python, run_both_ways, start, suspend
 from window import Window, wait_until
 
 
@@ -55,8 +57,94 @@ def a_program_that_survives_kill_stays_her_shells_job(run):
     assert exit_code(window) == 7
 
 
+# A parent and its child each log every signal and survive it. They end once there's a file `done`.
+LOGS_SIGNALS = "exec " + python("""if True:
+    caught = {SIGHUP, SIGINT, SIGQUIT, SIGTERM, SIGUSR1, SIGUSR2}
+    pthread_sigmask(SIG_BLOCK, caught)
+    who = "parent" if os.fork() else "child"
+    if who == "child": print("started")
+    for _ in range(1200):
+        if os.path.exists("done"): break
+        for number in sigpending() & caught:
+            with open(who, "a") as log: print(Signals(sigwait({number})).name, file=log)
+        time.sleep(0.05)
+    os._exit(7)
+""")
+
+
+def start_logging(run, state):
+    """Returns the window, and the group that her shell knows the job by."""
+    Path("done").unlink(missing_ok=True)
+    for who in ["parent", "child"]:
+        Path(who).write_text("")
+    window = start(run, LOGS_SIGNALS)
+    group = os.tcgetpgrp(window.master)
+    if state != "foreground":
+        suspend(window)
+    if state == "background":
+        window.enter(b"bg; sleep 0.2; echo be''hind")
+        window.expect(b"behind")
+    return window, group
+
+
+def logs():
+    return [Path(who).read_text().split() for who in ["parent", "child"]]
+
+
+STATES = ["foreground", "stopped", "background"]
+
+
+def the_whole_job_gets_each_signal_once_and_no_other(run):
+    names = ["SIGTERM", "SIGHUP", "SIGINT", "SIGQUIT", "SIGUSR1", "SIGUSR2", "SIGHUP"]
+    for state in STATES:
+        window, group = start_logging(run, state)
+        for count, name in enumerate(names, 1):
+            os.killpg(group, signal.Signals[name])
+            if state == "stopped":
+                window.enter(b"fg")
+            wait_until(lambda: logs() == [names[:count]] * 2)
+            if state == "stopped":
+                suspend(window)
+        if state != "foreground":
+            window.enter(b"fg")
+            window.expect(b"sh job")
+        Path("done").touch()
+        assert exit_code(window) == 7, state
+        wait_until(lambda: not processes(window))
+        assert logs() == [names] * 2, state
+
+
+def a_closed_window_hangs_up_the_whole_job_whatever_it_was_doing(run):
+    for state in STATES:
+        window, _ = start_logging(run, state)
+        window.close()
+        expected = {"SIGHUP", "SIGTERM"} if state == "stopped" else {"SIGHUP"}  # That's bash's way.
+        wait_until(lambda: [set(log) for log in logs()] == [expected] * 2)
+        wait_until(lambda: len(processes(window)) == 2)  # Nothing of the relay is left.
+        Path("done").touch()
+        wait_until(lambda: not processes(window))
+
+
+def a_job_that_she_has_disowned_outlives_the_window(run):
+    os.mkfifo("go")
+    window = start(run, "echo started; read go < go; echo unseen; sleep 0.2; touch survived")
+    suspend(window)
+    window.enter(b"bg; disown; sleep 0.2; echo be''hind")
+    window.expect(b"behind")
+    window.close()
+    window.exit_code()
+    time.sleep(0.3)
+    assert processes(window)
+    Path("go").write_text("\n")
+    wait_until(lambda: not processes(window))
+    assert os.path.exists("survived")
+
+
 run_both_ways(
     nothing_runs_on_after_kill_or_a_closed_window,
     kill_sends_term_and_a_closed_window_hup_with_time_to_save,
     a_program_that_survives_kill_stays_her_shells_job,
+    the_whole_job_gets_each_signal_once_and_no_other,
+    a_closed_window_hangs_up_the_whole_job_whatever_it_was_doing,
+    a_job_that_she_has_disowned_outlives_the_window,
 )
