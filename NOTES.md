@@ -103,7 +103,8 @@
   stay, and after `fg` even Ctrl-C may wait until the job has read them.
 - If some of a job ignores Ctrl-Z, her shell comes back half a second late, and what that part prints
   waits for `fg` or `bg`.
-- `bg` works after Ctrl-Z, but a relay that's started with `&` waits for `fg`. `kill %1` ends the
-  relay, so the program gets SIGHUP, as if its window had closed.
+- `bg` works after Ctrl-Z, but a relay that's started with `&` waits for `fg`.
+- From a shell, SIGHUP, SIGINT, SIGQUIT, SIGTERM, SIGUSR1 and SIGUSR2 go on to the whole job. As a
+  window's own command, the relay ends at the first four, and its program gets SIGHUP.
 - `run` needs a terminal, and exits with its program's code. Otherwise a wrong command line exits
   with 2, and a refusal or a failed file with 1.

@@ -16,9 +16,13 @@ import ./foreground
 const leader_name: Setting = "hours-leader"
 const starter_name: Setting = "hours-starter"
 
-// These ask the leader to do what her shell has done to the relay, by `bg` or `fg`.
-const to_background: unix.SignalKind = :usr1
-const to_foreground: unix.SignalKind = :usr2
+// The relay stands where her shell expects the job, so these are meant for the whole job.
+const job_signals: List<unix.SignalKind> = [:hup, :int, :quit, :term, :usr1, :usr2]
+
+// These tell the leader what has happened to the relay. Linux delivers them after any of the above.
+const to_background: unix.SignalKind = :rt1
+const to_foreground: unix.SignalKind = :rt2
+const window_closed: unix.SignalKind = :rt3
 
 // The leader sends the relay this, since it may outlast her program.
 pub const program_ended: unix.SignalKind = :rt0
@@ -44,11 +48,20 @@ pub type Job {
   pub readonly has_leader: Bool,
 }
 
+// A shell with job control would have given the relay a group of its own.
+fn needs_leader() -> Bool {
+  relay = Process.identity()
+  relay.process_group != relay.session
+}
+
+// The relay has to catch these from before the job starts. Any that isn't passed on ends it.
+pub fn signals_to_catch() -> List<unix.SignalKind> {
+  if needs_leader() { job_signals + [program_ended] } else { [:hup, :int, :quit, :term] }
+}
+
 // `options` has to give the program a terminal for its input.
 pub fn Job.start(program: Str, arguments: [Text], options: exec.Start) -> Job {
-  // A shell with job control would have given the relay a group of its own.
-  relay = Process.identity()
-  has_leader = relay.process_group != relay.session
+  has_leader = needs_leader()
   command = exec.any_program(program, arguments)
   child = if has_leader {
     exec.check_exists(command) catch cause { fail StartError.not_started(cause) }
@@ -74,15 +87,22 @@ pub fn Job.resume(self, in_background: Bool) {
   _ = Exec.signal(@child, :cont, group: true)
 }
 
+// Returns false if the signal is for the relay itself.
+pub fn Job.pass_on(self, signal: unix.SignalKind) -> Bool {
+  if not (@has_leader and job_signals.has(signal)) { return false }
+  _ = Exec.signal(@child, signal, group: false)
+  true
+}
+
 // A program that saves its work at SIGHUP may just quit if its input ends first. So the terminal
-// stays open until the leader has passed that signal on, which it shows by stopping.
+// stays open until the leader has ended, by when the job has that signal.
 pub fn Job.hang_up(self) {
-  if @has_leader and Exec.signal(@child, :hup, group: false) is :done {
+  if @has_leader and Exec.signal(@child, window_closed, group: false) is :done {
     _ = Exec.signal(@child, :cont, group: false)
     _ = tasks.within(1s, () => Exec.wait(@child))
   }
 
-  Net.close(@pty)  // Linux then continues the leader.
+  Net.close(@pty)
 }
 
 // Runs the program in this one's place. Returns only if it can't be started.
@@ -131,7 +151,7 @@ pub fn play_part() -> u8? {
 
 fn lead(terminal: net.ConnId, words: [Text]) -> u8 {
   relay = Process.identity().parent
-  sockets.receive_signals([:hup, :cont, :int, :quit, to_background, to_foreground], signals => {
+  sockets.receive_signals(job_signals + [to_background, to_foreground, window_closed], signals => {
     program = start_copy(words, exec.Start {
       ..inheritance(),
       input: :inherit,
@@ -142,7 +162,8 @@ fn lead(terminal: net.ConnId, words: [Text]) -> u8 {
     })
 
     group = Exec.pid(program)
-    (_, code) = tasks.race(() => pass_signals(signals, terminal, program), () => follow(program))
+    (_, ended) = tasks.race(() => pass_signals(signals, terminal, program), () => follow(program))
+    code = ended else return unix.SignalKind.hup.exit_code()
     leave_rest_running(relay, terminal, group)
     code
   })
@@ -159,7 +180,8 @@ fn leave_rest_running(relay: Int, terminal: net.ConnId, group: Int) {
   _ = Exec.reclaim_foreground(terminal)
 }
 
-fn follow(program: exec.ChildId) -> u8 {
+// Returns the program's exit code, or none if it's canceled.
+fn follow(program: exec.ChildId) -> u8? {
   loop {
     match Exec.wait(program) {
       :exited(code) => return u8(code)
@@ -168,9 +190,10 @@ fn follow(program: exec.ChildId) -> u8 {
         // A suspended relay shows nothing, and a pager under her program has yet to put the screen
         // back. There's a limit, since some of the job may ignore Ctrl-Z.
         wait_for_whole_job(Exec.pid(program), 500ms)
-        stop_leader()
+        if not tasks.is_canceled() { stop_leader() }
       }
-      else => panic("nothing else waits for the program, or cancels this")
+      :canceled => return none
+      else => panic("nothing else waits for the program")
     }
   }
 }
@@ -183,23 +206,30 @@ fn wait_for_whole_job(group: Int, limit: Duration) {
   }
 }
 
-// Returns when it's canceled.
+// Returns when the relay is ending or has been killed, or it's canceled.
 fn pass_signals(signals: sockets.SignalQueue, terminal: net.ConnId, program: exec.ChildId) {
-  var has_hung_up = false
-  while signals.next() is some(signal) {
-    match signal {
-      _ if signal == to_background => _ = Exec.reclaim_foreground(terminal)
-      _ if signal == to_foreground => _ = Exec.set_foreground(terminal, program)
-      :hup if has_hung_up => {}  // Both the relay and Linux send it.
-      :hup => {
-        has_hung_up = true
-
-        // Once the program ends, Linux tells the rest of its job, but only in the foreground.
-        _ = Exec.signal(program, :hup, group: Exec.foreground(terminal) == :ok(Process.pid()))
-        stop_leader()
+  var in_background = false
+  loop {
+    signal = signals.next() else return
+    if signal == window_closed or signal is :hup and not Terminal.is_terminal(:input) { break }
+    if job_signals.has(signal) {
+      _ = Exec.signal(program, signal, group: true)
+    } else {
+      in_background = signal == to_background
+      if in_background {
+        _ = Exec.reclaim_foreground(terminal)
+      } else {
+        _ = Exec.set_foreground(terminal, program)
       }
-      else => _ = Exec.signal(program, signal, group: true)
+
+      _ = Exec.signal(program, :cont, group: true)
     }
+  }
+
+  // The leader now ends, as her shell does. Linux then hangs up the job in the foreground, even if
+  // it's another user's, and continues any that's stopped.
+  if in_background or Exec.foreground(terminal) is :ok(group) and group != Exec.pid(program) {
+    _ = Exec.signal(program, :hup, group: true)
   }
 }
 

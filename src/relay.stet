@@ -37,19 +37,15 @@ pub fn run(home: Path, program: Str, arguments: [Text]) -> u8 {
   claim before journal.append(folder, _) { folder == home }
 
   :ok(keyboard) = Exec.standard_stream(:input) else fail NoTerminal {}
-  sockets.receive_signals(
-    [:winch, :cont, :hup, :term, :int, :quit, jobs.program_ended],
-    signals => {
-      job = start(keyboard, program, arguments)
-      forbid_core_dumps()
-      :done(shells_mode) = Terminal.set_input_mode(:raw) else fail NoTerminal {}
-      exit_code =
-        backlog.saving_to(home, () => pass_everything(signals, keyboard, job, shells_mode))
-      job.hang_up()
-      set_mode(keyboard, shells_mode)
-      exit_code
-    },
-  )
+  sockets.receive_signals(jobs.signals_to_catch() + [:winch, :cont], signals => {
+    job = start(keyboard, program, arguments)
+    forbid_core_dumps()
+    :done(shells_mode) = Terminal.set_input_mode(:raw) else fail NoTerminal {}
+    exit_code = backlog.saving_to(home, () => pass_everything(signals, keyboard, job, shells_mode))
+    job.hang_up()
+    set_mode(keyboard, shells_mode)
+    exit_code
+  })
 }
 
 // Returns the exit code once the program ends, the window closes or a signal ends the relay.
@@ -98,14 +94,15 @@ fn attend_keyboard(
         streams.pass_input(edit typing, job.pty, streams.has_input(keyboard))
       },
       () => stop_changed.wait_until(forever, () => Stops.is_pending()),
-      () => follow_signals(signals, keyboard, job.pty),
+      () => follow_signals(signals, keyboard, job),
     )
     if signal is not none or not has_stopped { return signal }
 
     Stops.set(false)
     drop_unread_paste(job.pty)
     set_mode(keyboard, shells_mode)
-    if suspend(signals) is some(request) { return request }
+    suspend(signals, job)
+    if has_window_closed() { return none }
     in_background = is_in_background(keyboard)
     set_mode(keyboard, :raw)
     job.resume(in_background)
@@ -134,24 +131,27 @@ fn forbid_core_dumps() {
   :done = ProcessControl.set_resource_limit(:core, 0, 0) else panic("a limit can always be lowered")
 }
 
-// Stops the relay until her shell continues it. Returns any signal that asked it to end meanwhile.
-fn suspend(signals: sockets.SignalQueue) -> unix.SignalKind? {
+// Stops the relay until her shell continues it. The job gets any signal that came meanwhile, as
+// from `kill %1`, before it can run again.
+fn suspend(signals: sockets.SignalQueue, job: Job) {
   backlog.catch_up(500ms)  // She may ask for a draft next, or kill the job.
   own_job = Process.identity().process_group
   if own_job > 1 { _ = ProcessControl.signal_group(own_job, :tstp) }
 
   // Another thread takes the signal, so the stop comes during this wait, unless Linux drops it.
-  loop {
-    signal = try signals.next(wait: 100ms)
-    if signal is :cont { return none }
-    if signal is not :winch { return signal }
+  while signals.next(wait: 100ms) is some(signal) {
+    // A bash whose window has closed sends SIGTERM after this.
+    if signal is :cont and not has_window_closed() { return }
+    _ = job.pass_on(signal)
   }
 }
 
-// After `bg`, her keys are her shell's, and its `fg` sends no signal. Returns false if it's
-// canceled.
+fn has_window_closed() -> Bool { not Terminal.is_terminal(:input) }
+
+// After `bg`, her keys are her shell's, and its `fg` sends no signal. If the window closes, it's
+// for that shell to hang the job up. Returns false if it's canceled.
 fn wait_for_fg(keyboard: net.ConnId, job: Job) -> Bool {
-  while is_in_background(keyboard) {
+  while Exec.foreground(keyboard) != :ok(Process.identity().process_group) {
     if tasks.sleep(50ms) is not :woke { return false }
   }
 
@@ -171,18 +171,21 @@ fn set_mode(keyboard: net.ConnId, mode: unix.InputMode) {
   _ = Terminal.set_input_mode(mode)  // This fails if the window has closed.
 }
 
-// Keeps the pseudo-terminal the size of the window, until a signal asks the relay to end. A relay
-// that's suspended isn't told of a resize, so it also looks when it's continued.
+// Passes signals on and keeps the pseudo-terminal the size of the window, until a signal asks the
+// relay to end. One that's suspended isn't told of a resize, so it also looks when it's continued.
 fn follow_signals(
   signals: sockets.SignalQueue,
   keyboard: net.ConnId,
-  pty: net.ConnId,
+  job: Job,
 ) -> unix.SignalKind? {
   loop {
-    copy_size(keyboard, pty)
-    signal = try signals.next()
-    if signal is not :winch | :cont { return signal }
-    if signal is :cont { set_mode(keyboard, :raw) }  // Her shell reset it.
+    copy_size(keyboard, job.pty)
+    match try signals.next() {
+      :winch => {}
+      :cont => set_mode(keyboard, :raw)  // Her shell reset it.
+      :hup if has_window_closed() => return :hup
+      signal => if not job.pass_on(signal) { return signal }
+    }
   }
 }
 

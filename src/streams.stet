@@ -128,7 +128,7 @@ pub fn pass_output(
     if change is :exited(_) | :killed(_) | :stopped(_) { read_rest(pty, edit output) }
     if not output.is_empty() { printing.note(pty) }
     if output.has(enquiry) { Enquiries.record(Clock.monotonic()) }
-    io.write_stdout(output) catch _ { return none }
+    io.write_stdout(output) catch _ {}  // A job that she has disowned outlives its window.
     match change {
       :exited(code) => return u8(code)
       :killed(signal) => return u8(128 + signal)

@@ -248,12 +248,14 @@ def a_stopped_relay_restores_the_terminal_and_lets_the_program_save():
     wait_until(lambda: os.path.exists("saved"))
 
 
-def under_a_shell_the_program_gets_one_hangup_and_time_to_save():
-    saves = "trap 'echo hangup >> log; sleep 0.3; echo saved >> log; exit' HUP; echo start"
-    for number, waits in [
-        (signal.SIGHUP, "read line"),  # This would just end if its input did before the signal came.
-        (signal.SIGTERM, "read line"),
-        (signal.SIGKILL, "for _ in $(seq 600); do sleep 0.05; done"),
+def under_a_shell_the_program_gets_one_signal_and_time_to_save():
+    saves = """
+        for name in HUP TERM; do trap "echo $name >> log; sleep 0.3; echo saved >> log; exit" $name; done
+        echo start"""
+    for number, name, waits in [
+        (signal.SIGHUP, "HUP", "read line"),  # This would just end if its input did before the signal.
+        (signal.SIGTERM, "TERM", "read line"),
+        (signal.SIGKILL, "HUP", "for _ in $(seq 600); do sleep 0.05; done"),
     ]:
         Path("log").write_text("")
         Path("saver").write_text(f"{saves}; {waits}")
@@ -261,7 +263,7 @@ def under_a_shell_the_program_gets_one_hangup_and_time_to_save():
         window.enter(f"{PROGRAM} run -- sh saver".encode())
         window.expect(b"start\r")
         os.killpg(os.tcgetpgrp(window.master), number)
-        wait_until(lambda: Path("log").read_text() == "hangup\nsaved\n")
+        wait_until(lambda: Path("log").read_text() == f"{name}\nsaved\n")
         window.close()
 
 
@@ -317,7 +319,7 @@ a_program_can_open_its_terminal_again()
 whatever_a_program_has_done_she_can_talk_to_it_until_it_ends()
 a_background_job_neither_holds_the_window_nor_dies_with_it()
 a_stopped_relay_restores_the_terminal_and_lets_the_program_save()
-under_a_shell_the_program_gets_one_hangup_and_time_to_save()
+under_a_shell_the_program_gets_one_signal_and_time_to_save()
 any_signal_that_stops_it_restores_the_terminal()
 the_default_is_her_shell()
 failures_to_start_are_reported()
