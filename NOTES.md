@@ -103,7 +103,7 @@
   stay, and after `fg` even Ctrl-C may wait until the job has read them.
 - If some of a job ignores Ctrl-Z, her shell comes back half a second late, and what that part prints
   waits for `fg` or `bg`.
-- `bg` works after Ctrl-Z, but a relay that's started with `&` waits for `fg`.
+- A relay that's started with `&` is suspended until `fg`, `bg` or `kill`, though its job runs.
 - From a shell, SIGHUP, SIGINT, SIGQUIT, SIGTERM, SIGUSR1 and SIGUSR2 go on to the whole job. As a
   window's own command, the relay ends at the first four, and its program gets SIGHUP.
 - `run` needs a terminal, and exits with its program's code. Otherwise a wrong command line exits

@@ -40,28 +40,28 @@ pub fn run(home: Path, program: Str, arguments: [Text]) -> u8 {
   sockets.receive_signals(jobs.signals_to_catch() + [:winch, :cont], signals => {
     job = start(keyboard, program, arguments)
     forbid_core_dumps()
-    :done(shells_mode) = Terminal.set_input_mode(:raw) else fail NoTerminal {}
-    exit_code = backlog.saving_to(home, () => pass_everything(signals, keyboard, job, shells_mode))
+    if is_in_background(keyboard) {
+      Stops.set(true)  // After `&`, it waits for her shell as it does after Ctrl-Z.
+    } else {
+      :done(_) = Terminal.set_input_mode(:raw) else fail NoTerminal {}
+    }
+
+    exit_code = backlog.saving_to(home, () => pass_everything(signals, keyboard, job))
     job.hang_up()
-    set_mode(keyboard, shells_mode)
+    set_mode(keyboard, :normal)
     exit_code
   })
 }
 
 // Returns the exit code once the program ends, the window closes or a signal ends the relay.
-fn pass_everything(
-  signals: sockets.SignalQueue,
-  keyboard: net.ConnId,
-  job: Job,
-  shells_mode: unix.InputMode,
-) -> u8 {
+fn pass_everything(signals: sockets.SignalQueue, keyboard: net.ConnId, job: Job) -> u8 {
   (exit_code, (signal, ended)) = tasks.race(
     () => streams.pass_output(Recorder.new(:output), job.child, job.pty, () => {
       // With no leader, there's no shell to go back to.
       if job.has_leader { Stops.set(true) } else { job.resume(in_background: false) }
     }),
     () => {
-      ending = (attend_keyboard(signals, keyboard, job, shells_mode), Clock.monotonic())
+      ending = (attend_keyboard(signals, keyboard, job), Clock.monotonic())
 
       // Her next keys are left for her shell.
       if ending.0 == jobs.program_ended { _ = tasks.sleep(forever) }
@@ -82,9 +82,8 @@ fn attend_keyboard(
   signals: sockets.SignalQueue,
   keyboard: net.ConnId,
   job: Job,
-  shells_mode: unix.InputMode,
 ) -> unix.SignalKind? {
-  var typing = Recorder.new(:typing), in_background = false
+  var typing = Recorder.new(:typing), in_background = is_in_background(keyboard)
   loop {
     is_behind = streams.has_input(keyboard)
     (_, has_stopped, signal) = tasks.race(
@@ -100,7 +99,7 @@ fn attend_keyboard(
 
     Stops.set(false)
     drop_unread_paste(job.pty)
-    set_mode(keyboard, shells_mode)
+    set_mode(keyboard, :normal)
     suspend(signals, job)
     if has_window_closed() { return none }
     in_background = is_in_background(keyboard)

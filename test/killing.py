@@ -1,13 +1,14 @@
 #!/usr/bin/env python3
 """Her `kill` and her window's closing reach a job as with no relay. Each test runs both ways."""
 import os
+import shlex
 import shutil
 import signal
 import time
 from pathlib import Path
 
 from shell import exit_code, is_running, launch, processes, python, run_both_ways, start, suspend
-from window import Window, wait_until
+from window import SHELL, Window, wait_until
 
 
 def kill_when_stopped(window):
@@ -140,6 +141,16 @@ def a_job_that_she_has_disowned_outlives_the_window(run):
     assert os.path.exists("survived")
 
 
+def a_job_thats_started_in_the_background_can_be_killed_or_brought_back(run):
+    for command, code in [(b"kill %1; while kill -0 %1; do sleep 0.05; done", 0), (b"fg", 7)]:
+        window = Window(*SHELL, "-b", relayed=False)
+        window.enter(shlex.join([*run, "sh", "-c", "sleep 3; touch ran; exit 7"]).encode() + b" &")
+        window.enter(b"sleep 0.5; " + command)
+        assert exit_code(window) == code
+        wait_until(lambda: not processes(window))
+        assert os.path.exists("ran") == (command == b"fg")
+
+
 run_both_ways(
     nothing_runs_on_after_kill_or_a_closed_window,
     kill_sends_term_and_a_closed_window_hup_with_time_to_save,
@@ -147,4 +158,5 @@ run_both_ways(
     the_whole_job_gets_each_signal_once_and_no_other,
     a_closed_window_hangs_up_the_whole_job_whatever_it_was_doing,
     a_job_that_she_has_disowned_outlives_the_window,
+    a_job_thats_started_in_the_background_can_be_killed_or_brought_back,
 )
