@@ -1,10 +1,10 @@
 # Notes
 
 ## Open questions
-- Should a rename reach closed days? The ticket wants the new name "for past days too", but doesn't
-  mention closed ones, and rule 9 says that they never change. Rule 9 wins for now: they keep the old
-  name until they're reopened, and `rename` warns of that. So a report that includes them totals the
-  two names apart, and if she gives the old name to another client, it adds those two together.
+- Is a key held up if it only waits inside the program's terminal, behind less than about 20 KB? For
+  now it isn't, since the relay gets it as she presses it, so it shows when she was there.
+- Should `kill -9 %1` kill the job outright? The relay can't pass that signal on. For now the job
+  gets SIGHUP and its time to save, as it would if the relay crashed.
 
 ## Rules that must always hold
 1. No minute is billed to two clients.
