@@ -139,7 +139,7 @@ fn suspend(signals: sockets.SignalQueue, job: Job) {
 
   // Another thread takes the signal, so the stop comes during this wait, unless Linux drops it.
   while signals.next(wait: 100ms) is some(signal) {
-    // A bash whose window has closed sends SIGTERM after this.
+    // A bash whose window has closed may send SIGTERM after this.
     if signal is :cont and not has_window_closed() { return }
     _ = job.pass_on(signal)
   }

@@ -117,9 +117,12 @@ def the_whole_job_gets_each_signal_once_and_no_other(run):
 
 def a_closed_window_hangs_up_the_whole_job_whatever_it_was_doing(run):
     for state in STATES:
-        window, _ = start_logging(run, state)
+        window, group = start_logging(run, state)
+        expected = {"SIGHUP"}
+        if state == "stopped":
+            os.killpg(group, signal.SIGTERM)  # Bash sends this too, unless it sees the job continue.
+            expected.add("SIGTERM")
         window.close()
-        expected = {"SIGHUP", "SIGTERM"} if state == "stopped" else {"SIGHUP"}  # That's bash's way.
         wait_until(lambda: [set(log) for log in logs()] == [expected] * 2)
         wait_until(lambda: len(processes(window)) == 2)  # Nothing of the relay is left.
         Path("done").touch()

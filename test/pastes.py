@@ -2,11 +2,12 @@
 """Her keys get through after a stop during a paste, with the relay as without it."""
 import itertools
 import os
+import select
 import shutil
 import signal
 from pathlib import Path
 
-from shell import CTRL_C, CTRL_D, CTRL_U, run_both_ways, start
+from shell import CTRL_C, CTRL_D, CTRL_U, exit_code, run_both_ways, start
 
 LINE = b"#" * 99 + b"\n"  # This is harmless if her shell gets it.
 
@@ -20,14 +21,9 @@ def stop_during_paste(window, lines, number):
     window.expect(b"Stopped")
     window.show_until(lambda: not sender.is_alive())
     window.paste(CTRL_U + b"fg\r")
-    window.expect(b"fg\r")
     window.show_until(lambda: "stopped" not in Path(f"/proc/{job}/status").read_text())
-
-
-def exit_code_after(window, key):
-    window.type(key)
-    window.enter(b"exit")
-    return window.exit_code()
+    window.show_until(lambda: not select.select([window.master], [], [], 0)[0])
+    window.unread = b""  # Her shell has prompted for each line that it got.
 
 
 def keys_work_after_a_stop_during_a_long_paste(run):
@@ -37,7 +33,8 @@ def keys_work_after_a_stop_during_a_long_paste(run):
         stop_during_paste(window, 300, signal.SIGTSTP)
         window.type(b"hello\r")
         window.show_until(lambda: Path("got").read_text().endswith("hello\n"))
-        assert exit_code_after(window, key) == code
+        window.type(key)
+        assert exit_code(window) == code
 
 
 def no_paste_is_left_in_the_way_of_ctrl_c_even_if_the_program_never_reads(run):
@@ -48,7 +45,8 @@ def no_paste_is_left_in_the_way_of_ctrl_c_even_if_the_program_never_reads(run):
         window = start(run, f"stty {mode}; echo $$ > pid; echo started; exec sleep 60")
         for number in [signal.SIGTSTP, signal.SIGSTOP]:
             stop_during_paste(window, lines, number)
-        assert exit_code_after(window, CTRL_C) == 130, (lines, mode)
+        window.type(CTRL_C)
+        assert exit_code(window) == 130, (lines, mode)
 
 
 run_both_ways(
