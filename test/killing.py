@@ -63,7 +63,7 @@ LOGS_SIGNALS = "exec " + python("""if True:
     caught = {SIGHUP, SIGINT, SIGQUIT, SIGTERM, SIGUSR1, SIGUSR2}
     pthread_sigmask(SIG_BLOCK, caught)
     who = "parent" if os.fork() else "child"
-    if who == "child": print("started")
+    if who == "child": os.write(1, b"started")
     for _ in range(1200):
         if os.path.exists("done"): break
         for number in sigpending() & caught:
@@ -122,6 +122,10 @@ def a_closed_window_hangs_up_the_whole_job_whatever_it_was_doing(run):
         if state == "stopped":
             os.killpg(group, signal.SIGTERM)  # Bash sends this too, unless it sees the job continue.
             expected.add("SIGTERM")
+        if state != "foreground":
+            # At its prompt, bash may take the window's closing for Ctrl-D, and hang nothing up.
+            window.enter(b"echo bu''sy; for _ in {1..600}; do sleep 0.05; done")
+            window.expect(b"busy")
         window.close()
         wait_until(lambda: [set(log) for log in logs()] == [expected] * 2)
         wait_until(lambda: len(processes(window)) == 2)  # Nothing of the relay is left.
