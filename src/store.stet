@@ -105,7 +105,7 @@ fn save_assignments(home: Path, assignments: Assignments) {
 // Each file is saved whole. If only the first is, the same call finds the old name in the second.
 // Closed days are left as they were invoiced.
 pub fn rename_client(home: Path, from: Str, to: NewName) {
-  // Rule 13 of NOTES.md: what's saved is what was read, with only that name changed.
+  // Rule 11 of NOTES.md: what's saved is what was read, with only that name changed.
   claim before save_projects(_, now) {
     last load_projects returned was and now.is_renaming_of(was, from, to)
   }

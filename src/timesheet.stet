@@ -55,7 +55,7 @@ spec fn paused_for(
   }
 }
 
-// Rules 3 and 10 of NOTES.md, for one minute. It doesn't mention output.
+// Rules 1 and 3 of NOTES.md, for one minute. It doesn't mention output.
 pub spec fn is_earned(
   verdict: Verdict,
   at: Int,

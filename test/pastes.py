@@ -39,7 +39,7 @@ def keys_work_after_a_stop_during_a_long_paste(run):
 
 def no_paste_is_left_in_the_way_of_ctrl_c_even_if_the_program_never_reads(run):
     if not shutil.which("perl"):
-        return  # NOTES.md gives this limit.
+        return  # README.md gives this limit.
     # These fit in the terminal's line buffer, in the buffers behind it, and in neither.
     for lines, mode in itertools.product([10, 60, 600], ["icanon", "-icanon"]):
         window = start(run, f"stty {mode}; echo $$ > pid; echo started; exec sleep 60")

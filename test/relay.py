@@ -51,7 +51,7 @@ def watch_size():
 
 def so_does_the_size_in_pixels():
     if not shutil.which("perl"):
-        return  # NOTES.md gives this limit.
+        return  # README.md gives this limit.
     window = watch_size()
     window.expect(b"(24, 80, 720, 432)")
     window.resize(50, 132)
