@@ -163,6 +163,23 @@ test "she chooses the reading pause and the billing unit" with scenarios {
   })
 }
 
+test "a folder in no project takes its share of minutes with typing in two places" with scenarios {
+  with_tool(() => {
+    _ = hours("project add /w/acme acme")
+    write_file(
+      "{home}/journal/2020-05-04.jsonl",
+      noted("typing", "/w/acme", 9h, 9h + 2m)
+        + noted("typing", "/home/ann", 9h + 5s, 9h + 2m + 5s)
+        + noted("typing", "/w/acme", 9h + 10s, 9h + 2m + 10s),
+    )
+    expect timeline_of(hours(on_workday("draft"))) == """
+      09:00  09:01  0:01  acme
+      09:01  09:02  0:01  ? work in /home/ann, which is in no project
+      09:02  09:03  0:01  acme
+      """
+  })
+}
+
 test "her own midnight divides a pause between two days" with scenarios {
   with_workday(() => {
     // In this zone, midnight is at 09:22 UTC.
@@ -662,6 +679,19 @@ test "a closed day outlasts its project, its notes, its options and its zone" wi
   })
 }
 
+test "typing just after midnight changes a closed day only once it's reopened" with scenarios {
+  with_tool(() => {
+    _ = hours("project add /w/acme acme")
+    add_typing("acme", 23h + 57m, 23h + 58m)
+    _ = hours("close 2020-05-04")
+    add_typing("acme", 24h + 2m, 24h + 3m)
+    expect timeline_of(hours(on_workday("draft"))) == "23:57  23:58  0:01  acme"
+    expect timeline_of(hours("draft --date 2020-05-05")) == "00:00  00:03  0:03  acme"
+    _ = hours("reopen 2020-05-04")
+    expect timeline_of(hours(on_workday("draft"))) == "23:57  24:00  0:03  acme"
+  })
+}
+
 test "reopening drafts just its own days afresh, and skips open ones" with scenarios {
   with_three_days(() => {
     expect hours("reopen 2020-05-04") == ""
@@ -735,6 +765,35 @@ test "damage to what was frozen is named, and isn't saved over" with scenarios {
 
     expect read_file("{home}/closed.json") == damaged
     expect read_file("{home}/assignments.json") is none
+  })
+}
+
+test "each command is troubled only by damage to what it needs" with scenarios {
+  with_tool(() => {
+    _ = hours("project add /w/acme acme")
+    write_file("{home}/journal/2020-05-04.jsonl", "torn")
+    add_typing("acme", 9h, 9h + 10m)
+    skipped = "hours: skipped 1 damaged line in the journal\n"
+    expect run_command("close 2020-05-04") == CommandResult { stderr: skipped }
+    expect hours("close 2020-05-04") == ""
+
+    nowhere = run_command(on_workday("TZ=Nowhere/Land draft"))
+    expect (nowhere.exit_code, nowhere.stdout) == (1, "")
+
+    expect run_command("rename acme zenith") == CommandResult {
+      stderr: "hours: \"acme\" stays on 1 closed day, from 2020-05-04, until reopened\n",
+    }
+
+    main_host().edit_disk(disk => disk.files.retain((path, _) => path != "{home}/closed.json"))
+    redrafted = run_command(on_workday("draft"))
+    expect (redrafted.exit_code, redrafted.stderr) == (0, skipped)
+    expect redrafted.stdout.starts_with("Draft timesheet")
+    expect timeline_of(redrafted.stdout) == "09:00  09:10  0:10  zenith"
+
+    write_file("{home}/projects.json", "oops")
+    expect is_refused_for("projects.json", on_workday("assign 9:00 9:30 zenith"))
+    expect saved_names() == ("oops", none)
+    _ = hours(on_workday("dismiss 9:00 9:30"))
   })
 }
 
@@ -828,6 +887,17 @@ test "a decision on an open date can't touch a held minute, but may be next to o
     expect read_file("{home}/assignments.json") is none
     _ = hours("{berlin} assign 2:00 2:10 birch --date 2020-05-05")
     _ = hours("{new_york} dismiss 19:00 20:00 --date 2020-05-03")
+  })
+}
+
+test "a refusal names the earliest closed day that holds any of the stretch" with scenarios {
+  with_tool(() => {
+    _ = hours("project add /w/acme acme")
+    for day in each([4, 5], [5, 4]) { _ = hours("TZ=EAST-14 close 2020-05-0{day}") }
+    expect run_command("TZ=WEST12 dismiss 21:00 23:00 --date 2020-05-03")
+      == refusal("that would change 2020-05-04, which is closed: reopen it first")
+    expect run_command("TZ=WEST12 dismiss 22:00 23:00 --date 2020-05-03")
+      == refusal("that would change 2020-05-05, which is closed: reopen it first")
   })
 }
 

@@ -67,14 +67,20 @@ test "a key that follows a pause is typing, though it could end an answer" {
   expect notes_of_input([(0s, "\u{1b}[24"), (2100ms, "R")]) == [(0s, :typing)]
 }
 
-// The terminal of a job that takes `pace` to read each byte, and has read them all at `caught_up`.
-type SlowTerminal { pace: Duration, caught_up: MonotonicTime, received: Int = 0 }
+// The terminal of a job that reads nothing until `wakes`, and then takes `pace` to read each byte.
+// It has read them all at `caught_up`.
+type SlowTerminal {
+  pace: Duration,
+  wakes: MonotonicTime,
+  caught_up: MonotonicTime,
+  received: List<u8> = [],
+}
 
 const slow_terminal_bytes = 4096  // It holds this many.
 
-fn SlowTerminal.accept_bytes(edit self, count: Int) {
-  @caught_up = max(@caught_up, Clock.monotonic()) + @pace * count
-  @received += count
+fn SlowTerminal.accept_bytes(edit self, bytes: [u8]) {
+  @caught_up = max(@caught_up, Clock.monotonic()) + @pace * bytes.size
+  @received.extend(bytes)
 }
 
 SlowTerminal is Net {
@@ -84,14 +90,14 @@ SlowTerminal is Net {
   forward attach_to_task
 
   fn write_some(edit self, _c: net.Conn, bytes: [u8]) -> Net.write_some {
-    unread = max(@caught_up - Clock.monotonic(), 0s).micros() / @pace.micros()
+    unread = max(@caught_up - max(Clock.monotonic(), @wakes), 0s).micros() / @pace.micros()
     count = min(bytes.size, slow_terminal_bytes - unread)
-    @accept_bytes(count)
+    @accept_bytes(bytes[..count])
     :sent(count)
   }
 
   fn write_counted(edit self, _c: net.Conn, bytes: [u8], _idle: Duration) -> Net.write_counted {
-    @accept_bytes(bytes.size)
+    @accept_bytes(bytes)
     _ = tasks.sleep(max(@caught_up - Clock.monotonic() - @pace * slow_terminal_bytes, 0s))
     :sent(bytes.size)
   }
@@ -100,13 +106,35 @@ SlowTerminal is Net {
 type Pace = Int where 1 <= it <= 5000  // in microseconds
 
 // Returns when typing was noted, once the job has been given every byte.
-fn typing_with_slow_job(pace: Pace, pieces: [(Duration, Int)]) -> List<Duration> {
+fn typing_with_slow_job(
+  pace: Pace,
+  pieces: [(Duration, Text)],
+  sleeps: Duration = 0s,
+) -> List<Duration> {
   (_, pty, start) = start_job([:read_to_end])
-  for (time, size) in pieces { Stdin.after(time, "#".repeat(size)) }
-  var terminal = SlowTerminal { pace: 1us * pace, caught_up: Clock.monotonic() }
+  for (time, piece) in pieces { Stdin.after(time, piece) }
+  wakes = Clock.monotonic() + sleeps
+  var terminal = SlowTerminal { pace: 1us * pace, wakes, caught_up: wakes }
   backlog.saving_to("home", () => with Net = edit terminal { pass_all_input(pty) })
-  expect terminal.received == pieces.sum(piece => piece.1)
+  expect terminal.received == pieces.map(piece => piece.1).join("").bytes
   noted_since(start).map(note => note.0)
+}
+
+fn hashes(count: Size) -> Text { "#".repeat(count) }
+
+test "small pieces that a full terminal held up aren't typing when the job gets to them" {
+  pieces = List.filled_by(600, at => (1s + 2ms * at, hashes(50)))
+  expect typing_with_slow_job(1, pieces, sleeps: 7s) == [0s]
+}
+
+test "a key that the job's terminal has room for counts when she presses it" {
+  // The job reads them in a third slot.
+  expect typing_with_slow_job(1, [(4500ms, "a"), (9500ms, "\r")], sleeps: 10500ms) == [0s, 5s]
+}
+
+test "64 bytes at once are typing, and 65 are a paste that the next key may be part of" {
+  expect notes_of_input([(4700ms, hashes(64)), (5300ms, "a")]) == [(0s, :typing), (5s, :typing)]
+  expect notes_of_input([(4700ms, hashes(65)), (5300ms, "a")]) == [(0s, :typing)]
 }
 
 table Burst  | size: Int {
@@ -123,11 +151,11 @@ test "however slowly a job reads, typing is noted only when she typed, and once 
   pace: Pace,
   bursts: Bursts,
 ) {
-  var pieces = List<(Duration, Int)>(), present = Set<Duration>(), unhindered = Set<Duration>()
+  var pieces = List<(Duration, Text)>(), present = Set<Duration>(), unhindered = Set<Duration>()
   var now = 3s, caught_up = 0s
   for (silence, burst) in bursts {
     now += 1s * silence
-    pieces.push((now, burst.size))
+    pieces.push((now, hashes(burst.size)))
     slot = 5s * (now.seconds() / 5)
     present.add(slot)
     if now >= caught_up + 2s { unhindered.add(slot) }
@@ -145,13 +173,13 @@ test "a paste counts only when it begins, even if it comes in pieces over a slow
   delay: Delay,
 ) {
   size = each(100, 4095)
-  pieces = List.filled_by(50, at => (1ms * delay * at, if at < 49 { size } else { 1 }))
+  pieces = List.filled_by(50, at => (1ms * delay * at, hashes(if at < 49 { size } else { 1 })))
   expect typing_with_slow_job(pace, pieces) == [0s]
 }
 
 test "keys that never let up count again once the job has read a paste" {
-  keystrokes = List.filled_by(700, at => (100ms * at, 1))
-  expect typing_with_slow_job(300, [(0s, 200_000)] + keystrokes) == [0s, 60s, 65s]
+  keystrokes = List.filled_by(700, at => (100ms * at, hashes(1)))
+  expect typing_with_slow_job(300, [(0s, hashes(200_000))] + keystrokes) == [0s, 60s, 65s]
 }
 
 // The job prints `output` after 10 seconds, and `input` comes `delay` later.

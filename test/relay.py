@@ -10,6 +10,7 @@ import termios
 from pathlib import Path
 from unittest import mock
 
+from shell import exit_code, is_running, launch, suspend
 from window import PROGRAM, SHELL, Window, wait_until
 
 
@@ -140,6 +141,20 @@ def ctrl_z_gives_her_the_shell_until_fg():
     window.enter(b"fg; exit")
     window.type(b"\n")
     assert window.exit_code() == 7
+
+
+def what_ignores_ctrl_z_isnt_shown_until_fg():
+    script = '(trap "" TSTP; sleep 3; echo $((6*7))) & wait; exit 7'
+    window = launch(PROGRAM, "run", "--", "sh", "-c", script)
+    wait_until(lambda: is_running("sleep", window))
+    suspend(window)
+    window.expect(b"ready> ")
+    wait_until(lambda: not is_running("sleep", window))
+    window.show_for(0.5)
+    assert b"42" not in window.unread
+    window.type(b"fg\r")
+    window.expect(b"42\r")
+    assert exit_code(window) == 7
 
 
 def vim_is_suspended_and_resumed():
@@ -310,6 +325,7 @@ her_redirections_reach_the_program()
 a_program_inherits_what_it_would_with_no_relay()
 job_control_works()
 ctrl_z_gives_her_the_shell_until_fg()
+what_ignores_ctrl_z_isnt_shown_until_fg()
 vim_is_suspended_and_resumed()
 ctrl_z_does_nothing_if_theres_no_shell()
 a_program_that_stops_itself_gives_her_the_shell_until_fg()
