@@ -1,4 +1,4 @@
-// Finds which folder a job is working in, and whether it has stopped, from /proc.
+// Finds which folder a job is working in, and whether any of it is running, from /proc.
 import cores
 import io
 import tasks
@@ -32,7 +32,8 @@ pub fn folder_of_job(group: Int) -> Text? {
   folder
 }
 
-pub fn has_stopped(group: Int) -> Bool { not members_of(group).any(process => process.is_running) }
+// This is false once each of the job's processes has stopped or ended.
+pub fn is_any_running(group: Int) -> Bool { members_of(group).any(process => process.is_running) }
 
 // `outer` has the jobs whose terminals led to this one's, so that the search can't go in a circle.
 fn folder_behind(group: Int, outer: [Int]) -> Text? {

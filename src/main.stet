@@ -9,14 +9,15 @@ import zone { Zone }
 import ./assignments { Assignment, Decision }
 import ./closing { ClosedDays }
 import ./days { Day }
-import ./jobs
 import ./journal
+import ./leader
 import ./names { NewName }
 import ./periods { Period }
 import ./relay
 import ./report
 import ./rounding
 import ./sheets { DaySheet, Sheet }
+import ./starting
 import ./store
 import ./summary
 import ./timesheet
@@ -123,7 +124,7 @@ fn run_terminal(command: [Text]) -> u8 {
 fn run_program(program: Str, arguments: [Text]) -> u8 {
   home = store.find_home() catch e {
     io.print_error("hours: nothing is being noted: {e}")
-    fail jobs.step_aside(program, arguments)
+    fail starting.step_aside(program, arguments)
   }
 
   relay.run(home, program, arguments)
@@ -387,7 +388,7 @@ fn run(command: Hours) -> u8 {
 }
 
 fn main() -> u8 {
-  part = jobs.play_part() catch e { return io.report(1, "hours: {e}") }
+  part = leader.play_part() catch e { return io.report(1, "hours: {e}") }
   if part is some(exit_code) { return exit_code }
   command = cli.read<Hours>("hours") catch e { return cli.report(e) }
   run(command) catch e { io.report(1, "hours: {e}") }

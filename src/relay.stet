@@ -8,7 +8,9 @@ import unix
 import ./backlog
 import ./jobs { Job }
 import ./journal
+import ./protocol
 import ./recorder { Recorder }
+import ./starting
 import ./streams
 
 pub data NoTerminal {}
@@ -64,13 +66,13 @@ fn pass_everything(signals: sockets.SignalQueue, keyboard: net.ConnId, job: Job)
       ending = (attend_keyboard(signals, keyboard, job), Clock.monotonic())
 
       // Her next keys are left for her shell.
-      if ending.0 == jobs.program_ended { _ = tasks.sleep(forever) }
+      if ending.0 == protocol.program_ended { _ = tasks.sleep(forever) }
       ending
     },
   )
 
-  if job.has_leader and exit_code is not none {
-    streams.pass_last_output(job.pty, deadline: ended + jobs.last_output_time)
+  if exit_code is not none {
+    streams.pass_last_output(job.pty, deadline: ended + job.last_output_time)
   }
 
   exit_code else (signal else unix.SignalKind.hup).exit_code()
@@ -113,7 +115,7 @@ fn start(keyboard: net.ConnId, program: Str, arguments: [Text]) -> Job {
   :ok(modes) = Exec.modes(keyboard) else fail NoTerminal {}
   :ok(rows, columns) = Exec.window_size(keyboard) else fail NoTerminal {}
   options = exec.Start {
-    ..jobs.inheritance(),
+    ..starting.inheritance(),
     input: :terminal,
     output: :terminal,
     error: if Terminal.is_terminal(:error) { :terminal } else { :inherit },

@@ -58,6 +58,14 @@ test "output is noted once in every minute that has any" {
   expect noted_since(start) == [(0m, :output), (1m, :output), (8h + 1m, :output)]
 }
 
+test "no last output is shown or waited for once its deadline has come" {
+  (_, pty, _) = start_job([:stdout("late"), :sleep(1h)])
+  _ = tasks.sleep(1s)
+  now = Clock.monotonic()
+  pass_last_output(pty, deadline: now - each(0s, 1ms))
+  expect Clock.monotonic() == now and has_input(pty)
+}
+
 test "an answer that comes in pieces isn't typing, however long the terminal was silent before" {
   gap = each(1ms, 1900ms)
   expect notes_of_input([(1h, "\u{1b}[24"), (1h + gap, ";8"), (1h + gap * 2, "0R")]).is_empty()
