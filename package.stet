@@ -14,13 +14,14 @@ limits src/main.stet
   only src/main may use src/store.stet, src/relay.stet
   only src/relay may use src/streams.stet, src/recorder.Recorder.new, src/backlog.saving_to
   only src/main may use src/leader.stet
-  only src/relay may use src/jobs.stet
+  only src/relay may use src/jobs.stet, src/windows.stet
+  only src/jobs, src/windows may use src/ioctls.stet
   only src/main, src/relay, src/jobs, src/leader may use src/starting.stet
-  only src/relay, src/jobs, src/starting may use exec.any_program, Exec.spawn, Exec.inherited
-  only src/relay, src/leader may use Exec.standard_stream
+  only src/jobs, src/starting, src/ioctls may use exec.any_program, Exec.spawn, Exec.inherited
+  only src/windows, src/leader may use Exec.standard_stream
   only src/streams may use src/recorder.Recorder.note
   only src/recorder may use src/backlog.add, src/foreground.folder_of_job
   only src/recorder, src/leader may use src/foreground.stet
   only src/backlog may use src/journal.append
   only src/main may use src/journal.read_between
-  only src/main, src/store, src/relay, src/starting, src/backlog may use Log
+  only src/main, src/store, src/starting, src/backlog may use Log

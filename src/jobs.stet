@@ -6,6 +6,7 @@ import exec
 import net
 import tasks
 import unix
+import ./ioctls
 import ./protocol { Request, job_signals }
 import ./starting { StartError }
 
@@ -54,6 +55,14 @@ fn start_under_leader(command: Command, options: exec.Start) -> Job {
 
 fn terminal_of(child: exec.ChildId) -> net.ConnId {
   Exec.stream(child, :input) else panic("the child has a terminal")
+}
+
+// Linux doesn't look at a key, even Ctrl-C, that's behind about this much unread input.
+const line_buffer_bytes = 4000
+
+// With no relay, her shell takes what a stopped job hasn't read, so it isn't in her way after `fg`.
+pub fn Job.drop_unread_paste(self) {
+  if Net.bytes_written(@pty) >= line_buffer_bytes { ioctls.drop_unread_input(@pty) }
 }
 
 pub fn Job.resume(self, in_background: Bool) {
