@@ -12,6 +12,9 @@ import ./starting
 import ./streams
 import ./windows { Window }
 
+// The ways for a run to end.
+type Ending = program_ended(at: MonotonicTime) | window_closed | asked_to_quit(unix.SignalKind)
+
 // The task that shows output learns of a stop, and the one that reads keys acts on it.
 type PendingStop { pending: Bool = false }
 
@@ -48,51 +51,76 @@ pub fn run(home: Path, program: Str, arguments: [Text]) -> u8 {
   })
 }
 
-// Returns the exit code once the program ends, the window closes or a signal ends the relay.
+// Shows the job's output and passes it her keys until the run ends, and returns the exit code.
 fn pass_everything(signals: sockets.SignalQueue, window: Window, job: Job) -> u8 {
-  (exit_code, (signal, ended)) = tasks.race(
-    () => streams.pass_output(Recorder.new(:output), job.child, job.pty, () => {
-      // With no leader, there's no shell to go back to.
-      if job.has_leader { Stops.set(true) } else { job.resume(in_background: false) }
-    }),
+  (exit_code, ending) = tasks.all(
     () => {
-      ending = (attend_keyboard(signals, window, job), Clock.monotonic())
+      code = show_output(job)
+      tasks.cancel_siblings()
+      code
+    },
+    () => {
+      cause = attend_keyboard(signals, window, job)
 
-      // Her next keys are left for her shell.
-      if ending.0 == protocol.program_ended { _ = tasks.sleep(forever) }
-      ending
+      // Once her program has ended, her keys are for her shell, but its exit code has yet to come.
+      if cause is not :program_ended(_) { tasks.cancel_siblings() }
+      cause
     },
   )
 
-  if exit_code is not none {
-    streams.pass_last_output(job.pty, deadline: ended + job.last_output_time)
+  finish(job, ending, exit_code)
+}
+
+// Her program's own exit code stands, even if the run was ending for another reason when it came.
+fn finish(job: Job, ending: Ending, exit_code: u8?) -> u8 {
+  own_code = exit_code else return match ending {
+    :asked_to_quit(signal) => signal.exit_code()
+    :window_closed | :program_ended(_) => unix.SignalKind.hup.exit_code()
   }
 
-  exit_code else (signal else unix.SignalKind.hup).exit_code()
+  ended = if ending is :program_ended(at) { at } else { Clock.monotonic() }
+  streams.pass_last_output(job.pty, deadline: ended + job.last_output_time)
+  own_code
+}
+
+// Returns her program's exit code, or none if it's canceled first.
+fn show_output(job: Job) -> u8? {
+  streams.pass_output(Recorder.new(:output), job.child, job.pty, () => {
+    // With no leader, there's no shell to go back to.
+    if job.has_leader { Stops.set(true) } else { job.resume(in_background: false) }
+  })
 }
 
 // Passes her keys on, and gives the keyboard back to her shell each time that the job stops.
-// Returns when the window closes, or with a signal that asks the relay to end.
-fn attend_keyboard(signals: sockets.SignalQueue, window: Window, job: Job) -> unix.SignalKind? {
+fn attend_keyboard(signals: sockets.SignalQueue, window: Window, job: Job) -> Ending {
   var typing = Recorder.new(:typing), in_background = window.has_relay_in_background()
   loop {
-    is_behind = streams.has_input(window.keyboard)
-    (_, has_stopped, signal) = tasks.race(
-      () => if not in_background {
+    // This is read before the race, in which `follow_signals` goes first and starts Perl. A key
+    // that she presses meanwhile wasn't held up.
+    var is_behind = streams.has_input(window.keyboard)
+    (_, has_stopped, signaled) = tasks.race(
+      () => {
+        if in_background {
+          if not wait_for_fg(window, job) { return }
+          is_behind = streams.has_input(window.keyboard)  // It only now has the keyboard.
+        }
+
         streams.pass_input(edit typing, job.pty, is_behind)
-      } else if wait_for_fg(window, job) {
-        streams.pass_input(edit typing, job.pty, streams.has_input(window.keyboard))
       },
       () => stop_changed.wait_until(forever, () => Stops.is_pending()),
       () => follow_signals(signals, window, job),
     )
-    if signal is not none or not has_stopped { return signal }
+    if signaled is some(ending) { return ending }
+    if not has_stopped {
+      // Only the end of the job's output cancels this task. Otherwise it was her input that ended.
+      return if tasks.is_canceled() { :program_ended(Clock.monotonic()) } else { :window_closed }
+    }
 
     Stops.set(false)
     job.drop_unread_paste()
     window.set_mode(:normal)
     suspend(signals, window, job)
-    if window.has_closed() { return none }
+    if window.has_closed() { return :window_closed }
     in_background = window.has_relay_in_background()
     window.set_mode(:raw)
     job.resume(in_background)
@@ -132,16 +160,18 @@ fn wait_for_fg(window: Window, job: Job) -> Bool {
   true
 }
 
-// Passes signals on and keeps the pseudo-terminal the size of the window, until a signal asks the
-// relay to end. One that's suspended isn't told of a resize, so it also looks when it's continued.
-fn follow_signals(signals: sockets.SignalQueue, window: Window, job: Job) -> unix.SignalKind? {
+// Passes signals on and keeps the pseudo-terminal the size of the window. A relay that's suspended
+// isn't told of a resize, so it also looks when it's continued. Returns when a signal ends the run,
+// or with none if it's canceled.
+fn follow_signals(signals: sockets.SignalQueue, window: Window, job: Job) -> Ending? {
   loop {
     window.copy_size_to(job.pty)
     match try signals.next() {
       :winch => {}
       :cont => window.set_mode(:raw)  // Her shell reset it.
-      :hup if window.has_closed() => return :hup
-      signal => if not job.pass_on(signal) { return signal }
+      :hup if window.has_closed() => return :window_closed
+      signal if signal == protocol.program_ended => return :program_ended(Clock.monotonic())
+      signal => if not job.pass_on(signal) { return :asked_to_quit(signal) }
     }
   }
 }
