@@ -1,14 +1,15 @@
 // Passes every byte between the real terminal and the program's.
 //
-// No other module sees keys or screens. This one is given no path and can't start a program, and
-// all that it hands back is an exit code. The limits in package.stet keep it so.
+// No other module sees keys or screens. This one is given no path and can't start a program. All
+// that it tells the others is when to make a note, whether input is waiting, and that the child has
+// stopped or ended, with its exit code. The limits in package.stet say what it may use.
 import exec
 import io
 import net
 import tasks
 import ./foreground
 import ./keys
-import ./pastes { Paste }
+import ./freshness { Freshness }
 import ./recorder { Recorder }
 
 // More than a pseudo-terminal can hold.
@@ -45,15 +46,18 @@ pub fn pass_input(edit typing: Recorder, pty: net.ConnId, is_behind: Bool = fals
     last Stdin.read returned :ok(sent) and input == sent
   }
 
-  claim before Paste.is_new_key(_, has_key, _, _) { last keys.Scanner.finds_key returned has_key }
+  claim before Freshness.is_new_key(_, has_key, _, _) {
+    last keys.Scanner.finds_key returned has_key
+  }
+
   claim before Recorder.note(_, _) {
     last keys.Scanner.finds_key returned true
-      and last Paste.is_new_key returned true
+      and last Freshness.is_new_key returned true
       and last Enquiries.awaits_answer returned false
   }
 
   claim before Recorder.note(noting, terminal) { noting.activity == :typing and terminal == pty }
-  claim after Paste.is_new_key(_, _, _, _) returned true {
+  claim after Freshness.is_new_key(_, _, _, _) returned true {
     Recorder.note called or Enquiries.awaits_answer returned true
   }
 
@@ -66,27 +70,27 @@ pub fn pass_input(edit typing: Recorder, pty: net.ConnId, is_behind: Bool = fals
 
   claim send.calls.size == Stdin.read.calls.size - 1
   claim keys.Scanner.finds_key.calls.size == Stdin.read.calls.size - 1
-  claim Paste.is_new_key.calls.size == Stdin.read.calls.size - 1
+  claim Freshness.is_new_key.calls.size == Stdin.read.calls.size - 1
 
-  var scanner = keys.Scanner.new(), paste = Paste.over()
-  if is_behind { paste.hold_up() }
+  var scanner = keys.Scanner.new(), freshness = Freshness.new()
+  if is_behind { freshness.hold_up() }
   loop {
     asked = Clock.monotonic()
     :ok(input) = Stdin.read(buffer_bytes) else return
     arrived = Clock.monotonic()
     has_key = scanner.finds_key(input, waited: arrived - asked)
-    is_new = paste.is_new_key(has_key, input.size, waited: arrived - asked)
+    is_new = freshness.is_new_key(has_key, input.size, waited: arrived - asked)
 
     // The note comes first, since the key may end the job that it was meant for.
     if is_new and not Enquiries.awaits_answer(arrived) { typing.note(pty) }
-    if send(pty, input) is :held_up { paste.hold_up() }
+    was_held_up = send(pty, input)
+    if was_held_up { freshness.hold_up() }
   }
 }
 
-type Delivery = at_once | held_up | closed
-
-// If the child has gone, `pass_output` ends the relay.
-fn send(pty: net.ConnId, input: [u8]) -> Delivery {
+// Returns whether the input was held up, because the pseudo-terminal had no room for all of it. If
+// the child has gone, `pass_output` ends the relay.
+fn send(pty: net.ConnId, input: [u8]) -> Bool {
   claim before Net.write_some(terminal, bytes) { terminal == pty and bytes == input }
   claim before net.write_counted(terminal, rest, _) {
     terminal == pty
@@ -99,12 +103,12 @@ fn send(pty: net.ConnId, input: [u8]) -> Delivery {
     count == input.size or net.write_counted called
   }
 
-  :sent(count) = Net.write_some(pty, input) else return :closed
-  if count == input.size { return :at_once }
+  :sent(count) = Net.write_some(pty, input) else return false
+  if count == input.size { return false }
 
   // A stop may cancel this partway, after which `Net.write` would never send again.
   _ = net.write_counted(pty, input[count..], idle: forever)
-  :held_up
+  true
 }
 
 // Returns the child's exit code once all its output is shown, or none if the relay ends first. It

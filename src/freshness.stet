@@ -11,16 +11,16 @@ const longest_gap = 1s
 
 // `left` is how much longer the relay has to wait for input before any is new. Short waits add up,
 // so that steady typing can't prolong a paste.
-pub type Paste { left: Duration = 0s }
+pub type Freshness { left: Duration = 0s }
   claim 0s <= @left <= 1s
 
-pub fn Paste.over() -> Paste { Paste {} }
+pub fn Freshness.new() -> Freshness { Freshness {} }
 
 // Input may be waiting that was sent long ago.
-pub fn Paste.hold_up(edit self) { @left = longest_gap }
+pub fn Freshness.hold_up(edit self) { @left = longest_gap }
 
 // `waited` is how long the terminal was silent before this piece of input.
-pub fn Paste.is_new_key(edit self, has_key: Bool, size: Int, waited: Duration) -> Bool {
+pub fn Freshness.is_new_key(edit self, has_key: Bool, size: Int, waited: Duration) -> Bool {
   require waited >= 0s
   claim if result { has_key }
 
