@@ -20,7 +20,7 @@ import ./sheets { DaySheet, Sheet }
 import ./starting
 import ./store
 import ./summary
-import ./timesheet
+import ./judging
 import ./verdicts
 
 // Notes only ever go to her own folder, so nothing that she types can be stored as a file's name.
@@ -217,7 +217,7 @@ fn draft_days(
     last journal.read_between returned excerpt and any store.load_projects(_) returned projects {
       any store.load_assignments(_) returned assignments {
         every at, verdict in judged {
-          timesheet.is_earned(verdict, at, day, excerpt.notes, projects, assignments, closed, pause)
+          judging.is_earned(verdict, at, day, excerpt.notes, projects, assignments, closed, pause)
         }
       }
     }
@@ -234,10 +234,10 @@ fn draft_days(
   projects = store.load_projects(home)
   assignments = store.load_assignments(home)
   for day in days {
-    (start, end) = timesheet.span_of(day)
+    (start, end) = judging.span_of(day)
     excerpt = journal.read_between(home, start, end)
     damage.include(excerpt.damage)
-    judged = timesheet.judge_day(day, excerpt.notes, projects, assignments, closed, pause)
+    judged = judging.judge_day(day, excerpt.notes, projects, assignments, closed, pause)
     drafts[day.date] = report.draft(day, judged, unit)
   }
 
@@ -251,7 +251,7 @@ fn warn_of_unheld_typing(home: Path, day: Day, closed: ClosedDays, edit damage: 
   }
 
   damage.include(excerpt.damage)
-  if timesheet.has_unheld_typing(day, excerpt.notes, closed) {
+  if judging.has_unheld_typing(day, excerpt.notes, closed) {
     io.print_error(
       "hours: a change of time zone left some typing on {day.date} in no day, so it isn't billed"
     )
