@@ -14,7 +14,7 @@ import ./leader
 import ./names { NewName }
 import ./periods { Period }
 import ./relay
-import ./report
+import ./timesheet
 import ./rounding
 import ./sheets { DaySheet, Sheet }
 import ./starting
@@ -144,11 +144,11 @@ fn day_of(date: time.Date, time_zone: Zone) -> Day {
 fn print_draft(home: Path, options: Draft) {
   claim before read_sheets(_, _, pause, unit) { pause == options.pause and unit == options.round }
   claim before Stdout.write(text) {
-    last read_sheets returned sheets and sheets is [day] and text == report.text(day)
+    last read_sheets returned sheets and sheets is [day] and text == timesheet.text(day)
   }
 
   sheets = read_sheets(home, [day_or_today(options.date)], options.pause, options.round)
-  Stdout.write(report.text(sheets[0]))
+  Stdout.write(timesheet.text(sheets[0]))
 }
 
 fn print_report(home: Path, period: Period, options: Report) {
@@ -208,12 +208,12 @@ fn draft_days(
   unit: rounding.Unit,
   edit damage: journal.Damage,
 ) -> Map<time.Date, Sheet> {
-  claim before report.draft(day, judged, used_unit) {
+  claim before timesheet.draft(day, judged, used_unit) {
     used_unit == unit and judged.size == day.minute_count
   }
 
   // The draft is of what's saved, and bills only what was earned.
-  claim before report.draft(day, judged, _) {
+  claim before timesheet.draft(day, judged, _) {
     last journal.read_between returned excerpt and any store.load_projects(_) returned projects {
       any store.load_assignments(_) returned assignments {
         every at, verdict in judged {
@@ -225,7 +225,7 @@ fn draft_days(
 
   claim if succeeds {
     every date, sheet in result {
-      any report.draft(day, _, _) returned drafted { day.date == date and drafted == sheet }
+      any timesheet.draft(day, _, _) returned drafted { day.date == date and drafted == sheet }
     }
   }
 
@@ -238,7 +238,7 @@ fn draft_days(
     excerpt = journal.read_between(home, start, end)
     damage.include(excerpt.damage)
     judged = judging.judge_day(day, excerpt.notes, projects, assignments, closed, pause)
-    drafts[day.date] = report.draft(day, judged, unit)
+    drafts[day.date] = timesheet.draft(day, judged, unit)
   }
 
   drafts

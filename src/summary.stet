@@ -2,7 +2,7 @@
 import csv
 import unicode
 import ./periods { Period }
-import ./report { length, not_billed }
+import ./timesheet { length, not_billed }
 import ./sheets { DaySheet, Line }
 
 pub fn text(period: Period, days: [DaySheet]) -> Text {

@@ -1,4 +1,4 @@
-// Words a day's timesheet.
+// Makes a day's timesheet from its verdicts: both its words and its figures.
 import unicode
 import ./days { Day }
 import ./minutes { Place }
