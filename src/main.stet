@@ -19,7 +19,7 @@ import ./rounding
 import ./sheets { DaySheet, Sheet }
 import ./starting
 import ./store
-import ./summary
+import ./report
 import ./judging
 import ./verdicts
 
@@ -155,7 +155,7 @@ fn print_report(home: Path, period: Period, options: Report) {
   time_zone = local_zone()
   days = period.dates().map(date => day_of(date, time_zone))
   sheets = read_sheets(home, days, options.pause, options.round)
-  Stdout.write(if options.csv { summary.as_csv(sheets) } else { summary.text(period, sheets) })
+  Stdout.write(if options.csv { report.as_csv(sheets) } else { report.text(period, sheets) })
 }
 
 // A draft and a report both get their timesheets here, so they agree.
