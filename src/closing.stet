@@ -16,7 +16,7 @@ pub fn ClosedDays.new() -> ClosedDays { ClosedDays { by_date: Map() } }
 pub fn ClosedDays.has(self, date: time.Date) -> Bool { @by_date.has(date) }
 
 pub fn ClosedDays.dates_that_bill(self, client: Str) -> List<time.Date> {
-  @by_date.filter((_, day) => day.sheet.billed.any(line => line.client == client)).keys()
+  @by_date.filter((_, day) => day.sheet.billed.any(total => total.client == client)).keys()
 }
 
 pub spec fn ClosedDays.holds_any_of(self, span: Span) -> Bool {

@@ -3,7 +3,7 @@ import csv
 import unicode
 import ./periods { Period }
 import ./timesheet { length, not_billed }
-import ./sheets { DaySheet, Line }
+import ./sheets { DaySheet, Total, sum_of }
 
 pub fn text(period: Period, days: [DaySheet]) -> Text {
   "Timesheet for {period.first} to {period.last else period.first}\n\n"
@@ -33,17 +33,17 @@ fn days_table(days: [DaySheet]) -> Text {
 fn day_rows(days: [DaySheet], show: fn(Int) -> Text) -> List<List<Text>> {
   var rows = List<List<Text>>()
   for day in days {
-    for line in day.sheet.billed {
-      rows.push(["{day.date}", day.state.name, line.client, show(line.exact), show(line.rounded)])
+    for row in day.sheet.billed {
+      rows.push(["{day.date}", day.state.name, row.client, show(row.exact), show(row.rounded)])
     }
   }
 
   rows
 }
 
-fn totals_table(lines: [Line]) -> Text {
+fn totals_table(daily: [Total]) -> Text {
   var rows: List<List<Text>> = [["client", "exact", "rounded"]]
-  for total in client_totals(lines) + [sum_of(lines, "(all)")] {
+  for total in client_totals(daily) + [sum_of(daily, "(all)")] {
     rows.push([total.client, length(total.exact), length(total.rounded)])
   }
 
@@ -51,29 +51,23 @@ fn totals_table(lines: [Line]) -> Text {
 }
 
 // Returns a total for each client, in order of name.
-fn client_totals(lines: [Line]) -> List<Line> {
+fn client_totals(daily: [Total]) -> List<Total> {
   claim every total in result {
-    total.exact == lines.filter(line => line.client == total.client).sum(line => line.exact)
-      and total.rounded
-        == lines.filter(line => line.client == total.client).sum(line => line.rounded)
+    total.exact == daily.filter(row => row.client == total.client).sum(row => row.exact)
+      and total.rounded == daily.filter(row => row.client == total.client).sum(row => row.rounded)
   }
 
   // No row is in two totals, or in none.
-  claim every line in lines {
-    any total in result { total.client == line.client }
+  claim every row in daily {
+    any total in result { total.client == row.client }
   }
 
   claim every at, total in result {
     every earlier in 0..at { result[earlier].client != total.client }
   }
 
-  clients = Set.of(lines.map(line => line.client)).keys().sorted()
-  clients.map(client => sum_of(lines.filter(line => line.client == client), client))
-}
-
-// Each day has been rounded, so the sum isn't rounded again.
-fn sum_of(lines: [Line], client: Str) -> Line {
-  Line { client, exact: lines.sum(line => line.exact), rounded: lines.sum(line => line.rounded) }
+  clients = Set.of(daily.map(row => row.client)).keys().sorted()
+  clients.map(client => sum_of(daily.filter(row => row.client == client), client))
 }
 
 fn still_to_decide(days: [DaySheet]) -> Text {

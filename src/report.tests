@@ -2,7 +2,7 @@ import time
 import ./sheets { Sheet }
 
 fn csv_for(client: Str) -> Text {
-  billed: List<Line> = [Line { client, exact: 5, rounded: 6 }]
+  billed: List<Total> = [Total { client, exact: 5, rounded: 6 }]
   sheet = Sheet { body: "", billed, doubtful: 0, unattended: 0 }
   as_csv([DaySheet { date: time.Date { year: 2020, month: 5, day: 4 }, state: :open, sheet }])
 }

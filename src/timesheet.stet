@@ -3,20 +3,21 @@ import unicode
 import ./days { Day }
 import ./minutes { Place }
 import ./rounding { Unit, round_day }
-import ./sheets { DaySheet, Line, Sheet }
+import ./sheets { DaySheet, Total, Sheet }
 import ./totals
 import ./verdicts { Basis, Doubt, Verdict }
 
 pub fn draft(day: Day, verdicts: [Verdict], unit: Unit) -> Sheet {
   // A report gets the day's own figures.
-  claim result.billed.sum(line => line.exact) == totals.billed_minutes(verdicts)
-  claim result.billed.sum(line => line.rounded) == round_day(totals.billed_minutes(verdicts), unit)
-  claim every line in result.billed {
-    line.exact == totals.minutes_of(line.client, verdicts)
-      and -unit < line.rounded - line.exact < unit
+  claim result.billed.sum(total => total.exact) == totals.billed_minutes(verdicts)
+  claim result.billed.sum(total => total.rounded)
+    == round_day(totals.billed_minutes(verdicts), unit)
+  claim every total in result.billed {
+    total.exact == totals.minutes_of(total.client, verdicts)
+      and -unit < total.rounded - total.exact < unit
   }
 
-  (client_rows, day_row) = totals_rows(verdicts, unit)
+  (billed, whole_day) = totals_of(verdicts, unit)
   doubtful = verdicts.count(verdict => verdict is :doubtful(_))
   unattended = verdicts.count(verdict => verdict is :unattended(_))
   body: Text = if verdicts.all(verdict => verdict is :away) {
@@ -24,12 +25,11 @@ pub fn draft(day: Day, verdicts: [Verdict], unit: Unit) -> Sheet {
   } else {
     timeline(day, verdicts)
       + "\n"
-      + totals_table(client_rows, day_row)
+      + totals_table(verdicts, billed, whole_day)
       + "\n"
       + not_billed(doubtful, unattended)
   }
 
-  billed = client_rows.map(row => Line { client: row.name, exact: row.exact, rounded: row.rounded })
   Sheet { body, billed, doubtful, unattended }
 }
 
@@ -115,44 +115,29 @@ fn describe_place(place: Place) -> Text {
   }
 }
 
-// A row of the totals. `parts` has the minutes for each basis.
-data TotalsRow { name: Text, parts: List<Int>, exact: Int, rounded: Int }
-
-// Returns a row for each client that's billed, in order of name, and the one for the whole day.
-fn totals_rows(verdicts: [Verdict], unit: Unit) -> (List<TotalsRow>, TotalsRow) {
+// Returns a total for each client that's billed, in order of name, and the one for the whole day.
+fn totals_of(verdicts: [Verdict], unit: Unit) -> (List<Total>, Total) {
   claim result.1.exact == totals.billed_minutes(verdicts)
   claim result.1.rounded == round_day(totals.billed_minutes(verdicts), unit)
-  claim result.0.sum(row => row.exact) == result.1.exact
-  claim result.0.sum(row => row.rounded) == result.1.rounded
-  claim every row in result.0 {
-    row.exact == totals.minutes_of(row.name, verdicts) and -unit < row.rounded - row.exact < unit
+  claim result.0.sum(total => total.exact) == result.1.exact
+  claim result.0.sum(total => total.rounded) == result.1.rounded
+  claim every total in result.0 {
+    total.exact == totals.minutes_of(total.client, verdicts)
+      and -unit < total.rounded - total.exact < unit
   }
 
-  by_client = totals.add_up(verdicts, unit).sorted_by(total => total.client)
-  client_rows = by_client.map(total => TotalsRow {
-    name: total.client,
-    parts: Basis.all.map(
-      basis => verdicts.count(verdict => verdict == :billed(total.client, basis))
-    ),
-    exact: total.minutes,
-    rounded: total.rounded,
-  })
-
-  day_row = TotalsRow {
-    name: "whole day",
-    parts: Basis.all.map(
-      basis => verdicts.count(verdict => verdict is :billed(_, how) and how == basis)
-    ),
-    exact: by_client.sum(total => total.minutes),
-    rounded: by_client.sum(total => total.rounded),
-  }
-
-  (client_rows, day_row)
+  billed = totals.add_up(verdicts, unit).sorted_by(total => total.client)
+  (billed, sheets.sum_of(billed, "whole day"))
 }
 
-fn totals_table(client_rows: [TotalsRow], day_row: TotalsRow) -> Text {
+fn totals_table(verdicts: [Verdict], billed: [Total], whole_day: Total) -> Text {
   heading: List<Text> = ["client"] + Basis.all.map(basis => "{basis.name}") + ["exact", "rounded"]
-  rows = [heading] + client_rows.map(cells) + [cells(day_row)]
+  var rows: List<List<Text>> = [heading]
+  for total in billed {
+    rows.push(totals_row(total, verdicts, payer => payer == total.client))
+  }
+
+  rows.push(totals_row(whole_day, verdicts, _ => true))
   unicode.format_table(rows, List.filled_by(rows[0].size, column => if column == 0 {
     unicode.Align.left
   } else {
@@ -160,8 +145,13 @@ fn totals_table(client_rows: [TotalsRow], day_row: TotalsRow) -> Text {
   }))
 }
 
-fn cells(row: TotalsRow) -> List<Text> {
-  [row.name] + row.parts.map(length) + [length(row.exact), length(row.rounded)]
+// `includes` says which clients' minutes are in the total.
+fn totals_row(total: Total, verdicts: [Verdict], includes: fn(Str) -> Bool) -> List<Text> {
+  by_basis = Basis.all.map(basis => {
+    verdicts.count(verdict => verdict is :billed(payer, how) and how == basis and includes(payer))
+  })
+
+  [total.client] + by_basis.map(length) + [length(total.exact), length(total.rounded)]
 }
 
 pub fn not_billed(doubtful: Int, unattended: Int) -> Text {

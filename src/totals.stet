@@ -1,9 +1,8 @@
 // Adds up a day's billed minutes for each client.
 import ./projects { Client }
 import ./rounding { Unit, round_clients, round_day }
+import ./sheets { Total }
 import ./verdicts { Verdict }
-
-pub data Total { client: Client, minutes: Size, rounded: Int }
 
 pub spec fn billed_minutes(day: [Verdict]) -> Int { day.count(verdict => verdict is :billed(_, _)) }
 
@@ -13,17 +12,17 @@ pub spec fn minutes_of(client: Str, day: [Verdict]) -> Int {
 
 // Returns a total for each client that's billed, in the order of their first minutes.
 pub fn add_up(day: [Verdict], unit: Unit) -> List<Total> {
-  claim every total in result { total.minutes == minutes_of(total.client, day) }
+  claim every total in result { total.exact == minutes_of(total.client, day) }
 
   // No minute is in two totals, or in none.
   claim every at, total in result {
     every earlier in 0..at { result[earlier].client != total.client }
   }
 
-  claim result.sum(total => total.minutes) == billed_minutes(day)
+  claim result.sum(total => total.exact) == billed_minutes(day)
   claim result.sum(total => total.rounded) == round_day(billed_minutes(day), unit)
   claim every total in result {
-    total.rounded % unit == 0 and -unit < total.rounded - total.minutes < unit
+    total.rounded % unit == 0 and -unit < total.rounded - total.exact < unit
   }
 
   by_client = count_minutes(day)
@@ -32,10 +31,10 @@ pub fn add_up(day: [Verdict], unit: Unit) -> List<Total> {
   rounded = round_clients(exact, unit)
   var totals = List<Total>()
   for at, client in clients {
-    invariant totals.sum(total => total.minutes) == exact[..at].sum()
+    invariant totals.sum(total => total.exact) == exact[..at].sum()
     invariant totals.sum(total => total.rounded) == rounded[..at].sum()
 
-    totals.push(Total { client, minutes: exact[at], rounded: rounded[at] })
+    totals.push(Total { client, exact: exact[at], rounded: rounded[at] })
   }
 
   totals

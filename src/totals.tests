@@ -7,8 +7,8 @@ fn billed(client: Client, minutes: Size) -> List<Verdict> {
 test "a client's stretches are added up before they're rounded" {
   day = billed("birch", 4) + billed("acme", 8) + billed("birch", 4)
   expect add_up(day, 15) == [
-    Total { client: "birch", minutes: 8, rounded: 15 },
-    Total { client: "acme", minutes: 8, rounded: 0 },
+    Total { client: "birch", exact: 8, rounded: 15 },
+    Total { client: "acme", exact: 8, rounded: 0 },
   ]
 }
 
