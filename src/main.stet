@@ -10,18 +10,17 @@ import ./assignments { Assignment, Decision }
 import ./closing { ClosedDays }
 import ./days { Day }
 import ./journal
+import ./judging
 import ./leader
 import ./names { NewName }
 import ./periods { Period }
 import ./relay
-import ./timesheet
-import ./rounding
+import ./report
 import ./sheets { DaySheet, Sheet }
 import ./starting
 import ./store
-import ./report
-import ./judging
-import ./verdicts
+import ./terms { Terms }
+import ./timesheet
 
 // Notes only ever go to her own folder, so nothing that she types can be stored as a file's name.
 claim before journal.append(folder, _) {
@@ -38,12 +37,12 @@ claim before store.save_closed_days(_, now) {
 type Hours =
   // start your shell, or the command after --, and note when you type in it
   | run(command: List<Text>)
-  | draft(Draft)                                           // print a day's draft timesheet
+  | draft(OnDate, Terms)                                   // print a day's draft timesheet
   | assign(from: Text, to: Text, client: NewName, OnDate)  // bill a stretch, as in 9:40 10:05 acme
   | dismiss(from: Text, to: Text, OnDate)                  // bill a stretch to nobody
   | reset(from: Text, to: Text, OnDate)                    // leave a stretch to the draft again
-  | report(Period, Report)                                 // add up a period's timesheets
-  | close(Period, Close)                                   // freeze a period's timesheets
+  | report(Period, Terms, Report)                          // add up a period's timesheets
+  | close(Period, Terms, Close)                            // freeze a period's timesheets
   | reopen(Period)                                         // draft a period's days afresh
   | rename(old: Text, new: NewName)                        // give a client another name
   | project(ProjectCommand)                                // say which folders are whose
@@ -53,25 +52,12 @@ type ProjectCommand =
   | remove(folder: cli.File)                // forget a project
   | list                                    // print the projects
 
-const default_pause = 5
-const default_unit = 6
-
-data Draft {
-  date: time.Date?,                              // the day, if it isn't today
-  pause: verdicts.ReadingLimit = default_pause,  // the longest pause that counts as reading
-  round: rounding.Unit = default_unit,           // the billing unit
-}
-
 data Report {
-  pause: verdicts.ReadingLimit = default_pause,  // the longest pause that counts as reading
-  round: rounding.Unit = default_unit,           // the billing unit
-  csv: Bool,                                     // print only the days, as CSV
+  csv: Bool,  // print only the days, as CSV
 }
 
 data Close {
-  pause: verdicts.ReadingLimit = default_pause,  // the longest pause that counts as reading
-  round: rounding.Unit = default_unit,           // the billing unit
-  leave_doubtful: Bool,                          // leave any doubtful time unbilled
+  leave_doubtful: Bool,  // leave any doubtful time unbilled
 }
 
 data OnDate {
@@ -80,13 +66,6 @@ data OnDate {
 
 Hours is cli.Cli
 OnDate is cli.Cli { date as "--date YYYY-MM-DD" }
-
-Draft is cli.Cli {
-  date as "--date YYYY-MM-DD", pause as "--pause MINUTES", round as "--round MINUTES"
-}
-
-Report is cli.Cli { pause as "--pause MINUTES", round as "--round MINUTES" }
-Close is cli.Cli { pause as "--pause MINUTES", round as "--round MINUTES" }
 
 type Refusal =
   | not_a_project(folder: Text)
@@ -141,30 +120,25 @@ fn day_of(date: time.Date, time_zone: Zone) -> Day {
   Day.of(date, time_zone) else fail Refusal.date_too_late
 }
 
-fn print_draft(home: Path, options: Draft) {
-  claim before read_sheets(_, _, pause, unit) { pause == options.pause and unit == options.round }
+fn print_draft(home: Path, date: time.Date?, terms: Terms) {
+  claim before read_sheets(_, _, used_terms) { used_terms == terms }
   claim before Stdout.write(text) {
     last read_sheets returned sheets and sheets is [day] and text == timesheet.text(day)
   }
 
-  sheets = read_sheets(home, [day_or_today(options.date)], options.pause, options.round)
+  sheets = read_sheets(home, [day_or_today(date)], terms)
   Stdout.write(timesheet.text(sheets[0]))
 }
 
-fn print_report(home: Path, period: Period, options: Report) {
+fn print_report(home: Path, period: Period, terms: Terms, as_csv: Bool) {
   time_zone = local_zone()
   days = period.dates().map(date => day_of(date, time_zone))
-  sheets = read_sheets(home, days, options.pause, options.round)
-  Stdout.write(if options.csv { report.as_csv(sheets) } else { report.text(period, sheets) })
+  sheets = read_sheets(home, days, terms)
+  Stdout.write(if as_csv { report.as_csv(sheets) } else { report.text(period, sheets) })
 }
 
 // A draft and a report both get their timesheets here, so they agree.
-fn read_sheets(
-  home: Path,
-  days: [Day],
-  pause: verdicts.ReadingLimit,
-  unit: rounding.Unit,
-) -> List<DaySheet> {
+fn read_sheets(home: Path, days: [Day], terms: Terms) -> List<DaySheet> {
   // A closed day gets the timesheet that was saved, and only an open one is drafted.
   claim if succeeds { result.size == days.size }
   claim if succeeds {
@@ -178,9 +152,8 @@ fn read_sheets(
       }
   }
 
-  claim before draft_days(_, _, used_closed, used_pause, used_unit, _) {
-    used_pause == pause
-      and used_unit == unit
+  claim before draft_days(_, _, used_closed, used_terms, _) {
+    used_terms == terms
       and last store.load_closed_days returned closed
       and identical(used_closed, closed)
   }
@@ -188,7 +161,7 @@ fn read_sheets(
   closed = store.load_closed_days(home)
   var damage = journal.Damage {}
   open_days = days.filter(day => not closed.has(day.date))
-  drafts = draft_days(home, open_days, closed, pause, unit, edit damage)
+  drafts = draft_days(home, open_days, closed, terms, edit damage)
   for day in days {
     if closed.has(day.date) { warn_of_unheld_typing(home, day, closed, edit damage) }
   }
@@ -204,12 +177,11 @@ fn draft_days(
   home: Path,
   days: [Day],
   closed: ClosedDays,
-  pause: verdicts.ReadingLimit,
-  unit: rounding.Unit,
+  terms: Terms,
   edit damage: journal.Damage,
 ) -> Map<time.Date, Sheet> {
-  claim before timesheet.draft(day, judged, used_unit) {
-    used_unit == unit and judged.size == day.minute_count
+  claim before timesheet.draft(day, judged, unit) {
+    unit == terms.unit and judged.size == day.minute_count
   }
 
   // The draft is of what's saved, and bills only what was earned.
@@ -217,7 +189,9 @@ fn draft_days(
     last journal.read_between returned excerpt and any store.load_projects(_) returned projects {
       any store.load_assignments(_) returned assignments {
         every at, verdict in judged {
-          judging.is_earned(verdict, at, day, excerpt.notes, projects, assignments, closed, pause)
+          judging.is_earned(
+            verdict, at, day, excerpt.notes, projects, assignments, closed, terms.pause,
+          )
         }
       }
     }
@@ -237,8 +211,8 @@ fn draft_days(
     (start, end) = judging.span_of(day)
     excerpt = journal.read_between(home, start, end)
     damage.include(excerpt.damage)
-    judged = judging.judge_day(day, excerpt.notes, projects, assignments, closed, pause)
-    drafts[day.date] = timesheet.draft(day, judged, unit)
+    judged = judging.judge_day(day, excerpt.notes, projects, assignments, closed, terms.pause)
+    drafts[day.date] = timesheet.draft(day, judged, terms.unit)
   }
 
   drafts
@@ -265,10 +239,9 @@ fn warn_of_damage(damage: journal.Damage) {
   )
 }
 
-fn close_days(home: Path, period: Period, options: Close) {
-  claim before draft_days(_, _, used_closed, pause, unit, _) {
-    pause == options.pause
-      and unit == options.round
+fn close_days(home: Path, period: Period, terms: Terms, leave_doubtful: Bool) {
+  claim before draft_days(_, _, used_closed, used_terms, _) {
+    used_terms == terms
       and last store.load_closed_days returned saved
       and identical(used_closed, saved)
   }
@@ -276,7 +249,7 @@ fn close_days(home: Path, period: Period, options: Close) {
   claim before closing.ClosedDays.close(_, day, sheet) {
     last draft_days returned drafts
       and drafts.get(day.date) == sheet
-      and (sheet.doubtful == 0 or options.leave_doubtful)
+      and (sheet.doubtful == 0 or leave_doubtful)
       and any Clock.now() returned moment { day.moment_at(day.minute_count) <= moment }
   }
 
@@ -287,12 +260,12 @@ fn close_days(home: Path, period: Period, options: Close) {
     dates = period.dates().filter(date => not closed.has(date))
     past = dates.filter_map(date => Day.of(date, time_zone)).filter(day => day.is_over(now))
     var damage = journal.Damage {}
-    drafts = draft_days(home, past, closed, options.pause, options.round, edit damage)
+    drafts = draft_days(home, past, closed, terms, edit damage)
     warn_of_damage(damage)
     for date in dates {
       day = past.first_where(other => other.date == date) else fail Refusal.not_over(date)
       sheet = drafts[date]
-      if sheet.doubtful > 0 and not options.leave_doubtful { fail Refusal.still_doubtful(date) }
+      if sheet.doubtful > 0 and not leave_doubtful { fail Refusal.still_doubtful(date) }
       closed.close(day, sheet)
     }
   })
@@ -371,12 +344,13 @@ fn list_projects(home: Path) {
 fn run(command: Hours) -> u8 {
   match command {
     :run(words) => return run_terminal(words)
-    :draft(options) => print_draft(store.find_home(), options)
+    :draft(on, terms) => print_draft(store.find_home(), on.date, terms)
     :assign(from, to, client, on) => decide(store.find_home(), on, from, to, :bill(client))
     :dismiss(from, to, on) => decide(store.find_home(), on, from, to, :dismiss)
     :reset(from, to, on) => decide(store.find_home(), on, from, to, :undecided)
-    :report(period, options) => print_report(store.find_home(), period, options)
-    :close(period, options) => close_days(store.find_home(), period, options)
+    :report(period, terms, options) => print_report(store.find_home(), period, terms, options.csv)
+    :close(period, terms, options) =>
+      close_days(store.find_home(), period, terms, options.leave_doubtful)
     :reopen(period) => reopen_days(store.find_home(), period)
     :rename(from, to) => rename_client(store.find_home(), from, to)
     :project(:add(folder, client)) => add_project(store.find_home(), folder, client)
