@@ -5,8 +5,9 @@ import json
 import time
 import ./notes { Note }
 
-// A keystroke waits for this, so it takes no lock and doesn't sync. One write keeps a note whole
-// among other windows', and the line break comes first so that a torn note can't spoil the next.
+// This doesn't sync, so a power cut may lose the latest notes. It needs no lock, since one write
+// keeps a note whole among other windows'. The line break comes first so that a torn note can't
+// spoil the next.
 pub fn append(home: Path, note: Note) {
   io.make_private_folders("{home}/journal", durable: false)
   file_details.append(file_for(home, time.date(note.at)), "\n{json.encode(note)}", 0o600)

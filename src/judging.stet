@@ -8,7 +8,7 @@ import ./projects { Client, Projects }
 import ./verdicts { ReadingLimit, Verdict }
 
 // A pause may span midnight, so the edges of the days on both sides are judged too.
-const margin = verdicts.longest_pause
+const margin = verdicts.away_after
 
 // Returns the start and the end of the time whose notes bear on this day.
 pub fn span_of(day: Day) -> (Moment, Moment) {

@@ -4,10 +4,10 @@ import ./overlap
 import ./projects { Client }
 
 // A pause is a run of whole minutes with no typing. After more than this many, she was away.
-pub const longest_pause = 30
+pub const away_after = 30
 
 // The longest pause that counts as reading.
-pub type ReadingLimit = Int where 0 <= it <= longest_pause
+pub type ReadingLimit = Int where 0 <= it <= away_after
 
 pub type Basis = typing | reading | assigned
 
@@ -132,12 +132,7 @@ fn judge_idle(minutes: [Minute], at: Size, limit: ReadingLimit) -> Verdict {
   claim result is not :dismissed
   claim hides_no_pause(result, minutes, at)
 
-  (first, last) = gap_around(
-    minutes,
-    at,
-    longest_pause,
-    minute => not minute.typing.is_empty(),
-  ) else {
+  (first, last) = gap_around(minutes, at, away_after, minute => not minute.typing.is_empty()) else {
     running = running_jobs(minutes, at, limit, _ => true)
     return if running.is_empty() { :away } else { :unattended(running) }
   }
@@ -174,7 +169,7 @@ fn running_jobs(
 fn gap_around(
   minutes: [Minute],
   at: Size,
-  longest: ReadingLimit,
+  longest: Size,
   is_active: fn(Minute) -> Bool,
 ) -> (Size, Size)? {
   require at < minutes.size and not is_active(minutes[at])
