@@ -101,32 +101,46 @@ fn each_path(absolute: Str) -> Text {
   each(absolute, "", "data", ".", "../data", "~/data", " /data")
 }
 
-// A note in each minute of 4 May 2020 from `first` through `last`, in UTC.
-fn noted(activity: Str, folder: Str, first: Duration, last: Duration) -> Text {
-  var lines = ""
-  for second in first.seconds()..=last.seconds() by 60 {
-    at = time.Date { year: 2020, month: 5, day: 4 }.start_of_day() + 1s * second
-    lines += "\n\{\"at\":\"{at}\",\"activity\":\"{activity}\",\"folder\":\"{folder}\"}"
+// Adds a note to the journal each minute from `start` until just before `end`, all on one date.
+// Times count from the start of 4 May 2020, in UTC.
+fn add_notes(activity: Activity, folder: Str?, start: Duration, end: Duration) {
+  midnight = time.Date { year: 2020, month: 5, day: 4 }.start_of_day()
+  file = "{home}/journal/{time.date(midnight + start)}.jsonl"
+  folder_field: Text = if folder is some(path) { ",\"folder\":\"{path}\"" } else { "" }
+  var lines = read_file(file) else ""
+  for second in start.seconds()..end.seconds() by 60 {
+    at = midnight + 1s * second
+    lines += "\n\{\"at\":\"{at}\",\"activity\":\"{activity.name}\"{folder_field}}"
   }
 
-  lines
+  write_file(file, lines)
 }
 
-fn with_workday(scene: fn()) {
+fn add_typing(folder: Str?, start: Duration, end: Duration) {
+  add_notes(:typing, folder, start, end)
+}
+
+fn add_output(folder: Str?, start: Duration, end: Duration) {
+  add_notes(:output, folder, start, end)
+}
+
+fn with_two_projects(scene: fn()) {
   with_tool(() => {
     _ = hours("project add /w/acme acme")
     _ = hours("project add /w/birch birch")
-    windows = [
-      noted("typing", "/w/acme", 9h, 9h + 19m),
-      noted("typing", "/w/acme/src", 9h + 24m, 9h + 39m),
-      noted("output", "/w/acme", 9h + 39m, 10h + 59m),
-      noted("typing", "/w/birch", 9h + 42m, 10h + 19m),
-      noted("typing", "/w/birch", 11h + 30m, 11h + 32m),
-      noted("typing", "/w/birch", 11h + 45m, 11h + 49m),
-      noted("typing", "/home/ann", 11h + 50m, 11h + 54m),
-    ]
+    scene()
+  })
+}
 
-    write_file("{home}/journal/2020-05-04.jsonl", windows.join(""))
+fn with_workday(scene: fn()) {
+  with_two_projects(() => {
+    add_typing("/w/acme", 9h, 9h + 20m)
+    add_typing("/w/acme/src", 9h + 24m, 9h + 40m)
+    add_output("/w/acme", 9h + 39m, 11h)
+    add_typing("/w/birch", 9h + 42m, 10h + 20m)
+    add_typing("/w/birch", 11h + 30m, 11h + 33m)
+    add_typing("/w/birch", 11h + 45m, 11h + 50m)
+    add_typing("/home/ann", 11h + 50m, 11h + 55m)
     scene()
   })
 }
@@ -166,12 +180,9 @@ test "she chooses the reading pause and the billing unit" with scenarios {
 test "a folder in no project takes its share of minutes with typing in two places" with scenarios {
   with_tool(() => {
     _ = hours("project add /w/acme acme")
-    write_file(
-      "{home}/journal/2020-05-04.jsonl",
-      noted("typing", "/w/acme", 9h, 9h + 2m)
-        + noted("typing", "/home/ann", 9h + 5s, 9h + 2m + 5s)
-        + noted("typing", "/w/acme", 9h + 10s, 9h + 2m + 10s),
-    )
+    add_typing("/w/acme", 9h, 9h + 3m)
+    add_typing("/home/ann", 9h + 5s, 9h + 3m)
+    add_typing("/w/acme", 9h + 10s, 9h + 3m)
     expect timeline_of(hours(on_workday("draft"))) == """
       09:00  09:01  0:01  acme
       09:01  09:02  0:01  ? work in /home/ann, which is in no project
@@ -191,8 +202,8 @@ test "her own midnight divides a pause between two days" with scenarios {
 test "the longest pause is judged whole, wherever midnight falls in it" with scenarios {
   with_tool(() => {
     _ = hours("project add /w/acme acme")
-    typing = noted("typing", "/w/acme", 9h, 9h) + noted("typing", "/w/acme", 9h + 31m, 9h + 31m)
-    write_file("{home}/journal/2020-05-04.jsonl", typing)
+    add_typing("/w/acme", 9h, 9h + 1m)
+    add_typing("/w/acme", 9h + 31m, 9h + 32m)
 
     // In these zones, only the pause's first minute is before midnight, or only its last is after.
     expect hours("TZ=ODD9:02 draft --date 2020-05-03")
@@ -216,7 +227,8 @@ test "a day with no notes says so, even at the ends of the calendar" with scenar
 
 test "damage in the journal is reported, and the rest is drafted" with scenarios {
   with_workday(() => {
-    write_file("{home}/journal/2020-05-04.jsonl", "torn" + noted("typing", "/w/acme", 9h, 9h))
+    write_file("{home}/journal/2020-05-04.jsonl", "torn")
+    add_typing("/w/acme", 9h, 9h + 1m)
     outcome = run_command("draft --date 2020-05-04")
     expect outcome.stderr == "hours: skipped 1 damaged line in the journal\n"
     expect outcome.stdout.contains("09:00  09:01  0:01  acme\n")
@@ -307,13 +319,10 @@ test "whatever fails, a stretch is assigned whole or not at all" with scenarios 
 
 test "work in an unknown folder, and builds outside any project, are named as such" with scenarios {
   with_tool(() => {
-    unknown = noted("typing", "-", 9h, 9h) + noted("output", "-", 10h, 10h)
-    write_file(
-      "{home}/journal/2020-05-04.jsonl",
-      unknown.replace(`,"folder":"-"`, "")
-        + noted("output", "/var", 11h, 11h)
-        + noted("output", "/tmp", 11h, 11h),
-    )
+    add_typing(none, 9h, 9h + 1m)
+    add_output(none, 10h, 10h + 1m)
+    add_output("/var", 11h, 11h + 1m)
+    add_output("/tmp", 11h, 11h + 1m)
     expect hours(on_workday("draft")).contains("""
       09:00  09:01  0:01  ? work in an unknown folder
       10:00  10:01  0:01  (unattended: an unknown folder)
@@ -487,22 +496,12 @@ test "two spellings that are given at once act as if one came after the other" w
   })
 }
 
-// Typing in each minute up to `end`, all on one date. Times count from 4 May 2020, in UTC.
-fn add_typing(client: Str, start: Duration, end: Duration) {
-  date = time.date(time.Date { year: 2020, month: 5, day: 4 }.start_of_day() + start)
-  file = "{home}/journal/{date}.jsonl"
-  lines = (read_file(file) else "") + noted("typing", "/w/{client}", start, end - 1m)
-  write_file(file, lines)
-}
-
 fn with_three_days(scene: fn()) {
-  with_tool(() => {
-    _ = hours("project add /w/acme acme")
-    _ = hours("project add /w/birch birch")
-    add_typing("acme", 9h, 9h + 40m)
-    add_typing("birch", 9h + 40m, 10h + 26m)
-    add_typing("acme", 48h + 9h, 48h + 9h + 5m)
-    add_typing("acme", 48h + 9h + 15m, 48h + 9h + 20m)
+  with_two_projects(() => {
+    add_typing("/w/acme", 9h, 9h + 40m)
+    add_typing("/w/birch", 9h + 40m, 10h + 26m)
+    add_typing("/w/acme", 48h + 9h, 48h + 9h + 5m)
+    add_typing("/w/acme", 48h + 9h + 15m, 48h + 9h + 20m)
     scene()
   })
 }
@@ -552,7 +551,7 @@ test "a report with nothing billed has only its headings and (all)" with scenari
 test "a report orders its clients by name, and lists each day that's still to decide"
     with scenarios {
   with_workday(() => {
-    add_typing("nobody", 30h, 30h + 2m)
+    add_typing("/w/nobody", 30h, 30h + 2m)
     _ = hours("assign 9:00 9:06 Zeta --date 2020-05-05")
     expect hours("report 2020-05-04 2020-05-06").ends_with("""
       client  exact  rounded
@@ -682,9 +681,9 @@ test "a closed day outlasts its project, its notes, its options and its zone" wi
 test "typing just after midnight changes a closed day only once it's reopened" with scenarios {
   with_tool(() => {
     _ = hours("project add /w/acme acme")
-    add_typing("acme", 23h + 57m, 23h + 58m)
+    add_typing("/w/acme", 23h + 57m, 23h + 58m)
     _ = hours("close 2020-05-04")
-    add_typing("acme", 24h + 2m, 24h + 3m)
+    add_typing("/w/acme", 24h + 2m, 24h + 3m)
     expect timeline_of(hours(on_workday("draft"))) == "23:57  23:58  0:01  acme"
     expect timeline_of(hours("draft --date 2020-05-05")) == "00:00  00:03  0:03  acme"
     _ = hours("reopen 2020-05-04")
@@ -772,7 +771,7 @@ test "each command is troubled only by damage to what it needs" with scenarios {
   with_tool(() => {
     _ = hours("project add /w/acme acme")
     write_file("{home}/journal/2020-05-04.jsonl", "torn")
-    add_typing("acme", 9h, 9h + 10m)
+    add_typing("/w/acme", 9h, 9h + 10m)
     skipped = "hours: skipped 1 damaged line in the journal\n"
     expect run_command("close 2020-05-04") == CommandResult { stderr: skipped }
     expect hours("close 2020-05-04") == ""
@@ -802,8 +801,8 @@ const new_york = "TZ=EST5EDT,M3.2.0,M11.1.0"
 
 fn with_late_night(scene: fn()) {
   with_three_days(() => {
-    add_typing("acme", 23h, 24h)
-    add_typing("acme", 24h, 24h + 30m)
+    add_typing("/w/acme", 23h, 24h)
+    add_typing("/w/acme", 24h, 24h + 30m)
     _ = hours("close 2020-05-04")
     scene()
   })
@@ -830,8 +829,8 @@ test "a closed day doesn't take over the minutes of a neighbor that's reopened" 
 
 test "a pause that begins in held time is still reading" with scenarios {
   with_three_days(() => {
-    add_typing("acme", 23h + 57m, 23h + 58m)
-    add_typing("acme", 24h + 2m, 24h + 3m)
+    add_typing("/w/acme", 23h + 57m, 23h + 58m)
+    add_typing("/w/acme", 24h + 2m, 24h + 3m)
     _ = hours("close 2020-05-04")
     expect timeline_of(hours("{berlin} draft --date 2020-05-05")) == "02:00  02:03  0:03  acme"
   })
@@ -912,7 +911,7 @@ test "after a move west, typing that no day holds is unbilled, with a warning" w
       == CommandResult { exit_code: 0, stdout: hours(on_workday("draft")), stderr: warning }
 
     // There's no warning once another day holds it, nor for output alone.
-    write_file("{home}/journal/2020-05-06.jsonl", noted("output", "/w/acme", 48h, 49h))
+    add_output("/w/acme", 48h, 49h + 1m)
     _ = hours("close 2020-05-05")
     _ = hours("{new_york} report 2020-05-04 2020-05-05")
   })
@@ -939,10 +938,10 @@ fn with_two_clients(scene: fn()) {
       _ = hours("project add /w/{project}")
     }
 
-    add_typing("site", 9h, 9h + 40m)
-    add_typing("shop", 9h + 42m, 10h + 28m)
-    add_typing("docs", 48h + 9h, 48h + 9h + 5m)
-    add_typing("docs", 48h + 9h + 15m, 48h + 9h + 20m)
+    add_typing("/w/site", 9h, 9h + 40m)
+    add_typing("/w/shop", 9h + 42m, 10h + 28m)
+    add_typing("/w/docs", 48h + 9h, 48h + 9h + 5m)
+    add_typing("/w/docs", 48h + 9h + 15m, 48h + 9h + 20m)
     _ = hours("assign 12:00 12:30 acme --date 2020-05-05")
     scene()
   })
@@ -1136,26 +1135,25 @@ test "a rename at the same time as another change acts as if one came first" wit
   })
 }
 
-// Adds output in each minute from 9:00 to 10:00, in the folder `ticking`. For no folder, that's
-// "-".
-fn with_ticking_window(ticking: Str, others: [Text], scene: fn()) {
-  with_tool(() => {
-    _ = hours("project add /w/acme acme")
-    _ = hours("project add /w/birch birch")
-    lines = others.join("") + noted("output", ticking, 9h, 9h + 59m)
-    write_file("{home}/journal/2020-05-04.jsonl", lines.replace(`,"folder":"-"`, ""))
+fn add_ticking_window(folder: Str?) { add_output(folder, 9h, 10h) }
+
+fn with_pause_in_acme(scene: fn()) {
+  with_two_projects(() => {
+    add_typing("/w/acme", 9h, 9h + 10m)
+    add_typing("/w/acme", 9h + 30m, 9h + 40m)
     scene()
   })
 }
 
-fn pause_in_acme() -> List<Text> {
-  [noted("typing", "/w/acme", 9h, 9h + 9m), noted("typing", "/w/acme", 9h + 30m, 9h + 39m)]
-}
-
 test "a window that ticks elsewhere doesn't hide a doubtful pause" with scenarios {
-  (ticking, name) =
-    each(("-", "an unknown folder"), ("/home/ann", "/home/ann"), ("/w/birch", "birch"))
-  with_ticking_window(ticking, pause_in_acme(), () => {
+  places: List<(Str?, Str)> = [
+    (none, "an unknown folder"),
+    ("/home/ann", "/home/ann"),
+    ("/w/birch", "birch"),
+  ]
+  (folder, name) = each(places)
+  with_pause_in_acme(() => {
+    add_ticking_window(folder)
     expect timeline_of(hours(on_workday("draft"))) == """
       09:00  09:10  0:10  acme
       09:10  09:30  0:20  ? pause in acme
@@ -1168,7 +1166,8 @@ test "a window that ticks elsewhere doesn't hide a doubtful pause" with scenario
 }
 
 test "a day that was closed with a pause as unattended stays so" with scenarios {
-  with_ticking_window("-", pause_in_acme(), () => {
+  with_pause_in_acme(() => {
+    add_ticking_window(none)
     body = """
       09:00  09:10  0:10  acme
       09:10  09:30  0:20  (unattended: an unknown folder)
@@ -1195,19 +1194,19 @@ test "a day that was closed with a pause as unattended stays so" with scenarios 
   })
 }
 
-fn pause_until_birch(returned: Duration) -> List<Text> {
-  [
-    noted("typing", "/w/acme", 9h, 9h + 9m),
-    noted("output", "/w/acme", 9h + 10m, 9h + 10m),
-    noted("output", "/w/acme", 9h + 14m, 9h + 14m),
-    noted("output", "/w/acme", 9h + 19m, 9h + 19m),
-    noted("output", "/w/birch", 9h + 35m, 9h + 39m),
-    noted("typing", "/w/birch", returned, 9h + 49m),
-  ]
+fn with_pause_until_birch(returned: Duration, scene: fn()) {
+  with_two_projects(() => {
+    add_typing("/w/acme", 9h, 9h + 10m)
+    for at in [9h + 10m, 9h + 14m, 9h + 19m] { add_output("/w/acme", at, at + 1m) }
+    add_output("/w/birch", 9h + 35m, 9h + 40m)
+    add_typing("/w/birch", returned, 9h + 50m)
+    add_ticking_window(none)
+    scene()
+  })
 }
 
 test "a pause is unattended only where a client at one of its ends printed" with scenarios {
-  with_ticking_window("-", pause_until_birch(9h + 40m), () => {
+  with_pause_until_birch(9h + 40m, () => {
     expect timeline_of(hours(on_workday("draft"))) == """
       09:00  09:10  0:10  acme
       09:10  09:20  0:10  (unattended: acme)
@@ -1220,7 +1219,7 @@ test "a pause is unattended only where a client at one of its ends printed" with
 }
 
 test "in a pause of over half an hour, any output is unattended" with scenarios {
-  with_ticking_window("-", pause_until_birch(9h + 41m), () => {
+  with_pause_until_birch(9h + 41m, () => {
     expect hours(on_workday("draft"))
       .ends_with("Not billed: 0:00 doubtful (?) and 0:41 unattended.\n")
   })
@@ -1312,17 +1311,18 @@ test "the drafts on both sides of any midnight bill what a plain model does" (
   words: Words,
   midnight: Offset,
 ) with scenarios {
-  with_tool(() => {
-    _ = hours("project add /w/acme acme")
-    _ = hours("project add /w/birch birch")
-    var model = Model {}, lines = List<Text>(), since_nine = 0s
+  with_two_projects(() => {
+    var model = Model {}, noted = List<(Activity, Folder, Duration)>(), since_nine = 0s
     for (gap, folder, activity) in steps {
       since_nine += gap.length
-      lines.push(noted(activity.name, folder.path, 9h + since_nine, 9h + since_nine))
+      noted.push((activity, folder, 9h + since_nine))
       if activity is :typing { model.keys.push((since_nine.seconds() / 60, folder)) }
     }
 
-    write_file("{home}/journal/2020-05-04.jsonl", lines.reversed().join(""))
+    // A journal may be empty, or out of order.
+    write_file("{home}/journal/2020-05-04.jsonl", "")
+    for (activity, folder, at) in reverse noted { add_notes(activity, folder.path, at, at + 1m) }
+
     for (one, other, word) in words {
       if one == other { continue }
       (from, to) = (min(one, other), max(one, other))
@@ -1481,7 +1481,7 @@ test "wherever she closes, reopens and assigns, a report agrees with its days an
     var books = Books {}
     _ = hours("project add /w/acme acme")
     books.save_projects()
-    for hour in 0..model_hours by 3 { add_typing("{hour}", 1h * hour, 1h * hour + 1m) }
+    for hour in 0..model_hours by 3 { add_typing("/w/{hour}", 1h * hour, 1h * hour + 1m) }
     for (location, act) in acts { books.act(act, location) }
     books.check_report(last_location)
   })
@@ -1521,13 +1521,12 @@ test "a renamed client is drafted as if it always had that name, and a new name 
   set_time_limit(120s)
   with_tool(() => {
     _ = hours("project add /w/acme acme")
-    var lines = "", at = 9h
+    var at = 9h
     for (gap, folder) in typing {
       at += gap?.length else 0s
-      lines += noted("typing", "/w/{folder}", at, at)
+      add_typing("/w/{folder}", at, at + 1m)
     }
 
-    write_file("{home}/journal/2020-05-04.jsonl", lines)
     from = ClientName.all[owners[renamed]]
     give_names(owners, stretches, number => {
       if number == owners[renamed] { to.name } else { ClientName.all[number].name }
