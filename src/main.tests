@@ -4,6 +4,7 @@ import server/scenarios {
   CommandResult, check_all_or_nothing, check_concurrent, main_host, read_file, run_command,
   write_file,
 }
+import ./commands/printouts { client_totals, timeline_of, timeline_rows, totals_rows }
 import ./notes { Activity }
 
 const home = "/home/ann/.local/share/hours"
@@ -475,10 +476,9 @@ fn saved_names() -> (Text?, Text?) {
 test "nothing that a draft prints in a client's place can be given as a name" with scenarios {
   with_workday(() => {
     _ = hours(on_workday("dismiss 9:00 9:05"))
-    [_, timeline, totals, _] = hours(on_workday("draft")).split_text("\n\n").map(part => Text(part))
-      else panic("not a draft")
-    labels = timeline.lines().map(row => row["09:00  09:05  0:05  ".size..])
-      + totals.lines()[1..].map(row => row.cut_text("  ").0)
+    draft = hours(on_workday("draft"))
+    labels = timeline_rows(draft).map(row => row.what) + totals_rows(draft).map(row => row.name)
+    expect labels.has("(dismissed)") and labels.has("whole day")
     for label in labels {
       expect run_command(on_workday("assign 8:00 8:30 '{label}'")).exit_code
         == if label is "acme" | "birch" { 0 } else { 2 }
@@ -601,7 +601,7 @@ test "CSV has the days in minutes, and quotes a name that needs it" with scenari
   })
 }
 
-const three_days_report = """
+const partly_closed_report = """
   Timesheet for 2020-05-04 to 2020-05-06
 
   date        state   client  exact  rounded
@@ -626,7 +626,7 @@ test "doubtful time keeps a whole period open, and an empty day can be closed" w
       == refusal("2020-05-06 has doubtful time: decide it, or add --leave-doubtful")
     expect is_open("2020-05-04")
     expect hours("close 2020-05-04 2020-05-05") == ""
-    expect hours("report 2020-05-04 2020-05-06") == three_days_report
+    expect hours("report 2020-05-04 2020-05-06") == partly_closed_report
     expect hours("draft --date 2020-05-05")
       == "Closed timesheet for 2020-05-05\n\nNothing was noted.\n"
   })
@@ -650,8 +650,9 @@ test "a report's options apply only to open days" with scenarios {
 
       """)
     _ = hours("close 2020-05-06 --leave-doubtful")
-    expect hours(command)
-      == three_days_report.replace("open  ", "closed").replace("Still to decide: 2020-05-06\n", "")
+    expect hours(command) == partly_closed_report
+      .replace("open  ", "closed")
+      .replace("Still to decide: 2020-05-06\n", "")
   })
 }
 
@@ -696,7 +697,7 @@ test "reopening drafts just its own days afresh, and skips open ones" with scena
     expect hours("reopen 2020-05-04") == ""
     _ = hours("close 2020-05-04 2020-05-06 --pause 10")
     expect hours("reopen 2020-05-05 2020-05-31") == ""
-    expect hours("report 2020-05-04 2020-05-06") == three_days_report
+    expect hours("report 2020-05-04 2020-05-06") == partly_closed_report
   })
 }
 
@@ -807,8 +808,6 @@ fn with_late_night(scene: fn()) {
     scene()
   })
 }
-
-fn timeline_of(draft: Str) -> Text { draft.split_text("\n\n").get(1) else panic("not a draft") }
 
 test "after a move east, an open day leaves out what a closed day holds" with scenarios {
   with_late_night(() => {
@@ -947,11 +946,9 @@ fn with_two_clients(scene: fn()) {
   })
 }
 
-const report_of_three_days = "report 2020-05-04 2020-05-06"
-
 fn expect_acme_is_zenith() {
   expect hours("project list") == "birch   /w/shop\nzenith  /w/docs\nzenith  /w/site\n"
-  expect hours("{report_of_three_days} --csv") == """
+  expect hours("report 2020-05-04 2020-05-06 --csv") == """
     date,state,client,exact_minutes,rounded_minutes
     2020-05-04,open,birch,46,42
     2020-05-04,open,zenith,40,42
@@ -959,16 +956,6 @@ fn expect_acme_is_zenith() {
     2020-05-06,open,zenith,10,12
 
     """
-}
-
-// Returns each client's exact and rounded total, from a draft or a report.
-fn totals_of(command: Str) -> List<Text> {
-  [_, _, totals, _] = hours(command).split_text("\n\n").list() else panic("there are no totals")
-  rows = totals.lines()
-  rows[1..rows.size - 1].map(row => {
-    words = row.words().list()
-    "{words[0]} {words.last_items(2).join(" ")}"
-  })
 }
 
 test "a renamed client's projects and past stretches get the new name" with scenarios {
@@ -986,7 +973,7 @@ test "a name that was only mistyped in an assignment joins its client" with scen
     _ = hours("assign 12:30 12:44 acmee --date 2020-05-05")
     _ = hours("rename acmee acme")
     expect timeline_of(hours("draft --date 2020-05-05")) == "12:00  12:44  0:44  acme"
-    expect totals_of("draft --date 2020-05-05") == ["acme 0:44 0:42"]
+    expect client_totals(hours("draft --date 2020-05-05")) == [("acme", 44, 42)]
     expect hours("project list") == projects
   })
 }
@@ -997,8 +984,8 @@ test "two clients that become one are drafted and rounded as one" with scenarios
     draft = hours(on_workday("draft"))
     expect timeline_of(draft) == "09:00  10:28  1:28  acme"
     expect draft.contains("\nacme         1:26     0:02      0:00   1:28     1:30\n")
-    expect totals_of(report_of_three_days) == ["acme 2:08 2:12"]
-    printed = hours(report_of_three_days)
+    expect client_totals(hours("report 2020-05-04 2020-05-06")) == [("acme", 128, 132)]
+    printed = hours("report 2020-05-04 2020-05-06")
     expect printed.ends_with("\nStill to decide: 2020-05-06\n") and not printed.contains("birch")
   })
 }
@@ -1016,8 +1003,8 @@ test "decisions keep their order through a rename, and the old name is then free
       12:25  12:30  0:05  (dismissed)
       13:00  13:06  0:06  acme
       """
-    expect totals_of("draft --date 2020-05-05")
-      == ["acme 0:06 0:06", "birch 0:10 0:12", "zenith 0:15 0:12"]
+    expect client_totals(hours("draft --date 2020-05-05"))
+      == [("acme", 6, 6), ("birch", 10, 12), ("zenith", 15, 12)]
   })
 }
 
@@ -1031,7 +1018,8 @@ test "a rename needs a client and a fit name, and may change just the letter cas
     expect hours("rename acme acme") == ""
     expect saved_names() == saved
     _ = hours("rename acme Acme")
-    expect totals_of(report_of_three_days) == ["Acme 1:20 1:24", "birch 0:46 0:42"]
+    expect client_totals(hours("report 2020-05-04 2020-05-06"))
+      == [("Acme", 80, 84), ("birch", 46, 42)]
   })
 }
 
@@ -1043,7 +1031,8 @@ test "a saved name that she couldn't give today can be renamed" with scenarios {
       `{"clients":{"/w/site":"acme","/w/shop":"birch","/w/docs":` + json.encode(old_name) + `}}`,
     )
     _ = hours("rename '{old_name}' acme")
-    expect totals_of(report_of_three_days) == ["acme 1:20 1:24", "birch 0:46 0:42"]
+    expect client_totals(hours("report 2020-05-04 2020-05-06"))
+      == [("acme", 80, 84), ("birch", 46, 42)]
   })
 }
 
@@ -1083,8 +1072,8 @@ test "closed days keep the old name, with a warning, until they're reopened" wit
     }
 
     expect hours(on_workday("draft")) == frozen
-    expect totals_of(report_of_three_days)
-      == ["acme 1:10 1:12", "birch 0:46 0:42", "zenith 0:10 0:12"]
+    expect client_totals(hours("report 2020-05-04 2020-05-06"))
+      == [("acme", 70, 72), ("birch", 46, 42), ("zenith", 10, 12)]
     expect is_refused_for("acme", "rename acme zenith")
     _ = hours("reopen 2020-05-03 2020-05-05")
     expect_acme_is_zenith()
@@ -1268,38 +1257,27 @@ fn Model.payers(self, minute: Int) -> List<Text> {
   if returned - left - 1 <= 5 and from.client == to.client { [from.client] } else { [nobody] }
 }
 
-fn minutes_in(written: Str) -> Int {
-  (whole_hours, rest) = written.cut(':')
-  60 * (whole_hours.to_int() else panic("not a time")) + (rest?.to_int() else panic("not a time"))
-}
-
 // Returns who pays for each minute of a printed draft, after checking its totals against that.
 fn payers_in(draft: Str) -> List<Text> {
   var payers = List.filled(24 * 60, nobody), end = 0
-  [_, timeline, totals, _] = draft.split_text("\n\n").list() else return payers
-  for line in timeline.lines() {
-    [from, to, length, what, ..] = line.words().list() else panic("not a stretch")
-    expect end <= minutes_in(from)
-    end = minutes_in(to)
-    expect minutes_in(length) == end - minutes_in(from)
-    if what[0].is_letter() {
-      for minute in minutes_in(from)..end { payers[minute] = what }
+  for row in timeline_rows(draft) {
+    expect end <= row.start and row.length == row.end - row.start
+    end = row.end
+    if row.what[0].is_letter() {
+      for minute in row.start..row.end { payers[minute] = row.what }
     }
   }
 
   var rounded_so_far = 0
-  for line in totals.lines()[1..] {
-    words = line.words().list()
-    [typing, reading, assigned, exact, rounded] =
-      words.last_items(5).map(minutes_in) else panic("not a total")
-    expect typing + reading + assigned == exact
-    if words[0] == "whole" {
-      expect exact == payers.count(payer => payer != nobody)
-      expect rounded == rounded_so_far and rounded == (exact + 3) / 6 * 6
+  for row in totals_rows(draft) {
+    expect row.parts.size == 3 and row.parts.sum() == row.exact
+    if row.name == "whole day" {
+      expect row.exact == payers.count(payer => payer != nobody)
+      expect row.rounded == rounded_so_far and row.rounded == (row.exact + 3) / 6 * 6
     } else {
-      expect exact == payers.count(payer => payer == words[0])
-      expect rounded % 6 == 0 and (rounded - exact).abs() < 6
-      rounded_so_far += rounded
+      expect row.exact == payers.count(payer => payer == row.name)
+      expect row.rounded % 6 == 0 and (row.rounded - row.exact).abs() < 6
+      rounded_so_far += row.rounded
     }
   }
 
@@ -1365,7 +1343,7 @@ type Act =
   | close(DayNumber, DayNumber)
   | reopen(DayNumber)
   | assign(DayNumber, ClockHour)
-  | rename_clients
+  | replace_projects  // Every folder gets a new client.
 
 type Acts = List<(Location, Act)> where it.size <= 6
 
@@ -1436,7 +1414,7 @@ fn Books.act(edit self, act: Act, location: Location) {
         @assigned.add(hour)
       }
     }
-    :rename_clients => {
+    :replace_projects => {
       @prefix += "c"
       @save_projects()
     }
@@ -1459,17 +1437,9 @@ fn Books.check_report(self, location: Location) {
     expect printed.stderr.contains(date_of(day))
       == (@frozen.has(day) and @free_hours(day, location).any(hour => hour % 3 == 0))
     draft = run_command("{location.setting()} draft --date {date_of(day)}").stdout
-    expect own_rows.map(row => row[2..].join(",")) == client_figures(draft)
+    expect own_rows.map(row => row[2..].join(","))
+      == client_totals(draft).map(((client, exact, rounded)) => "{client},{exact},{rounded}")
   }
-}
-
-fn client_figures(draft: Str) -> List<Text> {
-  [_, _, totals, _] = draft.split_text("\n\n").list() else return []
-  lines = totals.lines()
-  lines[1..lines.size - 1].map(line => {
-    words = line.words().list()
-    "{words[0]},{minutes_in(words[4])},{minutes_in(words[5])}"
-  })
 }
 
 test "wherever she closes, reopens and assigns, a report agrees with its days and with a model" (
