@@ -1,15 +1,18 @@
-// These tests run the real main on a simulated machine.
+// Runs the real main on a simulated machine. The tests that do so are in scenes/, by subject.
 import json
 import server/scenarios {
   CommandResult, check_all_or_nothing, check_concurrent, main_host, read_file, run_command,
   write_file,
 }
-import ./commands/printouts { client_totals, timeline_of, timeline_rows, totals_rows }
-import ./notes { Activity }
+import ./scenes/printouts { client_totals, timeline_of, timeline_rows, totals_rows }
+import ./scenes/samples {
+  add_output, add_typing, berlin, new_york, on_workday, with_three_days, with_two_projects,
+  with_workday,
+}
 
-const home = "/home/ann/.local/share/hours"
+pub const home = "/home/ann/.local/share/hours"
 
-fn with_tool(scene: fn()) {
+pub fn with_tool(scene: fn()) {
   scenarios.run(
     main,
     autostart: false,
@@ -20,14 +23,23 @@ fn with_tool(scene: fn()) {
 }
 
 // Runs a command that has to succeed, and returns what it prints.
-fn hours(arguments: Str) -> Text {
+pub fn hours(arguments: Str) -> Text {
   outcome = run_command(arguments)
   expect (outcome.exit_code, outcome.stderr) == (0, "")
   outcome.stdout
 }
 
-fn refusal(message: Str) -> CommandResult {
+pub fn refusal(message: Str) -> CommandResult {
   CommandResult { exit_code: 1, stderr: "hours: {message}\n" }
+}
+
+pub fn is_refused_for(reason: Str, command: Str) -> Bool {
+  outcome = run_command(command)
+  outcome.exit_code == 1 and outcome.stderr.contains(reason)
+}
+
+pub fn saved_names() -> (Text?, Text?) {
+  (read_file("{home}/projects.json"), read_file("{home}/assignments.json"))
 }
 
 test "projects are added, given to another client and removed" with scenarios {
@@ -100,50 +112,6 @@ test "her data is kept under the first variable that doesn't depend on where she
 
 fn each_path(absolute: Str) -> Text {
   each(absolute, "", "data", ".", "../data", "~/data", " /data")
-}
-
-// Adds a note to the journal each minute from `start` until just before `end`, all on one date.
-// Times count from the start of 4 May 2020, in UTC.
-fn add_notes(activity: Activity, folder: Str?, start: Duration, end: Duration) {
-  midnight = time.Date { year: 2020, month: 5, day: 4 }.start_of_day()
-  file = "{home}/journal/{time.date(midnight + start)}.jsonl"
-  folder_field: Text = if folder is some(path) { ",\"folder\":\"{path}\"" } else { "" }
-  var lines = read_file(file) else ""
-  for second in start.seconds()..end.seconds() by 60 {
-    at = midnight + 1s * second
-    lines += "\n\{\"at\":\"{at}\",\"activity\":\"{activity.name}\"{folder_field}}"
-  }
-
-  write_file(file, lines)
-}
-
-fn add_typing(folder: Str?, start: Duration, end: Duration) {
-  add_notes(:typing, folder, start, end)
-}
-
-fn add_output(folder: Str?, start: Duration, end: Duration) {
-  add_notes(:output, folder, start, end)
-}
-
-fn with_two_projects(scene: fn()) {
-  with_tool(() => {
-    _ = hours("project add /w/acme acme")
-    _ = hours("project add /w/birch birch")
-    scene()
-  })
-}
-
-fn with_workday(scene: fn()) {
-  with_two_projects(() => {
-    add_typing("/w/acme", 9h, 9h + 20m)
-    add_typing("/w/acme/src", 9h + 24m, 9h + 40m)
-    add_output("/w/acme", 9h + 39m, 11h)
-    add_typing("/w/birch", 9h + 42m, 10h + 20m)
-    add_typing("/w/birch", 11h + 30m, 11h + 33m)
-    add_typing("/w/birch", 11h + 45m, 11h + 50m)
-    add_typing("/home/ann", 11h + 50m, 11h + 55m)
-    scene()
-  })
 }
 
 test "a morning's draft" with scenarios {
@@ -235,8 +203,6 @@ test "damage in the journal is reported, and the rest is drafted" with scenarios
     expect outcome.stdout.contains("09:00  09:01  0:01  acme\n")
   })
 }
-
-fn on_workday(arguments: Str) -> Text { "{arguments} --date 2020-05-04" }
 
 test "she settles the doubtful stretches" with scenarios {
   with_workday(() => {
@@ -359,11 +325,6 @@ test "those marks may come later in a name" with scenarios {
   })
 }
 
-fn is_refused_for(spelling: Str, command: Str) -> Bool {
-  outcome = run_command(command)
-  outcome.exit_code == 1 and outcome.stderr.contains(spelling)
-}
-
 test "a project's client keeps one spelling, until its only project is replaced" with scenarios {
   with_tool(() => {
     _ = hours("project add /w/acme Ölwerk")
@@ -469,10 +430,6 @@ test "a name is refused just when it's unfit or would split a client, and then n
   })
 }
 
-fn saved_names() -> (Text?, Text?) {
-  (read_file("{home}/projects.json"), read_file("{home}/assignments.json"))
-}
-
 test "nothing that a draft prints in a client's place can be given as a name" with scenarios {
   with_workday(() => {
     _ = hours(on_workday("dismiss 9:00 9:05"))
@@ -493,16 +450,6 @@ test "two spellings that are given at once act as if one came after the other" w
       "project add /w/acme acme",
       reads: ["project list", on_workday("draft")],
     )
-  })
-}
-
-fn with_three_days(scene: fn()) {
-  with_two_projects(() => {
-    add_typing("/w/acme", 9h, 9h + 40m)
-    add_typing("/w/birch", 9h + 40m, 10h + 26m)
-    add_typing("/w/acme", 48h + 9h, 48h + 9h + 5m)
-    add_typing("/w/acme", 48h + 9h + 15m, 48h + 9h + 20m)
-    scene()
   })
 }
 
@@ -796,9 +743,6 @@ test "each command is troubled only by damage to what it needs" with scenarios {
     _ = hours(on_workday("dismiss 9:00 9:30"))
   })
 }
-
-const berlin = "TZ=CET-1CEST,M3.5.0,M10.5.0/3"
-const new_york = "TZ=EST5EDT,M3.2.0,M11.1.0"
 
 fn with_late_night(scene: fn()) {
   with_three_days(() => {
@@ -1214,307 +1158,7 @@ test "in a pause of over half an hour, any output is unattended" with scenarios 
   })
 }
 
-// The rest of this file compares what is printed with plain models of the rules.
-
-table Folder  | path: Str     | client: Text {
-  acme        | "/w/acme"     | "acme"
-  acme_source | "/w/acme/src" | "acme"
-  birch       | "/w/birch"    | "birch"
-  look_alike  | "/w/acme2"    | nobody
-}
-
-table Gap      | length: Duration {
-  next_slot    | 5s
-  half_minute  | 30s
-  short        | 2m
-  around_limit | 5m + 40s
-  long         | 12m
-}
-
-type Steps = List<(Gap, Folder, Activity)> where it.size <= 12
-type Offset = Int where 0 <= it <= 59
-type Word = acme | cedar | dismiss | reset
-type Words = List<(Offset, Offset, Word)> where it.size <= 3
-
-// Minutes count from 09:00. Both lists are in order of time.
-data Model { keys: List<(Int, Folder)> = [], words: List<(Int, Int, Word)> = [] }
-
-const nobody: Text = "nobody"
-
-// Returns those who may get this minute.
-fn Model.payers(self, minute: Int) -> List<Text> {
-  match @words.last_where(((from, to, _)) => from <= minute < to)?.2 else :reset {
-    :acme => return ["acme"]
-    :cedar => return ["cedar"]
-    :dismiss => return [nobody]
-    :reset => {}
-  }
-
-  typed = @keys.filter(key => key.0 == minute)
-  if not typed.is_empty() { return typed.map(key => key.1.client) }
-  (left, from) = @keys.last_where(key => key.0 < minute) else return [nobody]
-  (returned, to) = @keys.first_where(key => key.0 > minute) else return [nobody]
-  if returned - left - 1 <= 5 and from.client == to.client { [from.client] } else { [nobody] }
-}
-
-// Returns who pays for each minute of a printed draft, after checking its totals against that.
-fn payers_in(draft: Str) -> List<Text> {
-  var payers = List.filled(24 * 60, nobody), end = 0
-  for row in timeline_rows(draft) {
-    expect end <= row.start and row.length == row.end - row.start
-    end = row.end
-    if row.what[0].is_letter() {
-      for minute in row.start..row.end { payers[minute] = row.what }
-    }
-  }
-
-  var rounded_so_far = 0
-  for row in totals_rows(draft) {
-    expect row.parts.size == 3 and row.parts.sum() == row.exact
-    if row.name == "whole day" {
-      expect row.exact == payers.count(payer => payer != nobody)
-      expect row.rounded == rounded_so_far and row.rounded == (row.exact + 3) / 6 * 6
-    } else {
-      expect row.exact == payers.count(payer => payer == row.name)
-      expect row.rounded % 6 == 0 and (row.rounded - row.exact).abs() < 6
-      rounded_so_far += row.rounded
-    }
-  }
-
-  payers
-}
-
-test "the drafts on both sides of any midnight bill what a plain model does" (
-  steps: Steps,
-  words: Words,
-  midnight: Offset,
-) with scenarios {
-  with_two_projects(() => {
-    var model = Model {}, noted = List<(Activity, Folder, Duration)>(), since_nine = 0s
-    for (gap, folder, activity) in steps {
-      since_nine += gap.length
-      noted.push((activity, folder, 9h + since_nine))
-      if activity is :typing { model.keys.push((since_nine.seconds() / 60, folder)) }
-    }
-
-    // A journal may be empty, or out of order.
-    write_file("{home}/journal/2020-05-04.jsonl", "")
-    for (activity, folder, at) in reverse noted { add_notes(activity, folder.path, at, at + 1m) }
-
-    for (one, other, word) in words {
-      if one == other { continue }
-      (from, to) = (min(one, other), max(one, other))
-      stretch = "9:{from.zero_pad(2)} 9:{to.zero_pad(2)}"
-      _ = hours(
-        on_workday(
-          if word is :acme | :cedar {
-            "assign {stretch} {word.name}"
-          } else {
-            "{word.name} {stretch}"
-          }
-        )
-      )
-      model.words.push((from, to, word))
-    }
-
-    draft = "TZ=ODD9:{midnight.zero_pad(2)} draft --date"
-    payers = payers_in(hours("{draft} 2020-05-03")) + payers_in(hours("{draft} 2020-05-04"))
-    for at, payer in payers { expect model.payers(at - 24 * 60 + midnight).has(payer) }
-  })
-}
-
 // This model is of closed days, by the hour. She types for one minute of every third hour, and each
 // time for another client, so that a report shows where each of those minutes went.
 
-table Location | hours_east: Int {
-  utc          | 0
-  east         | 2
-  west         | -4
-  far_east     | 14
-  far_west     | -12
-}
-
-// Days and hours count from the start of 4 May 2020, in UTC. She only works with days 1 to 3.
-type DayNumber = Int where 1 <= it <= 3
-type ClockHour = Int where 0 <= it <= 23
-const model_hours = 5 * 24
-
-type Act =
-  | close(DayNumber, DayNumber)
-  | reopen(DayNumber)
-  | assign(DayNumber, ClockHour)
-  | replace_projects  // Every folder gets a new client.
-
-type Acts = List<(Location, Act)> where it.size <= 6
-
-data Books {
-  prefix: Text = "c",
-  assigned: Set<Int> = Set(),
-  holders: Map<Int, Int> = Map(),  // the day that holds each hour
-  frozen: Map<Int, List<Text>> = Map(),
-}
-
-fn date_of(day: Int) -> Text { "2020-05-0{4 + day}" }
-
-fn Books.client_at(self, hour: Int) -> Text { "{@prefix}{hour.zero_pad(3)}" }
-
-fn Books.free_hours(self, day: Int, location: Location) -> List<Int> {
-  List
-    .filled_by(24, hour => 24 * day + hour - location.hours_east)
-    .filter(hour => not @holders.has(hour))
-}
-
-// Returns the day's clients, each with its exact minutes.
-fn Books.billed(self, day: Int, location: Location) -> List<Text> {
-  if @frozen.get(day) is some(kept) { return kept }
-  var rows = List<Text>()
-  for hour in @free_hours(day, location) {
-    if @assigned.has(hour) {
-      rows.push("a{hour.zero_pad(3)},60")
-    } else if hour % 3 == 0 {
-      rows.push("{@client_at(hour)},1")
-    }
-  }
-
-  rows.sorted()
-}
-
-fn Books.save_projects(self) {
-  clients = List.filled_by(model_hours, hour => "\"/w/{hour}\":\"{@client_at(hour)}\"").join(",")
-  write_file("{home}/projects.json", "\{\"clients\":\{{clients}}}")
-}
-
-// Acts on both the model and the program.
-fn Books.act(edit self, act: Act, location: Location) {
-  tz = location.setting()
-  match act {
-    :close(one, other) => {
-      (first, last) = (min(one, other), max(one, other))
-      _ = hours("{tz} close {date_of(first)} {date_of(last)} --round 5")
-      for day in first..=last {
-        if @frozen.has(day) { continue }
-        @frozen[day] = @billed(day, location)
-        for hour in @free_hours(day, location) { @holders[hour] = day }
-      }
-    }
-    :reopen(day) => {
-      _ = hours("{tz} reopen {date_of(day)}")
-      _ = @frozen.swap_remove(day)
-      @holders.retain((_, holder) => holder != day)
-    }
-    :assign(day, at) => {
-      hour = 24 * day + at - location.hours_east
-      command = "{tz} assign {at}:00 {at + 1}:00 a{hour.zero_pad(3)} --date {date_of(day)}"
-      if @frozen.has(day) {
-        expect is_refused_for(date_of(day), command)
-      } else if @holders.get(hour) is some(holder) {
-        expect is_refused_for(date_of(holder), command)
-      } else {
-        _ = hours(command)
-        @assigned.add(hour)
-      }
-    }
-    :replace_projects => {
-      @prefix += "c"
-      @save_projects()
-    }
-  }
-}
-
-fn Location.setting(self) -> Text { "TZ=ODD{-@hours_east}" }
-
-fn Books.check_report(self, location: Location) {
-  printed = run_command("{location.setting()} report {date_of(1)} {date_of(3)} --csv")
-  rows = printed.stdout.lines()[1..].map(line => line.split(',').map(cell => Text(cell)))
-
-  // No minute is billed twice, whatever the model says.
-  expect Set.of(rows.map(row => Text(row[2].last_bytes(3)))).size == rows.size
-
-  for day in 1..=3 {
-    own_rows = rows.filter(row => row[0] == date_of(day))
-    expect own_rows.all(row => (row[1] == "closed") == @frozen.has(day))
-    expect own_rows.map(row => "{row[2]},{row[3]}") == @billed(day, location)
-    expect printed.stderr.contains(date_of(day))
-      == (@frozen.has(day) and @free_hours(day, location).any(hour => hour % 3 == 0))
-    draft = run_command("{location.setting()} draft --date {date_of(day)}").stdout
-    expect own_rows.map(row => row[2..].join(","))
-      == client_totals(draft).map(((client, exact, rounded)) => "{client},{exact},{rounded}")
-  }
-}
-
-test "wherever she closes, reopens and assigns, a report agrees with its days and with a model" (
-  acts: Acts,
-  last_location: Location,
-) with scenarios {
-  set_time_limit(120s)
-  with_tool(() => {
-    var books = Books {}
-    _ = hours("project add /w/acme acme")
-    books.save_projects()
-    for hour in 0..model_hours by 3 { add_typing("/w/{hour}", 1h * hour, 1h * hour + 1m) }
-    for (location, act) in acts { books.act(act, location) }
-    books.check_report(last_location)
-  })
-}
-
 // This model is of renames. It gives each project and assignment the new name from the start.
-
-// The first three are in use. The others sort before and after them, and all are equally wide.
-type ClientName = birch | cedar | hazel | alder | rowan
-type ClientNumber = Int where 0 <= it <= 2
-type FolderNumber = Int where 0 <= it <= 3
-
-// A step may be in the same slot as the one before, so that clients tie.
-type Typing = List<(Gap?, FolderNumber)> where it.size <= 16
-type Stretches = List<(Offset, ClientNumber?)> where it.size <= 3
-
-fn give_names(owners: [ClientNumber], stretches: Stretches, name_of: fn(ClientNumber) -> Text) {
-  clients = List.filled_by(owners.size, folder => "\"/w/{folder}\":\"{name_of(owners[folder])}\"")
-  write_file("{home}/projects.json", "\{\"clients\":\{{clients.join(",")}}}")
-  write_file("{home}/assignments.json", `{"oldest_first":[]}`)
-  for (from, client) in stretches {
-    stretch = "9:{from.zero_pad(2)} {9 + (from + 9) / 60}:{((from + 9) % 60).zero_pad(2)}"
-    _ = hours(on_workday(match client {
-      some(number) => "assign {stretch} {name_of(number)}"
-      none => "dismiss {stretch}"
-    }))
-  }
-}
-
-test "a renamed client is drafted as if it always had that name, and a new name moves nothing" (
-  typing: Typing,
-  owners: [ClientNumber; 4],
-  stretches: Stretches,
-  renamed: FolderNumber,
-  to: ClientName,
-) with scenarios {
-  set_time_limit(120s)
-  with_tool(() => {
-    _ = hours("project add /w/acme acme")
-    var at = 9h
-    for (gap, folder) in typing {
-      at += gap?.length else 0s
-      add_typing("/w/{folder}", at, at + 1m)
-    }
-
-    from = ClientName.all[owners[renamed]]
-    give_names(owners, stretches, number => {
-      if number == owners[renamed] { to.name } else { ClientName.all[number].name }
-    })
-
-    expected = (hours("project list"), read_file("{home}/assignments.json"))
-    expected_draft = hours(on_workday("draft"))
-
-    give_names(owners, stretches, number => ClientName.all[number].name)
-    before = hours(on_workday("draft"))
-    _ = hours("rename {from.name} {to.name}")
-    after = hours(on_workday("draft"))
-    expect (hours("project list"), read_file("{home}/assignments.json")) == expected
-    expect after == expected_draft
-
-    // The totals are in order of name, so their rows may change places.
-    if to is :alder | :rowan {
-      expect after.replace(to.name, from.name).lines().sorted() == before.lines().sorted()
-    }
-  })
-}
