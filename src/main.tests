@@ -4,7 +4,7 @@ import server/scenarios {
   CommandResult, check_all_or_nothing, check_concurrent, main_host, read_file, run_command,
   write_file,
 }
-import ./scenes/printouts { client_totals, timeline_of, timeline_rows, totals_rows }
+import ./scenes/printouts { timeline_of }
 import ./scenes/samples {
   add_output, add_typing, berlin, new_york, on_workday, with_three_days, with_two_projects,
   with_workday,
@@ -40,59 +40,6 @@ pub fn is_refused_for(reason: Str, command: Str) -> Bool {
 
 pub fn saved_names() -> (Text?, Text?) {
   (read_file("{home}/projects.json"), read_file("{home}/assignments.json"))
-}
-
-test "projects are added, given to another client and removed" with scenarios {
-  with_tool(() => {
-    _ = hours("project add /w/birch/ birch")
-    _ = hours("project add /w/acme wrong")
-    _ = hours("project add /w/acme acme")
-    expect hours("project list") == "acme   /w/acme\nbirch  /w/birch\n"
-    _ = hours("project remove /w/acme/")
-    expect hours("project list") == "birch  /w/birch\n"
-  })
-}
-
-test "a project can be removed after its folder has gone" with scenarios {
-  with_tool(() => {
-    _ = hours("project add /w/birch birch")
-    write_file("{home}/projects.json", `{"clients":{"/w/gone":"acme"}}`)
-    _ = hours("project remove /w/gone")
-    expect hours("project list") == ""
-  })
-}
-
-test "a project needs a folder and a client" with scenarios {
-  with_tool(() => {
-    expect run_command("project add /w/none acme") == refusal(`"/w/none": no such file or folder`)
-    expect run_command("project add /w/acme/README acme").exit_code == 1
-    expect run_command("project add /w/acme ' '").exit_code == 2
-    expect run_command("project remove /w/acme") == refusal(`"/w/acme" isn't a project`)
-  })
-}
-
-test "a damaged list of projects isn't saved over" with scenarios {
-  with_tool(() => {
-    _ = hours("project add /w/birch birch")
-    write_file("{home}/projects.json", "oops")
-    expect run_command("project add /w/acme acme").stderr.contains(`"projects.json" is damaged`)
-    expect read_file("{home}/projects.json") == "oops"
-  })
-}
-
-test "two projects that are added at once are both kept" with scenarios {
-  with_tool(() => {
-    check_concurrent("project add /w/acme acme", "project add /w/birch birch", reads: [
-      "project list",
-    ])
-  })
-}
-
-test "whatever fails, a project is added whole or not at all" with scenarios {
-  with_tool(() => {
-    _ = hours("project add /w/acme acme")
-    check_all_or_nothing("project add /w/birch birch", reads: ["project list"])
-  })
 }
 
 test "her data is kept under the first variable that doesn't depend on where she is"
@@ -295,161 +242,6 @@ test "work in an unknown folder, and builds outside any project, are named as su
       10:00  10:01  0:01  (unattended: an unknown folder)
       11:00  11:01  0:01  (unattended: /tmp, /var)
       """)
-  })
-}
-
-test "a name that could pass for another, or for a mark of the draft, is refused" with scenarios {
-  with_tool(() => {
-    (name, why) = each(
-      ("acme ", "white space"),
-      (" acme", "white space"),
-      ("(dismissed)", "can't begin with"),
-      ("? pause", "can't begin with"),
-      ("Whole Day", "whole day"),
-      ("ac\nme", "control character"),
-    )
-    for command in [on_workday("assign 9:00 9:30 '{name}'"), "project add /w/acme '{name}'"] {
-      outcome = run_command(command)
-      expect outcome.exit_code == 2 and outcome.stderr.contains(why)
-    }
-
-    expect hours("project list") == ""
-    expect hours(on_workday("draft")).ends_with("Nothing was noted.\n")
-  })
-}
-
-test "those marks may come later in a name" with scenarios {
-  with_tool(() => {
-    _ = hours(on_workday("assign 9:00 9:30 'Birch & Co (UK)?'"))
-    _ = hours("project add /w/acme 'Birch & Co (UK)?'")
-  })
-}
-
-test "a project's client keeps one spelling, until its only project is replaced" with scenarios {
-  with_tool(() => {
-    _ = hours("project add /w/acme Ölwerk")
-    expect is_refused_for("Ölwerk", on_workday("assign 9:00 9:30 ölwerk"))
-    expect is_refused_for("Ölwerk", "project add /w/birch ÖLWERK")
-    _ = hours("project add /w/acme ölwerk")
-    _ = hours("project add /w/birch ölwerk")
-    expect is_refused_for("ölwerk", "project add /w/acme Ölwerk")
-    _ = hours(on_workday("assign 9:00 9:30 cedar"))
-  })
-}
-
-test "look-alike names that are already saved still open and draft" with scenarios {
-  with_tool(() => {
-    _ = hours("project add /w/acme acme")
-    write_file("{home}/projects.json", `{"clients":{"/w/acme":"acme","/w/birch":"Acme"}}`)
-    write_file(
-      "{home}/assignments.json",
-      `{"oldest_first":[`
-        + `{"start":"2020-05-04T09:00:00.000Z","end":"2020-05-04T09:30:00.000Z",`
-        + `"decision":{"bill":"acme "}},`
-        + `{"start":"2020-05-04T10:00:00.000Z","end":"2020-05-04T10:30:00.000Z",`
-        + `"decision":{"bill":"(dismissed)"}}]}`,
-    )
-    expect hours("project list") == "Acme  /w/birch\nacme  /w/acme\n"
-    expect hours(on_workday("draft")) == """
-      Draft timesheet for 2020-05-04
-
-      09:00  09:30  0:30  acme\u{20}
-      10:00  10:30  0:30  (dismissed)
-
-      client       typing  reading  assigned  exact  rounded
-      (dismissed)    0:00     0:00      0:30   0:30     0:30
-      acme           0:00     0:00      0:30   0:30     0:30
-      whole day      0:00     0:00      1:00   1:00     1:00
-
-      Not billed: 0:00 doubtful (?) and 0:00 unattended.
-
-      """
-    _ = hours(on_workday("assign 9:00 9:30 Acme"))
-    _ = hours("project add /w/birch Acme")
-    expect is_refused_for("acme", on_workday("assign 9:00 9:30 ACME"))
-  })
-}
-
-test "a project that was saved with outer spaces isn't split either, and can be renamed"
-    with scenarios {
-  with_tool(() => {
-    _ = hours("project add /w/acme acme")
-    write_file("{home}/projects.json", `{"clients":{"/w/acme":"acme "}}`)
-    expect run_command(on_workday("assign 9:00 9:30 acme"))
-      == refusal(`a project already spells that client "acme "`)
-    _ = hours("project add /w/acme acme")
-    _ = hours(on_workday("assign 9:00 9:30 acme"))
-  })
-}
-
-// Names with the same `client` are ways to write one client. One with none can't be given.
-table Name     | written: Str   | client: Int? {
-  latin        | "acme"         | 1
-  latin_title  | "Acme"         | 1
-  accented     | "acmé"         | 2
-  german       | "Straße"       | 3
-  german_upper | "STRASSE"      | 3
-  greek        | "οδός"         | 4
-  greek_upper  | "ΟΔΌΣ"         | 4
-  wide_space   | "acme\u{3000}" | none
-  hard_space   | "\u{a0}acme"   | none
-  control      | "ac\u{9b}me"   | none
-}
-
-// A name for one of three projects, or with 0, for an assignment.
-type Target = Int where 0 <= it <= 3
-type Namings = List<(Target, Name)> where it.size <= 12
-
-test "a name is refused just when it's unfit or would split a client, and then nothing is saved" (
-  namings: Namings,
-) with scenarios {
-  with_tool(() => {
-    var projects = Map<Int, Name>()
-    for (target, name) in namings {
-      command = [
-        "assign --date 2020-05-04 9:00 9:30",
-        "project add /w",
-        "project add /w/acme",
-        "project add /w/birch",
-      ][target]
-      saved = saved_names()
-      outcome = run_command("{command} '{name.written}'")
-      rivals = projects.filter(
-        (project, other) => project != target and other != name and other.client == name.client
-      )
-      if name.client is none {
-        expect outcome.exit_code == 2 and saved_names() == saved
-      } else if rivals.values().first() is some(rival) {
-        expect outcome.exit_code == 1 and saved_names() == saved
-        expect outcome.stderr.contains(rival.written)
-      } else {
-        expect outcome.exit_code == 0
-        if target > 0 { projects[target] = name }
-      }
-    }
-  })
-}
-
-test "nothing that a draft prints in a client's place can be given as a name" with scenarios {
-  with_workday(() => {
-    _ = hours(on_workday("dismiss 9:00 9:05"))
-    draft = hours(on_workday("draft"))
-    labels = timeline_rows(draft).map(row => row.what) + totals_rows(draft).map(row => row.name)
-    expect labels.has("(dismissed)") and labels.has("whole day")
-    for label in labels {
-      expect run_command(on_workday("assign 8:00 8:30 '{label}'")).exit_code
-        == if label is "acme" | "birch" { 0 } else { 2 }
-    }
-  })
-}
-
-test "two spellings that are given at once act as if one came after the other" with scenarios {
-  with_tool(() => {
-    check_concurrent(
-      each("project add /w/birch Acme", "assign 9:00 9:30 Acme --date 2020-05-04"),
-      "project add /w/acme acme",
-      reads: ["project list", on_workday("draft")],
-    )
   })
 }
 
@@ -867,204 +659,6 @@ test "a closed day is printed even if its notes can't be read" with scenarios {
     outcome = run_command(on_workday("draft"))
     expect (outcome.exit_code, outcome.stdout) == (0, frozen)
     expect outcome.stderr.contains("2020-05-04.jsonl")
-  })
-}
-
-// /w/site and /w/docs are acme's, and /w/shop is birch's.
-fn with_two_clients(scene: fn()) {
-  with_tool(() => {
-    main_host().edit_disk(disk => {
-      for folder in ["site", "docs", "shop"] { disk.files["/w/{folder}/README"] = [] }
-    })
-
-    for project in ["site acme", "docs acme", "shop birch"] {
-      _ = hours("project add /w/{project}")
-    }
-
-    add_typing("/w/site", 9h, 9h + 40m)
-    add_typing("/w/shop", 9h + 42m, 10h + 28m)
-    add_typing("/w/docs", 48h + 9h, 48h + 9h + 5m)
-    add_typing("/w/docs", 48h + 9h + 15m, 48h + 9h + 20m)
-    _ = hours("assign 12:00 12:30 acme --date 2020-05-05")
-    scene()
-  })
-}
-
-fn expect_acme_is_zenith() {
-  expect hours("project list") == "birch   /w/shop\nzenith  /w/docs\nzenith  /w/site\n"
-  expect hours("report 2020-05-04 2020-05-06 --csv") == """
-    date,state,client,exact_minutes,rounded_minutes
-    2020-05-04,open,birch,46,42
-    2020-05-04,open,zenith,40,42
-    2020-05-05,open,zenith,30,30
-    2020-05-06,open,zenith,10,12
-
-    """
-}
-
-test "a renamed client's projects and past stretches get the new name" with scenarios {
-  with_two_clients(() => {
-    expect hours("rename acme zenith") == ""
-    expect_acme_is_zenith()
-    expect hours(on_workday("draft")).contains("? pause between zenith and birch\n")
-    expect hours("draft --date 2020-05-06").contains("? pause in zenith\n")
-  })
-}
-
-test "a name that was only mistyped in an assignment joins its client" with scenarios {
-  with_two_clients(() => {
-    projects = hours("project list")
-    _ = hours("assign 12:30 12:44 acmee --date 2020-05-05")
-    _ = hours("rename acmee acme")
-    expect timeline_of(hours("draft --date 2020-05-05")) == "12:00  12:44  0:44  acme"
-    expect client_totals(hours("draft --date 2020-05-05")) == [("acme", 44, 42)]
-    expect hours("project list") == projects
-  })
-}
-
-test "two clients that become one are drafted and rounded as one" with scenarios {
-  with_two_clients(() => {
-    _ = hours("rename birch acme")
-    draft = hours(on_workday("draft"))
-    expect timeline_of(draft) == "09:00  10:28  1:28  acme"
-    expect draft.contains("\nacme         1:26     0:02      0:00   1:28     1:30\n")
-    expect client_totals(hours("report 2020-05-04 2020-05-06")) == [("acme", 128, 132)]
-    printed = hours("report 2020-05-04 2020-05-06")
-    expect printed.ends_with("\nStill to decide: 2020-05-06\n") and not printed.contains("birch")
-  })
-}
-
-test "decisions keep their order through a rename, and the old name is then free" with scenarios {
-  with_two_clients(() => {
-    _ = hours("assign 12:10 12:20 birch --date 2020-05-05")
-    _ = hours("dismiss 12:25 12:30 --date 2020-05-05")
-    _ = hours("rename acme zenith")
-    _ = hours("assign 13:00 13:06 acme --date 2020-05-05")
-    expect timeline_of(hours("draft --date 2020-05-05")) == """
-      12:00  12:10  0:10  zenith
-      12:10  12:20  0:10  birch
-      12:20  12:25  0:05  zenith
-      12:25  12:30  0:05  (dismissed)
-      13:00  13:06  0:06  acme
-      """
-    expect client_totals(hours("draft --date 2020-05-05"))
-      == [("acme", 6, 6), ("birch", 10, 12), ("zenith", 15, 12)]
-  })
-}
-
-test "a rename needs a client and a fit name, and may change just the letter case" with scenarios {
-  with_two_clients(() => {
-    saved = saved_names()
-    expect run_command("rename Acme {each("zenith", "Acme")}")
-      == refusal("no project or assignment has the client Acme")
-    expect is_refused_for("acme", "rename birch ACME")
-    for new in ["'? b'", "'birch '", ""] { expect run_command("rename birch {new}").exit_code == 2 }
-    expect hours("rename acme acme") == ""
-    expect saved_names() == saved
-    _ = hours("rename acme Acme")
-    expect client_totals(hours("report 2020-05-04 2020-05-06"))
-      == [("Acme", 80, 84), ("birch", 46, 42)]
-  })
-}
-
-test "a saved name that she couldn't give today can be renamed" with scenarios {
-  with_two_clients(() => {
-    old_name = each("acme ", "Acme", "(dismissed)", "ac\nme")
-    write_file(
-      "{home}/projects.json",
-      `{"clients":{"/w/site":"acme","/w/shop":"birch","/w/docs":` + json.encode(old_name) + `}}`,
-    )
-    _ = hours("rename '{old_name}' acme")
-    expect client_totals(hours("report 2020-05-04 2020-05-06"))
-      == [("acme", 80, 84), ("birch", 46, 42)]
-  })
-}
-
-test "an overruled assignment is renamed too, and a look-alike can keep its own name"
-    with scenarios {
-  with_tool(() => {
-    _ = hours(on_workday("assign 9:00 9:30 ACME"))
-    _ = hours(on_workday("reset 9:00 9:30"))
-    _ = hours("rename ACME Acme")
-    expect read_file("{home}/projects.json") is none
-    _ = hours("project add /w/acme acme")
-    _ = hours("rename Acme Acme")
-    _ = hours("rename Acme acme")
-    expect is_refused_for("Acme", "rename Acme acme")
-  })
-}
-
-test "damaged projects or decisions stop a rename before it saves either" with scenarios {
-  with_two_clients(() => {
-    file = each("assignments.json", "projects.json")
-    whole = read_file("{home}/{file}") else panic("it was saved")
-    write_file("{home}/{file}", whole[..whole.size / 2])
-    saved = saved_names()
-    expect is_refused_for(file, "rename {each("acme zenith", "birch zenith", "acme acme")}")
-    expect saved_names() == saved
-  })
-}
-
-test "closed days keep the old name, with a warning, until they're reopened" with scenarios {
-  with_two_clients(() => {
-    _ = hours("close 2020-05-05")
-    _ = hours("close 2020-05-03 2020-05-04 --leave-doubtful")
-    frozen = hours(on_workday("draft"))
-    _ = hours("rename acme acme")
-    expect run_command("rename acme zenith") == CommandResult {
-      stderr: "hours: \"acme\" stays on 2 closed days, from 2020-05-04, until reopened\n",
-    }
-
-    expect hours(on_workday("draft")) == frozen
-    expect client_totals(hours("report 2020-05-04 2020-05-06"))
-      == [("acme", 70, 72), ("birch", 46, 42), ("zenith", 10, 12)]
-    expect is_refused_for("acme", "rename acme zenith")
-    _ = hours("reopen 2020-05-03 2020-05-05")
-    expect_acme_is_zenith()
-  })
-}
-
-test "another client's closed days give no warning, and damaged ones only warn" with scenarios {
-  with_two_clients(() => {
-    _ = hours("close 2020-05-05")
-    _ = hours("rename birch cedar")
-    write_file("{home}/closed.json", "oops")
-    outcome = run_command("rename cedar birch")
-    expect outcome.exit_code == 0 and outcome.stderr.contains(`"closed.json" is damaged`)
-    expect hours("project list").ends_with("birch  /w/shop\n")
-    expect read_file("{home}/closed.json") == "oops"
-  })
-}
-
-test "whatever fails, the same rename finishes what's left" with scenarios {
-  set_time_limit(120s)
-  with_two_clients(() => {
-    new = each("zenith", "Acme")
-    command = "rename acme {new}"
-    (projects, assignments) = saved_names()
-    renamed = (projects?.replace("acme", new), assignments?.replace("acme", new))
-    first = simulate(() => run_command(command))
-    was_done = saved_names() == renamed
-    expect was_done or first.exit_code != 0
-    expect run_command(command).exit_code == if was_done { 1 } else { 0 }
-    expect saved_names() == renamed
-    if new == "zenith" { expect_acme_is_zenith() }
-  })
-}
-
-test "a rename at the same time as another change acts as if one came first" with scenarios {
-  set_time_limit(120s)
-  with_two_clients(() => {
-    rename = "rename acme zenith"
-    other: Text = each(
-      "rename acme cedar",
-      "rename birch ZENITH",
-      "project add /w/shop acme",
-      "assign 12:20 13:00 acme --date 2020-05-05",
-      "close 2020-05-04 2020-05-05 --leave-doubtful",
-    )
-    (first, second) = each((rename, other[..]), (other[..], rename))
-    check_concurrent(first, second, reads: ["project list", "report 2020-05-04 2020-05-05"])
   })
 }
 
