@@ -60,5 +60,15 @@ pub fn with_three_days(scene: fn()) {
   })
 }
 
+// She works past midnight on the first of those days, and then closes it.
+pub fn with_late_night(scene: fn()) {
+  with_three_days(() => {
+    add_typing("/w/acme", 23h, 24h)
+    add_typing("/w/acme", 24h, 24h + 30m)
+    _ = hours("close 2020-05-04")
+    scene()
+  })
+}
+
 pub const berlin = "TZ=CET-1CEST,M3.5.0,M10.5.0/3"
 pub const new_york = "TZ=EST5EDT,M3.2.0,M11.1.0"
