@@ -7,7 +7,8 @@ import subprocess
 from datetime import datetime, timedelta
 from pathlib import Path
 
-from window import PROGRAM, Window
+from harness import PROGRAM, run_tests, test
+from window import Window
 
 HOME = Path("data/hours")
 os.environ["TZ"] = "UTC0"
@@ -28,6 +29,7 @@ def minutes(length):
     return 60 * int(whole_hours) + int(rest)
 
 
+@test
 def a_keystroke_reaches_the_draft_whatever_its_folder_is_called():
     folder = b'not \xff "UTF-8"\n'
     os.mkdir(folder)
@@ -41,6 +43,7 @@ def a_keystroke_reaches_the_draft_whatever_its_folder_is_called():
     assert totals[1] == ["acme", "0:01", "0:00", "0:00", "0:01", "0:01"], totals
 
 
+@test
 def twenty_windows_all_day_still_make_24_hours():
     chance = random.Random(1)
     midnight = datetime(2020, 5, 4)
@@ -48,6 +51,7 @@ def twenty_windows_all_day_still_make_24_hours():
     def at(seconds):
         return (midnight + timedelta(seconds=seconds)).isoformat() + "Z"
 
+    (HOME / "journal").mkdir(parents=True)
     clients = {f"/work/{n}": f"client{n}" for n in range(200)}
     (HOME / "projects.json").write_text(json.dumps({"clients": clients}))
     years_of_assignments = [
@@ -69,5 +73,4 @@ def twenty_windows_all_day_still_make_24_hours():
     assert sum(minutes(row[-1]) for row in by_client) == 24 * 60
 
 
-a_keystroke_reaches_the_draft_whatever_its_folder_is_called()
-twenty_windows_all_day_still_make_24_hours()
+run_tests()

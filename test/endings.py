@@ -6,10 +6,11 @@ import os
 import time
 from pathlib import Path
 
-from shell import exit_code, is_here, launch, processes, run_both_ways, start, suspend
-from window import wait_until
+from harness import run_tests, test_both_ways, wait_until
+from shell import exit_code, is_here, launch, processes, start, suspend
 
 
+@test_both_ways
 def the_rest_of_a_job_finishes_its_files(run):
     window = launch(*run, "bash", "-c", "seq 300000 | tee >(gzip > log) >/dev/null; exit 7")
     assert exit_code(window) == 7
@@ -24,6 +25,7 @@ def the_rest_of_a_job_finishes_its_files(run):
     window.close()
 
 
+@test_both_ways
 def her_shell_doesnt_wait_for_the_rest_of_a_job(run):
     window = launch(*run, "sh", "-c", "(sleep 4; echo done > out) &")
     began = time.monotonic()
@@ -35,6 +37,7 @@ def her_shell_doesnt_wait_for_the_rest_of_a_job(run):
     window.close()
 
 
+@test_both_ways
 def however_a_program_ends_the_rest_is_shown_and_outlives_the_window(run):
     # It prints just after the program's end, and finishes only once her shell has gone.
     Path("rest").write_text("""
@@ -66,6 +69,7 @@ def however_a_program_ends_the_rest_is_shown_and_outlives_the_window(run):
         os.remove("survived")
 
 
+@test_both_ways
 def what_she_types_after_the_program_ends_is_for_her_shell(run):
     window = start(run, "sleep 3 & echo $$ > pid; echo started")
     wait_until(lambda: not is_here(int(Path("pid").read_text())))
@@ -74,6 +78,7 @@ def what_she_types_after_the_program_ends_is_for_her_shell(run):
     assert window.exit_code() == 9
 
 
+@test_both_ways
 def a_leftover_that_keeps_printing_doesnt_hold_her_shell(run):
     window = launch("sh", "-c", '"$@"; touch ended', "wrapper", *run, "sh", "-c", "timeout 3 yes &")
     began = time.monotonic()
@@ -82,10 +87,4 @@ def a_leftover_that_keeps_printing_doesnt_hold_her_shell(run):
     window.close()
 
 
-run_both_ways(
-    the_rest_of_a_job_finishes_its_files,
-    her_shell_doesnt_wait_for_the_rest_of_a_job,
-    however_a_program_ends_the_rest_is_shown_and_outlives_the_window,
-    what_she_types_after_the_program_ends_is_for_her_shell,
-    a_leftover_that_keeps_printing_doesnt_hold_her_shell,
-)
+run_tests()

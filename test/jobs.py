@@ -3,8 +3,9 @@
 import os
 from pathlib import Path
 
-from shell import CTRL_BACKSLASH, CTRL_C, CTRL_Z, python, run_both_ways, start, suspend
-from window import Window, wait_until
+from harness import run_tests, test_both_ways, wait_until
+from shell import CTRL_BACKSLASH, CTRL_C, CTRL_Z, python, start, suspend
+from window import Window
 
 # Repeats each line, until an empty one.
 ECHO = 'echo started; while read line && [ "$line" ]; do echo got $line; done; exit 7'
@@ -34,6 +35,7 @@ def talk(window):
     window.expect(b"got hello")
 
 
+@test_both_ways
 def any_job_stops_and_resumes_again_and_again(run):
     for script in [
         ECHO,
@@ -51,6 +53,7 @@ def any_job_stops_and_resumes_again_and_again(run):
         assert window.exit_code() == 7, script
 
 
+@test_both_ways
 def a_pager_under_the_program_gets_to_put_the_screen_back(run):
     window = start(run, f"{tidies_up_and_stops('SIGTSTP')}; exit")
     window.type(CTRL_Z)
@@ -58,6 +61,7 @@ def a_pager_under_the_program_gets_to_put_the_screen_back(run):
     window.close()
 
 
+@test_both_ways
 def a_program_that_ignores_ctrl_z_carries_on(run):
     for refusal in ["trap '' TSTP", "stty susp undef"]:
         window = start(run, f"{refusal}; echo started; read line; exit 7")
@@ -66,6 +70,7 @@ def a_program_that_ignores_ctrl_z_carries_on(run):
         assert window.exit_code() == 7, refusal
 
 
+@test_both_ways
 def with_no_shell_no_part_of_a_job_stops(run):
     for script in [ECHO, f"trap : TSTP; ({ECHO}); exit"]:
         for wrapper in [[], ["sh", "-c", '"$@"; exit', "wrapper"]]:
@@ -77,6 +82,7 @@ def with_no_shell_no_part_of_a_job_stops(run):
             assert window.exit_code() == 7, (script, wrapper)
 
 
+@test_both_ways
 def a_job_runs_in_the_background_until_it_needs_the_terminal(run):
     os.mkfifo("go")
     window = start(run, f"echo started; read go < go; echo built; read go < go; {ECHO}")
@@ -92,6 +98,7 @@ def a_job_runs_in_the_background_until_it_needs_the_terminal(run):
     assert window.exit_code() == 7
 
 
+@test_both_ways
 def a_job_can_end_in_the_background_or_be_brought_back(run):
     os.mkfifo("go")
     window = start(run, "echo started; read go < go; exit 7")
@@ -116,6 +123,7 @@ def a_job_can_end_in_the_background_or_be_brought_back(run):
     assert window.exit_code() == 0
 
 
+@test_both_ways
 def a_whole_job_can_be_killed_from_the_shell(run):
     for command in [b"true", b"bg; sleep 0.2"]:
         window = start(run, "sh -c 'echo $$ > pid; echo started; exec sleep 60'; exit")
@@ -126,6 +134,7 @@ def a_whole_job_can_be_killed_from_the_shell(run):
         assert window.exit_code() == 7
 
 
+@test_both_ways
 def keys_that_signal_and_exit_codes_get_through(run):
     for script, key, code in [
         (ECHO, CTRL_C, 130),
@@ -140,6 +149,7 @@ def keys_that_signal_and_exit_codes_get_through(run):
         assert window.exit_code() == code, script
 
 
+@test_both_ways
 def closing_the_window_lets_a_program_save_even_if_its_stopped(run):
     for is_stopped in [False, True]:
         # Bash sends a stopped job SIGTERM as well.
@@ -151,14 +161,4 @@ def closing_the_window_lets_a_program_save_even_if_its_stopped(run):
         wait_until(lambda: os.path.exists(f"saved{is_stopped}"))
 
 
-run_both_ways(
-    any_job_stops_and_resumes_again_and_again,
-    a_pager_under_the_program_gets_to_put_the_screen_back,
-    a_program_that_ignores_ctrl_z_carries_on,
-    with_no_shell_no_part_of_a_job_stops,
-    a_job_runs_in_the_background_until_it_needs_the_terminal,
-    a_job_can_end_in_the_background_or_be_brought_back,
-    a_whole_job_can_be_killed_from_the_shell,
-    keys_that_signal_and_exit_codes_get_through,
-    closing_the_window_lets_a_program_save_even_if_its_stopped,
-)
+run_tests()

@@ -7,8 +7,9 @@ import signal
 import time
 from pathlib import Path
 
-from shell import exit_code, is_running, launch, processes, python, run_both_ways, start, suspend
-from window import SHELL, Window, wait_until
+from harness import run_tests, test_both_ways, wait_until
+from shell import exit_code, is_running, launch, processes, python, start, suspend
+from window import SHELL, Window
 
 
 def kill_when_stopped(window):
@@ -16,6 +17,7 @@ def kill_when_stopped(window):
     window.enter(b"kill %1")
 
 
+@test_both_ways
 def nothing_runs_on_after_kill_or_a_closed_window(run):
     if not shutil.which("make"):
         return
@@ -33,6 +35,7 @@ def nothing_runs_on_after_kill_or_a_closed_window(run):
         assert ticks.read_text().count("\n") == 2, end
 
 
+@test_both_ways
 def kill_sends_term_and_a_closed_window_hup_with_time_to_save(run):
     for end, name in [(kill_when_stopped, "TERM"), (Window.close, "HUP")]:
         Path("got").write_text("")
@@ -48,6 +51,7 @@ def kill_sends_term_and_a_closed_window_hup_with_time_to_save(run):
         window.relay.kill()
 
 
+@test_both_ways
 def a_program_that_survives_kill_stays_her_shells_job(run):
     window = start(run, 'trap "" TERM; echo started; sleep 5; exit 7')
     wait_until(lambda: is_running("sleep", window))
@@ -95,6 +99,7 @@ def logs():
 STATES = ["foreground", "stopped", "background"]
 
 
+@test_both_ways
 def the_whole_job_gets_each_signal_once_and_no_other(run):
     names = ["SIGTERM", "SIGHUP", "SIGINT", "SIGQUIT", "SIGUSR1", "SIGUSR2", "SIGHUP"]
     for state in STATES:
@@ -115,6 +120,7 @@ def the_whole_job_gets_each_signal_once_and_no_other(run):
         assert logs() == [names] * 2, state
 
 
+@test_both_ways
 def a_closed_window_hangs_up_the_whole_job_whatever_it_was_doing(run):
     for state in STATES:
         window, group = start_logging(run, state)
@@ -133,6 +139,7 @@ def a_closed_window_hangs_up_the_whole_job_whatever_it_was_doing(run):
         wait_until(lambda: not processes(window))
 
 
+@test_both_ways
 def a_job_that_she_has_disowned_outlives_the_window(run):
     os.mkfifo("go")
     window = start(run, "echo started; read go < go; echo unseen; sleep 0.2; touch survived")
@@ -148,6 +155,7 @@ def a_job_that_she_has_disowned_outlives_the_window(run):
     assert os.path.exists("survived")
 
 
+@test_both_ways
 def a_job_thats_started_in_the_background_can_be_killed_or_brought_back(run):
     for command, code in [(b"kill %1; while kill -0 %1; do sleep 0.05; done", 0), (b"fg", 7)]:
         window = Window(*SHELL, "-b", relayed=False)
@@ -158,12 +166,4 @@ def a_job_thats_started_in_the_background_can_be_killed_or_brought_back(run):
         assert os.path.exists("ran") == (command == b"fg")
 
 
-run_both_ways(
-    nothing_runs_on_after_kill_or_a_closed_window,
-    kill_sends_term_and_a_closed_window_hup_with_time_to_save,
-    a_program_that_survives_kill_stays_her_shells_job,
-    the_whole_job_gets_each_signal_once_and_no_other,
-    a_closed_window_hangs_up_the_whole_job_whatever_it_was_doing,
-    a_job_that_she_has_disowned_outlives_the_window,
-    a_job_thats_started_in_the_background_can_be_killed_or_brought_back,
-)
+run_tests()

@@ -7,7 +7,8 @@ import shutil
 import signal
 from pathlib import Path
 
-from shell import CTRL_C, CTRL_D, CTRL_U, exit_code, run_both_ways, start
+from harness import run_tests, test_both_ways
+from shell import CTRL_C, CTRL_D, CTRL_U, exit_code, start
 
 LINE = b"#" * 99 + b"\n"  # This is harmless if her shell gets it.
 
@@ -26,6 +27,7 @@ def stop_during_paste(window, lines, number):
     window.unread = b""  # Her shell has prompted for each line that it got.
 
 
+@test_both_ways
 def keys_work_after_a_stop_during_a_long_paste(run):
     for key, code in [(CTRL_D, 0), (CTRL_C, 130)]:
         Path("got").write_text("")
@@ -37,6 +39,7 @@ def keys_work_after_a_stop_during_a_long_paste(run):
         assert exit_code(window) == code
 
 
+@test_both_ways
 def no_paste_is_left_in_the_way_of_ctrl_c_even_if_the_program_never_reads(run):
     if not shutil.which("perl"):
         return  # README.md gives this limit.
@@ -49,7 +52,4 @@ def no_paste_is_left_in_the_way_of_ctrl_c_even_if_the_program_never_reads(run):
         assert exit_code(window) == 130, (lines, mode)
 
 
-run_both_ways(
-    keys_work_after_a_stop_during_a_long_paste,
-    no_paste_is_left_in_the_way_of_ctrl_c_even_if_the_program_never_reads,
-)
+run_tests()

@@ -6,7 +6,9 @@ import subprocess
 from datetime import datetime, timedelta
 from pathlib import Path
 
-from window import PROGRAM, Window
+from harness import PROGRAM, run_tests, test
+from shell import exit_code
+from window import Window
 
 HOUR, DAY = 3600, 24 * 3600
 
@@ -44,9 +46,10 @@ def total(client, report):
     return next(row.split()[1:] for row in report.stdout.split("\n") if row.startswith(client))
 
 
+@test
 def a_closed_day_keeps_its_minutes_in_named_zones():
     if not Path("/usr/share/zoneinfo/Europe/Berlin").exists():
-        return  # src/main.tests still tries these zones by their rules.
+        return  # src/scenes/zones.tests still tries these zones by their rules.
     save_typing((second, "acme") for second in range(23 * HOUR, DAY + HOUR // 2, 60))
     draft = hours("draft --date 2020-05-04").stdout
     hours("close 2020-05-04")
@@ -57,6 +60,7 @@ def a_closed_day_keeps_its_minutes_in_named_zones():
     assert total("acme", west) == ["1:00", "1:00"] and "2020-05-04" in west.stderr, west
 
 
+@test
 def typing_is_noted_while_the_closed_days_are_damaged():
     hours("close 2020-05-04")
     file = home() / "closed.json"
@@ -69,6 +73,7 @@ def typing_is_noted_while_the_closed_days_are_damaged():
     assert any('"typing"' in notes.read_text() for notes in home().glob("journal/*"))
 
 
+@test
 def the_longest_period_is_reported_closed_renamed_and_reopened():
     # She works for ten hours a day, and changes client every minute.
     save_typing(
@@ -95,10 +100,4 @@ def the_longest_period_is_reported_closed_renamed_and_reopened():
     assert total("(all)", report) == ["3660:00", "3660:00"] and "closed" not in report.stdout
 
 
-for test in [
-    a_closed_day_keeps_its_minutes_in_named_zones,
-    typing_is_noted_while_the_closed_days_are_damaged,
-    the_longest_period_is_reported_closed_renamed_and_reopened,
-]:
-    os.environ["XDG_DATA_HOME"] = os.path.abspath(test.__name__)
-    test()
+run_tests()

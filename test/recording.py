@@ -15,7 +15,8 @@ from datetime import datetime, timedelta, timezone
 from pathlib import Path
 from unittest import mock
 
-from window import PROGRAM, SHELL, Window, wait_until
+from harness import PROGRAM, run_tests, test, wait_until
+from window import SHELL, Window
 
 ACME, BIRCH = Path("acme").resolve(), Path("birch").resolve()
 ACME.mkdir()
@@ -51,26 +52,31 @@ def shell_in_acme(line):
     return Window(*SHELL, "-ic", f"{line}; true", folder=ACME)
 
 
+@test
 def the_foreground_jobs_folder_is_noted_and_not_the_shells():
     answer(shell_in_acme(f"(cd ../birch; {ASK})"))
     assert folders("typing") == {str(BIRCH)}
 
 
+@test
 def a_pipeline_is_found_after_its_first_process_ends():
     answer(shell_in_acme(f"true | (cd ../birch; cat; sleep 0.5; {ASK})"))
     assert folders("typing") == {str(BIRCH)}
 
 
+@test
 def a_deleted_folder_isnt_noted():
     answer(shell_in_acme(f"mkdir gone; cd gone; rmdir ../gone; {ASK}"))
     assert folders("typing") == {None}
 
 
+@test
 def a_relay_around_another_doesnt_note_its_own_folder():
     answer(Window(PROGRAM, "run", "--", "sh", "-c", f"cd ../birch; {ASK}", folder=ACME))
     assert folders("typing") == {None, str(BIRCH)}
 
 
+@test
 def work_in_a_tmux_pane_isnt_noted_where_tmux_was_started():
     if not shutil.which("tmux"):
         return  # src/foreground.tests still tries its names.
@@ -80,6 +86,7 @@ def work_in_a_tmux_pane_isnt_noted_where_tmux_was_started():
     assert folders("typing") == {None}
 
 
+@test
 def work_in_a_jobs_own_terminal_isnt_noted_where_the_job_was_started():
     # This is what `script`, `poetry shell` and vim's :terminal do.
     spawn = "import pty, sys; pty.spawn(sys.argv[1:])"
@@ -87,8 +94,9 @@ def work_in_a_jobs_own_terminal_isnt_noted_where_the_job_was_started():
     assert folders("typing") == {None}
 
 
+@test
 def a_multiplexer_is_found_in_a_pipeline_or_under_a_thread():
-    os.symlink(shutil.which("sh"), "screen")
+    os.symlink(shutil.which("sh"), ACME.parent / "screen")
     screen = ASK.replace("sh", "../screen", 1)
     in_thread = "import os, sys, threading; threading.Thread(target=os.system, args=sys.argv[1:]).start()"
     answer(shell_in_acme(f"yes | {screen}"))
@@ -96,6 +104,7 @@ def a_multiplexer_is_found_in_a_pipeline_or_under_a_thread():
     assert folders("typing") == {None}
 
 
+@test
 def a_suspended_programs_typing_is_saved_at_once_and_with_its_folder():
     window = Window(*SHELL, folder=ACME, relayed=False)
     window.enter(f"{PROGRAM} run -- {ASK}".encode())
@@ -109,11 +118,13 @@ def a_suspended_programs_typing_is_saved_at_once_and_with_its_folder():
     assert folders("typing") == {str(ACME)}
 
 
+@test
 def many_windows_write_at_once():
     answer(*[Window("sh", "-c", ASK) for _ in range(20)])
     assert sum(note["activity"] == "typing" for note in notes()) == 20
 
 
+@test
 def output_and_the_terminals_answer_to_it_arent_typing():
     window = Window("sh", "-c", r"stty raw -echo; printf '\033[6n'; head -c 6", folder=ACME)
     window.expect(b"\x1b[6n")
@@ -123,6 +134,7 @@ def output_and_the_terminals_answer_to_it_arent_typing():
     assert str(ACME) in folders("output") and not folders("typing")
 
 
+@test
 def the_terminals_answerback_isnt_typing():
     window = Window("sh", "-c", r"stty raw -echo; printf 'binary\005log'; head -c 5", folder=ACME)
     window.expect(b"\x05")
@@ -137,6 +149,7 @@ def typed_slots():
     return {datetime.fromisoformat(at).timestamp() // 5 for at in times}
 
 
+@test
 def a_paste_into_a_slow_program_counts_when_it_begins_and_a_later_key_does_too():
     # slow/paste.sh has the program take a minute.
     delay = os.environ.get("SECONDS_A_LINE", "0.005")
@@ -159,6 +172,7 @@ def a_paste_into_a_slow_program_counts_when_it_begins_and_a_later_key_does_too()
     assert window.exit_code() == 0
 
 
+@test
 def keys_that_waited_for_an_earlier_command_arrive_but_arent_typing():
     os.mkfifo(ACME / "go")
     window = Window(*SHELL, folder=ACME, relayed=False)
@@ -171,6 +185,7 @@ def keys_that_waited_for_an_earlier_command_arrive_but_arent_typing():
     assert not folders("typing")
 
 
+@test
 def only_times_and_folders_are_stored_and_only_for_her():
     window = Window(*SHELL, folder=ACME)
     window.enter(b"echo hunter$((1+1))")
@@ -186,6 +201,7 @@ def only_times_and_folders_are_stored_and_only_for_her():
         assert path.is_dir() or re.fullmatch(f"({note})+", path.read_text()), path.read_text()
 
 
+@test
 def a_crash_cant_dump_the_relays_memory():
     window = Window("sh", "-c", ASK)
     window.expect(b"asking")
@@ -194,6 +210,7 @@ def a_crash_cant_dump_the_relays_memory():
     assert window.exit_code() == 0
 
 
+@test
 def the_terminal_works_when_nothing_can_be_noted():
     data().write_text("a file where the folder should be")
     window = Window(*SHELL)
@@ -224,6 +241,7 @@ def hung_disk():
         os.close(file)
 
 
+@test
 def the_terminal_works_while_the_disk_hangs_and_its_notes_are_saved_later():
     with hung_disk():
         window = Window(*SHELL, folder=ACME)
@@ -234,6 +252,7 @@ def the_terminal_works_while_the_disk_hangs_and_its_notes_are_saved_later():
     assert window.exit_code() == 0
 
 
+@test
 def a_hung_disk_doesnt_keep_the_window_open():
     with hung_disk():
         window = Window("sh", "-c", "echo done; exit 7")
@@ -242,6 +261,7 @@ def a_hung_disk_doesnt_keep_the_window_open():
         assert window.exit_code() == 7
 
 
+@test
 def the_terminal_works_when_she_has_no_home():
     with mock.patch.dict(os.environ, {"PATH": os.environ["PATH"]}, clear=True):
         window = Window("sh", "-c", f"{ASK}; exit 7")
@@ -251,6 +271,7 @@ def the_terminal_works_when_she_has_no_home():
     assert window.exit_code() == 7
 
 
+@test
 def a_relative_data_home_counts_as_unset():
     home, in_acme = Path("ann").resolve(), set(ACME.iterdir())
     os.environ["XDG_DATA_HOME"] = str(home / ".local/share")  # This is where `notes` looks.
@@ -270,27 +291,4 @@ def a_relative_data_home_counts_as_unset():
 
 
 os.umask(0)
-for test in [
-    the_foreground_jobs_folder_is_noted_and_not_the_shells,
-    a_pipeline_is_found_after_its_first_process_ends,
-    a_deleted_folder_isnt_noted,
-    a_relay_around_another_doesnt_note_its_own_folder,
-    work_in_a_tmux_pane_isnt_noted_where_tmux_was_started,
-    work_in_a_jobs_own_terminal_isnt_noted_where_the_job_was_started,
-    a_multiplexer_is_found_in_a_pipeline_or_under_a_thread,
-    a_suspended_programs_typing_is_saved_at_once_and_with_its_folder,
-    many_windows_write_at_once,
-    output_and_the_terminals_answer_to_it_arent_typing,
-    the_terminals_answerback_isnt_typing,
-    a_paste_into_a_slow_program_counts_when_it_begins_and_a_later_key_does_too,
-    keys_that_waited_for_an_earlier_command_arrive_but_arent_typing,
-    only_times_and_folders_are_stored_and_only_for_her,
-    a_crash_cant_dump_the_relays_memory,
-    the_terminal_works_when_nothing_can_be_noted,
-    the_terminal_works_while_the_disk_hangs_and_its_notes_are_saved_later,
-    a_hung_disk_doesnt_keep_the_window_open,
-    the_terminal_works_when_she_has_no_home,
-    a_relative_data_home_counts_as_unset,
-]:
-    os.environ["XDG_DATA_HOME"] = os.path.abspath(test.__name__)
-    test()
+run_tests()

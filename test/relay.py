@@ -10,10 +10,12 @@ import termios
 from pathlib import Path
 from unittest import mock
 
+from harness import PROGRAM, run_tests, test, wait_until
 from shell import exit_code, is_running, launch, suspend
-from window import PROGRAM, SHELL, Window, wait_until
+from window import SHELL, Window
 
 
+@test
 def every_byte_passes_both_ways():
     paste = bytes(range(256)) * 4096
     window = Window("sh", "-c", f"stty raw -echo; printf start; head -c {len(paste)}; printf end")
@@ -23,6 +25,7 @@ def every_byte_passes_both_ways():
     assert window.exit_code() == 0
 
 
+@test
 def the_last_output_and_the_exit_code_arrive():
     for _ in range(20):
         window = Window("sh", "-c", "head -c 100000 /dev/zero; printf end; exit 7")
@@ -32,6 +35,7 @@ def the_last_output_and_the_exit_code_arrive():
     assert Window("sh", "-c", "kill -9 $$").exit_code() == 137
 
 
+@test
 def the_size_follows_the_window():
     window = Window("sh", "-c", "trap 'stty size; exit 0' WINCH; stty size; while sleep 0.1; do :; done")
     window.expect(b"24 80")
@@ -50,6 +54,7 @@ def watch_size():
     """, cell=(9, 18))
 
 
+@test
 def so_does_the_size_in_pixels():
     if not shutil.which("perl"):
         return  # README.md gives this limit.
@@ -61,6 +66,7 @@ def so_does_the_size_in_pixels():
     assert window.exit_code() == 129
 
 
+@test
 def rows_and_columns_follow_if_perl_is_missing_fails_or_hangs():
     os.mkdir("tools")
     for script in [None, "exit 1", "exec /bin/sleep 60"]:
@@ -77,12 +83,14 @@ def rows_and_columns_follow_if_perl_is_missing_fails_or_hangs():
         assert window.exit_code() == 129
 
 
+@test
 def the_program_gets_the_terminals_own_modes():
     window = Window("stty", "-a", erase=b"\x08")
     window.expect(b" erase = ^H;")
     assert window.exit_code() == 0
 
 
+@test
 def her_redirections_reach_the_program():
     window = Window(*SHELL, "-c", f"{PROGRAM} run -- cat <(echo piped) missing 2> errors")
     window.expect(b"piped")
@@ -90,6 +98,7 @@ def her_redirections_reach_the_program():
     assert "missing" in Path("errors").read_text()
 
 
+@test
 def a_program_inherits_what_it_would_with_no_relay():
     Path("describe").write_text("""
         env | grep -v ^_= | sort; pwd; umask; cat /proc/self/limits
@@ -111,6 +120,7 @@ def a_program_inherits_what_it_would_with_no_relay():
         assert direct == relayed, (setting, redirection, set(direct) ^ set(relayed))
 
 
+@test
 def job_control_works():
     window = Window(*SHELL)
     window.enter(b"sh -c 'echo job$((1+1)); exec sleep 60'")
@@ -130,6 +140,7 @@ def is_raw(window):
     return not window.modes()[3] & termios.ISIG
 
 
+@test
 def ctrl_z_gives_her_the_shell_until_fg():
     window = Window(*SHELL, relayed=False)
     window.enter(f"{PROGRAM} run -- sh -c 'read line; exit 7'".encode())
@@ -143,6 +154,7 @@ def ctrl_z_gives_her_the_shell_until_fg():
     assert window.exit_code() == 7
 
 
+@test
 def what_ignores_ctrl_z_isnt_shown_until_fg():
     script = '(trap "" TSTP; sleep 3; echo $((6*7))) & wait; exit 7'
     window = launch(PROGRAM, "run", "--", "sh", "-c", script)
@@ -157,6 +169,7 @@ def what_ignores_ctrl_z_isnt_shown_until_fg():
     assert exit_code(window) == 7
 
 
+@test
 def vim_is_suspended_and_resumed():
     if not shutil.which("vim"):
         return
@@ -172,6 +185,7 @@ def vim_is_suspended_and_resumed():
     assert Path("notes.txt").read_text() == "back\n"
 
 
+@test
 def ctrl_z_does_nothing_if_theres_no_shell():
     window = Window("sh", "-c", "read line; exit 7")
     wait_until(lambda: is_raw(window))
@@ -183,6 +197,7 @@ def ctrl_z_does_nothing_if_theres_no_shell():
 SUSPENDS = "echo leaving$((1+1)); kill -STOP 0; echo back$((1+1)); read line; eval $line; exit 7"
 
 
+@test
 def a_program_that_stops_itself_gives_her_the_shell_until_fg():
     window = Window(*SHELL)
     window.enter(f"{PROGRAM} run -- sh -c '{SUSPENDS}'".encode())
@@ -196,6 +211,7 @@ def a_program_that_stops_itself_gives_her_the_shell_until_fg():
     assert window.exit_code() == 7
 
 
+@test
 def a_relay_thats_stopped_and_continued_takes_the_terminal_back():
     window = Window("sh", "-c", "echo start; read line")
     window.expect(b"start")
@@ -209,6 +225,7 @@ def a_relay_thats_stopped_and_continued_takes_the_terminal_back():
     assert window.exit_code() == 0
 
 
+@test
 def a_stopped_program_carries_on_if_theres_no_shell():
     window = Window("sh", "-c", SUSPENDS)
     window.expect(b"back2\r\n")
@@ -217,6 +234,7 @@ def a_stopped_program_carries_on_if_theres_no_shell():
     assert window.modes() == window.first_modes
 
 
+@test
 def a_program_can_open_its_terminal_again():
     # A script that logs to a file does this when it runs sudo or ssh.
     window = Window("sh", "-c", """
@@ -229,6 +247,7 @@ def a_program_can_open_its_terminal_again():
     assert window.exit_code() == 7
 
 
+@test
 def whatever_a_program_has_done_she_can_talk_to_it_until_it_ends():
     deeds = [
         "kill -STOP $$",
@@ -247,6 +266,7 @@ def whatever_a_program_has_done_she_can_talk_to_it_until_it_ends():
         assert window.modes() == window.first_modes, (first, second)
 
 
+@test
 def a_background_job_neither_holds_the_window_nor_dies_with_it():
     job = "for _ in $(seq 600); do [ -e closed ] && exec touch survived; sleep 0.1; done"
     assert Window("sh", "-c", f"trap '' HUP; ({job}) &").exit_code() == 0
@@ -254,6 +274,7 @@ def a_background_job_neither_holds_the_window_nor_dies_with_it():
     wait_until(lambda: os.path.exists("survived"))
 
 
+@test
 def a_stopped_relay_restores_the_terminal_and_lets_the_program_save():
     window = Window("sh", "-c", "trap 'sleep 1; touch saved; exit' HUP; echo start; read line")
     window.expect(b"start")
@@ -263,6 +284,7 @@ def a_stopped_relay_restores_the_terminal_and_lets_the_program_save():
     wait_until(lambda: os.path.exists("saved"))
 
 
+@test
 def under_a_shell_the_program_gets_one_signal_and_time_to_save():
     saves = """
         for name in HUP TERM; do trap "echo $name >> log; sleep 0.3; echo saved >> log; exit" $name; done
@@ -282,6 +304,7 @@ def under_a_shell_the_program_gets_one_signal_and_time_to_save():
         window.close()
 
 
+@test
 def any_signal_that_stops_it_restores_the_terminal():
     for number in [signal.SIGHUP, signal.SIGINT, signal.SIGQUIT]:
         window = Window("sh", "-c", "echo start; read line")
@@ -291,6 +314,7 @@ def any_signal_that_stops_it_restores_the_terminal():
         assert window.modes() == window.first_modes
 
 
+@test
 def the_default_is_her_shell():
     os.environ["SHELL"] = "/bin/false"
     assert Window().exit_code() == 1
@@ -298,6 +322,7 @@ def the_default_is_her_shell():
     assert Window().exit_code() == 0
 
 
+@test
 def failures_to_start_are_reported():
     window = Window("no-such-program")
     window.expect(b"can't start the program")
@@ -315,27 +340,4 @@ def failures_to_start_are_reported():
     assert piped.returncode == 1 and b"needs a terminal" in piped.stderr, piped
 
 
-every_byte_passes_both_ways()
-the_last_output_and_the_exit_code_arrive()
-the_size_follows_the_window()
-so_does_the_size_in_pixels()
-rows_and_columns_follow_if_perl_is_missing_fails_or_hangs()
-the_program_gets_the_terminals_own_modes()
-her_redirections_reach_the_program()
-a_program_inherits_what_it_would_with_no_relay()
-job_control_works()
-ctrl_z_gives_her_the_shell_until_fg()
-what_ignores_ctrl_z_isnt_shown_until_fg()
-vim_is_suspended_and_resumed()
-ctrl_z_does_nothing_if_theres_no_shell()
-a_program_that_stops_itself_gives_her_the_shell_until_fg()
-a_relay_thats_stopped_and_continued_takes_the_terminal_back()
-a_stopped_program_carries_on_if_theres_no_shell()
-a_program_can_open_its_terminal_again()
-whatever_a_program_has_done_she_can_talk_to_it_until_it_ends()
-a_background_job_neither_holds_the_window_nor_dies_with_it()
-a_stopped_relay_restores_the_terminal_and_lets_the_program_save()
-under_a_shell_the_program_gets_one_signal_and_time_to_save()
-any_signal_that_stops_it_restores_the_terminal()
-the_default_is_her_shell()
-failures_to_start_are_reported()
+run_tests()

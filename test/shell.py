@@ -2,11 +2,10 @@
 import os
 import shlex
 import sys
-import tempfile
 from contextlib import suppress
 from pathlib import Path
 
-from window import PROGRAM, SHELL, Window
+from window import SHELL, Window
 
 CTRL_C, CTRL_D, CTRL_U, CTRL_Z, CTRL_BACKSLASH = b"\x03", b"\x04", b"\x15", b"\x1a", b"\x1c"
 
@@ -57,12 +56,3 @@ def is_running(name, window):
 def exit_code(window):
     window.enter(b"exit")
     return window.exit_code()
-
-
-def run_both_ways(*tests):
-    top = os.getcwd()
-    for run in [[], [PROGRAM, "run", "--"]]:
-        for test in tests:
-            print(test.__name__, "relayed" if run else "bare", flush=True)
-            os.chdir(tempfile.mkdtemp(dir=top))
-            test(run)

@@ -8,18 +8,11 @@ import termios
 import threading
 import time
 
-PROGRAM = os.environ["PROGRAM"]
-PATIENCE = 30  # seconds
+from harness import PATIENCE, RUN
+
 SHELL = ("bash", "--norc")
 
-os.environ.update(XDG_DATA_HOME=os.path.abspath("data"), HISTFILE="", PS1="ready> ", TERM="xterm")
-
-
-def wait_until(condition):
-    deadline = time.monotonic() + PATIENCE
-    while not condition():
-        assert time.monotonic() < deadline, "gave up waiting"
-        time.sleep(0.05)
+os.environ.update(HISTFILE="", PS1="ready> ", TERM="xterm")
 
 
 class Window:
@@ -32,7 +25,7 @@ class Window:
         termios.tcsetattr(self.terminal, termios.TCSANOW, self.first_modes)
         self.unread = b""
         self.relay = subprocess.Popen(
-            [PROGRAM, "run", "--", *command] if relayed else command,
+            [*RUN, *command] if relayed else command,
             cwd=folder,
             stdin=self.terminal,
             stdout=self.terminal,
