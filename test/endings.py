@@ -7,13 +7,13 @@ import time
 from pathlib import Path
 
 from harness import run_tests, test_both_ways, wait_until
-from shell import exit_code, is_here, launch, processes, start, suspend
+from shell import exit_shell, is_here, launch, processes, start, suspend
 
 
 @test_both_ways
 def the_rest_of_a_job_finishes_its_files(run):
     window = launch(*run, "bash", "-c", "seq 300000 | tee >(gzip > log) >/dev/null; exit 7")
-    assert exit_code(window) == 7
+    assert exit_shell(window) == 7
     wait_until(lambda: not processes(window))
     assert gzip.decompress(Path("log").read_bytes()).count(b"\n") == 300_000
 
@@ -62,7 +62,7 @@ def however_a_program_ends_the_rest_is_shown_and_outlives_the_window(run):
         else:
             Path("go").write_text("\n")
         window.show_until(lambda: b"last words" in window.unread)
-        assert exit_code(window) == code, (leftover, ending)
+        assert exit_shell(window) == code, (leftover, ending)
         window.close()
         Path("closed").touch()
         wait_until(lambda: not processes(window))

@@ -4,7 +4,7 @@ import os
 from pathlib import Path
 
 from harness import run_tests, test_both_ways, wait_until
-from shell import CTRL_BACKSLASH, CTRL_C, CTRL_Z, python, start, suspend
+from shell import CTRL_BACKSLASH, CTRL_C, CTRL_Z, exit_shell, python, start, suspend
 from window import Window
 
 # Repeats each line, until an empty one.
@@ -49,8 +49,7 @@ def any_job_stops_and_resumes_again_and_again(run):
             window.enter(b" fg")  # A subshell that is slow to stop may take the first key.
             talk(window)
         window.type(b"\r")
-        window.enter(b"exit")
-        assert window.exit_code() == 7, script
+        assert exit_shell(window) == 7, script
 
 
 @test_both_ways
@@ -66,8 +65,7 @@ def a_program_that_ignores_ctrl_z_carries_on(run):
     for refusal in ["trap '' TSTP", "stty susp undef"]:
         window = start(run, f"{refusal}; echo started; read line; exit 7")
         window.type(CTRL_Z + b"\r")
-        window.enter(b"exit")
-        assert window.exit_code() == 7, refusal
+        assert exit_shell(window) == 7, refusal
 
 
 @test_both_ways
@@ -145,8 +143,7 @@ def keys_that_signal_and_exit_codes_get_through(run):
     ]:
         window = start(run, script)
         window.type(key)
-        window.enter(b"exit")
-        assert window.exit_code() == code, script
+        assert exit_shell(window) == code, script
 
 
 @test_both_ways

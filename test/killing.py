@@ -8,8 +8,8 @@ import time
 from pathlib import Path
 
 from harness import run_tests, test_both_ways, wait_until
-from shell import exit_code, is_running, launch, processes, python, start, suspend
-from window import SHELL, Window
+from shell import exit_shell, is_running, launch, open_shell, processes, python, start, suspend
+from window import Window
 
 
 def kill_when_stopped(window):
@@ -48,7 +48,7 @@ def kill_sends_term_and_a_closed_window_hup_with_time_to_save(run):
         began = time.monotonic()
         wait_until(lambda: not processes(window))
         assert time.monotonic() - began < 3 and Path("got").read_text() == f"{name}\n"
-        window.relay.kill()
+        window.process.kill()
 
 
 @test_both_ways
@@ -59,7 +59,7 @@ def a_program_that_survives_kill_stays_her_shells_job(run):
     window.enter(b"sleep 0.5; jobs")
     window.expect(b"Running")
     window.enter(b"fg")
-    assert exit_code(window) == 7
+    assert exit_shell(window) == 7
 
 
 # A parent and its child each log every signal and survive it. They end once there's a file `done`.
@@ -115,7 +115,7 @@ def the_whole_job_gets_each_signal_once_and_no_other(run):
             window.enter(b"fg")
             window.expect(b"sh job")
         Path("done").touch()
-        assert exit_code(window) == 7, state
+        assert exit_shell(window) == 7, state
         wait_until(lambda: not processes(window))
         assert logs() == [names] * 2, state
 
@@ -158,10 +158,10 @@ def a_job_that_she_has_disowned_outlives_the_window(run):
 @test_both_ways
 def a_job_thats_started_in_the_background_can_be_killed_or_brought_back(run):
     for command, code in [(b"kill %1; while kill -0 %1; do sleep 0.05; done", 0), (b"fg", 7)]:
-        window = Window(*SHELL, "-b", relayed=False)
+        window = open_shell()
         window.enter(shlex.join([*run, "sh", "-c", "sleep 3; touch ran; exit 7"]).encode() + b" &")
         window.enter(b"sleep 0.5; " + command)
-        assert exit_code(window) == code
+        assert exit_shell(window) == code
         wait_until(lambda: not processes(window))
         assert os.path.exists("ran") == (command == b"fg")
 

@@ -8,7 +8,7 @@ import signal
 from pathlib import Path
 
 from harness import run_tests, test_both_ways
-from shell import CTRL_C, CTRL_D, CTRL_U, exit_code, start
+from shell import CTRL_C, CTRL_D, CTRL_U, exit_shell, start
 
 LINE = b"#" * 99 + b"\n"  # This is harmless if her shell gets it.
 
@@ -36,7 +36,7 @@ def keys_work_after_a_stop_during_a_long_paste(run):
         window.type(b"hello\r")
         window.show_until(lambda: Path("got").read_text().endswith("hello\n"))
         window.type(key)
-        assert exit_code(window) == code
+        assert exit_shell(window) == code
 
 
 @test_both_ways
@@ -49,7 +49,7 @@ def no_paste_is_left_in_the_way_of_ctrl_c_even_if_the_program_never_reads(run):
         for number in [signal.SIGTSTP, signal.SIGSTOP]:
             stop_during_paste(window, lines, number)
         window.type(CTRL_C)
-        assert exit_code(window) == 130, (lines, mode)
+        assert exit_shell(window) == 130, (lines, mode)
 
 
 run_tests()

@@ -7,7 +7,6 @@ from datetime import datetime, timedelta
 from pathlib import Path
 
 from harness import PROGRAM, run_tests, test
-from shell import exit_code
 from window import Window
 
 HOUR, DAY = 3600, 24 * 3600

@@ -5,6 +5,7 @@ import json
 import os
 import re
 import resource
+import shlex
 import shutil
 import signal
 import subprocess
@@ -15,7 +16,8 @@ from datetime import datetime, timedelta, timezone
 from pathlib import Path
 from unittest import mock
 
-from harness import PROGRAM, run_tests, test, wait_until
+from harness import PROGRAM, RUN, run_tests, test, wait_until
+from shell import CTRL_D, exit_shell, launch, open_shell, suspend
 from window import SHELL, Window
 
 ACME, BIRCH = Path("acme").resolve(), Path("birch").resolve()
@@ -72,7 +74,7 @@ def a_deleted_folder_isnt_noted():
 
 @test
 def a_relay_around_another_doesnt_note_its_own_folder():
-    answer(Window(PROGRAM, "run", "--", "sh", "-c", f"cd ../birch; {ASK}", folder=ACME))
+    answer(Window(*RUN, "sh", "-c", f"cd ../birch; {ASK}", folder=ACME))
     assert folders("typing") == {None, str(BIRCH)}
 
 
@@ -106,11 +108,9 @@ def a_multiplexer_is_found_in_a_pipeline_or_under_a_thread():
 
 @test
 def a_suspended_programs_typing_is_saved_at_once_and_with_its_folder():
-    window = Window(*SHELL, folder=ACME, relayed=False)
-    window.enter(f"{PROGRAM} run -- {ASK}".encode())
+    window = launch(*RUN, *shlex.split(ASK), folder=ACME)
     window.expect(b"asking\r")
-    window.type(b"\x1a")
-    window.expect(b"Stopped")
+    suspend(window)
     assert folders("typing") == {str(ACME)}
     window.enter(b"fg; exit")
     window.type(b"\n")
@@ -156,8 +156,7 @@ def a_paste_into_a_slow_program_counts_when_it_begins_and_a_later_key_does_too()
     slow = f"echo started; while read line; do echo >> got; sleep {delay}; done"
     got = ACME / "got"
     got.write_text("")
-    window = Window(*SHELL, folder=ACME, relayed=False)
-    window.enter(f"{PROGRAM} run -- sh -c '{slow}'; exit".encode())
+    window = launch(*RUN, "sh", "-c", slow, folder=ACME)
     window.expect(b"started\r")
     began = time.time() // 5
     window.paste((b"#" * 99 + b"\n") * 2000)
@@ -168,14 +167,14 @@ def a_paste_into_a_slow_program_counts_when_it_begins_and_a_later_key_does_too()
     assert typed_slots() in [{began}, {began + 1}], (began, typed_slots())
     window.type(b"\r")
     wait_until(lambda: len(typed_slots()) == 2)
-    window.type(b"\x04")
-    assert window.exit_code() == 0
+    window.type(CTRL_D)
+    assert exit_shell(window) == 0
 
 
 @test
 def keys_that_waited_for_an_earlier_command_arrive_but_arent_typing():
     os.mkfifo(ACME / "go")
-    window = Window(*SHELL, folder=ACME, relayed=False)
+    window = open_shell(ACME)
     window.enter(f"echo $((1+1))nd; cat go; {PROGRAM} run -- {ASK}; exit".encode())
     window.expect(b"2nd")
     window.type(b"ahead\r")
@@ -190,8 +189,7 @@ def only_times_and_folders_are_stored_and_only_for_her():
     window = Window(*SHELL, folder=ACME)
     window.enter(b"echo hunter$((1+1))")
     window.expect(b"hunter2")
-    window.enter(b"exit")
-    assert window.exit_code() == 0
+    assert exit_shell(window) == 0
 
     folder = re.escape(f',"folder":"{ACME}"')
     note = rf'\n{{"at":"[-\dT:]{{18}}[05]\.000Z","activity":"(typing|output)"({folder})?}}'
@@ -205,7 +203,7 @@ def only_times_and_folders_are_stored_and_only_for_her():
 def a_crash_cant_dump_the_relays_memory():
     window = Window("sh", "-c", ASK)
     window.expect(b"asking")
-    assert resource.prlimit(window.relay.pid, resource.RLIMIT_CORE) == (0, 0)
+    assert resource.prlimit(window.process.pid, resource.RLIMIT_CORE) == (0, 0)
     window.type(b"\r")
     assert window.exit_code() == 0
 
@@ -219,8 +217,7 @@ def the_terminal_works_when_nothing_can_be_noted():
     window.expect(b"typing isn't being noted")
     window.type(b"\r")
     window.expect(b"sum2")
-    window.enter(b"exit")
-    assert window.exit_code() == 0
+    assert exit_shell(window) == 0
 
 
 @contextmanager
@@ -248,8 +245,7 @@ def the_terminal_works_while_the_disk_hangs_and_its_notes_are_saved_later():
         window.enter(b"echo sum$((1+1))")
         window.expect(b"sum2")
     wait_until(lambda: folders("typing") == {str(ACME)})
-    window.enter(b"exit")
-    assert window.exit_code() == 0
+    assert exit_shell(window) == 0
 
 
 @test

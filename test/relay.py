@@ -10,8 +10,8 @@ import termios
 from pathlib import Path
 from unittest import mock
 
-from harness import PROGRAM, run_tests, test, wait_until
-from shell import exit_code, is_running, launch, suspend
+from harness import PROGRAM, RUN, run_tests, test, wait_until
+from shell import CTRL_C, CTRL_Z, exit_shell, is_running, launch, suspend
 from window import SHELL, Window
 
 
@@ -125,11 +125,10 @@ def job_control_works():
     window = Window(*SHELL)
     window.enter(b"sh -c 'echo job$((1+1)); exec sleep 60'")
     window.expect(b"job2")
-    window.type(b"\x1a")
-    window.expect(b"Stopped")
+    suspend(window)
     window.enter(b"sh -c 'echo job$((1+2)); exec sleep 60'")
     window.expect(b"job3")
-    window.type(b"\x03")
+    window.type(CTRL_C)
     window.enter(b"echo code $?")
     window.expect(b"code 130")
     window.close()
@@ -142,11 +141,9 @@ def is_raw(window):
 
 @test
 def ctrl_z_gives_her_the_shell_until_fg():
-    window = Window(*SHELL, relayed=False)
-    window.enter(f"{PROGRAM} run -- sh -c 'read line; exit 7'".encode())
+    window = launch(*RUN, "sh", "-c", "read line; exit 7")
     wait_until(lambda: is_raw(window))
-    window.type(b"\x1a")
-    window.expect(b"Stopped")
+    suspend(window)
     window.enter(b"echo sum$((1+1))")
     assert b"echo sum$((1+1))" in window.expect(b"sum2")
     window.enter(b"fg; exit")
@@ -157,7 +154,7 @@ def ctrl_z_gives_her_the_shell_until_fg():
 @test
 def what_ignores_ctrl_z_isnt_shown_until_fg():
     script = '(trap "" TSTP; sleep 3; echo $((6*7))) & wait; exit 7'
-    window = launch(PROGRAM, "run", "--", "sh", "-c", script)
+    window = launch(*RUN, "sh", "-c", script)
     wait_until(lambda: is_running("sleep", window))
     suspend(window)
     window.expect(b"ready> ")
@@ -166,18 +163,16 @@ def what_ignores_ctrl_z_isnt_shown_until_fg():
     assert b"42" not in window.unread
     window.type(b"fg\r")
     window.expect(b"42\r")
-    assert exit_code(window) == 7
+    assert exit_shell(window) == 7
 
 
 @test
 def vim_is_suspended_and_resumed():
     if not shutil.which("vim"):
         return
-    window = Window(*SHELL, relayed=False)
-    window.enter(f"{PROGRAM} run -- vim -u NONE -i NONE notes.txt".encode())
+    window = launch(*RUN, "vim", "-u", "NONE", "-i", "NONE", "notes.txt")
     window.expect(b"[New")
-    window.type(b"\x1a")
-    window.expect(b"Stopped")
+    suspend(window)
     window.enter(b"fg; exit")
     window.expect(b"\x1b[?1049h")  # It's back on the alternate screen.
     window.type(b"iback\x1b:wq\r")
@@ -189,7 +184,7 @@ def vim_is_suspended_and_resumed():
 def ctrl_z_does_nothing_if_theres_no_shell():
     window = Window("sh", "-c", "read line; exit 7")
     wait_until(lambda: is_raw(window))
-    window.type(b"\x1a\r")
+    window.type(CTRL_Z + b"\r")
     assert window.exit_code() == 7
 
 
@@ -199,8 +194,7 @@ SUSPENDS = "echo leaving$((1+1)); kill -STOP 0; echo back$((1+1)); read line; ev
 
 @test
 def a_program_that_stops_itself_gives_her_the_shell_until_fg():
-    window = Window(*SHELL)
-    window.enter(f"{PROGRAM} run -- sh -c '{SUSPENDS}'".encode())
+    window = launch(*RUN, "sh", "-c", SUSPENDS, relayed=True)  # Her shell has a relay too.
     window.expect(b"leaving2")
     window.expect(b"Stopped")
     window.resize(50, 132)
@@ -216,10 +210,10 @@ def a_relay_thats_stopped_and_continued_takes_the_terminal_back():
     window = Window("sh", "-c", "echo start; read line")
     window.expect(b"start")
     raw = window.modes()
-    window.relay.send_signal(signal.SIGSTOP)
-    os.waitpid(window.relay.pid, os.WUNTRACED)
+    window.process.send_signal(signal.SIGSTOP)
+    os.waitpid(window.process.pid, os.WUNTRACED)
     termios.tcsetattr(window.terminal, termios.TCSANOW, window.first_modes)  # as her shell would
-    window.relay.send_signal(signal.SIGCONT)
+    window.process.send_signal(signal.SIGCONT)
     wait_until(lambda: window.modes() == raw)
     window.type(b"\r")
     assert window.exit_code() == 0
@@ -278,7 +272,7 @@ def a_background_job_neither_holds_the_window_nor_dies_with_it():
 def a_stopped_relay_restores_the_terminal_and_lets_the_program_save():
     window = Window("sh", "-c", "trap 'sleep 1; touch saved; exit' HUP; echo start; read line")
     window.expect(b"start")
-    window.relay.terminate()
+    window.process.terminate()
     assert window.exit_code() == 143
     assert window.modes() == window.first_modes
     wait_until(lambda: os.path.exists("saved"))
@@ -296,8 +290,7 @@ def under_a_shell_the_program_gets_one_signal_and_time_to_save():
     ]:
         Path("log").write_text("")
         Path("saver").write_text(f"{saves}; {waits}")
-        window = Window(*SHELL, relayed=False)
-        window.enter(f"{PROGRAM} run -- sh saver".encode())
+        window = launch(*RUN, "sh", "saver")
         window.expect(b"start\r")
         os.killpg(os.tcgetpgrp(window.master), number)
         wait_until(lambda: Path("log").read_text() == f"{name}\nsaved\n")
@@ -309,7 +302,7 @@ def any_signal_that_stops_it_restores_the_terminal():
     for number in [signal.SIGHUP, signal.SIGINT, signal.SIGQUIT]:
         window = Window("sh", "-c", "echo start; read line")
         window.expect(b"start")
-        window.relay.send_signal(number)
+        window.process.send_signal(number)
         assert window.exit_code() == 128 + number
         assert window.modes() == window.first_modes
 
@@ -331,10 +324,9 @@ def failures_to_start_are_reported():
     Path("plain").write_text("true")
     os.chmod("plain", 0o755)
     for program, why in [("no-such-program", b"no such file"), ("./plain", b"neither a binary")]:
-        window = Window(*SHELL, relayed=False)
-        window.enter(f"{PROGRAM} run -- {program}; exit".encode())
+        window = launch(*RUN, program)
         window.expect(why)
-        assert window.exit_code() == 1
+        assert exit_shell(window) == 1
 
     piped = subprocess.run([PROGRAM, "run", "true"], input=b"", capture_output=True)
     assert piped.returncode == 1 and b"needs a terminal" in piped.stderr, piped

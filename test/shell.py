@@ -15,9 +15,14 @@ def python(code):
     return f"{shlex.quote(sys.executable)} -c {shlex.quote(code)}"
 
 
-def launch(*command):
-    """Returns a window whose own shell, which isn't relayed, has been given the command."""
-    window = Window(*SHELL, "-b", relayed=False)
+def open_shell(folder=".", relayed=False):
+    """Returns a window with her own shell, which reports a job's stop or end at once."""
+    return Window(*SHELL, "-b", folder=folder, relayed=relayed)
+
+
+def launch(*command, **shell_options):
+    """Returns such a window, once its shell has been given the command."""
+    window = open_shell(**shell_options)
     window.enter(shlex.join(command).encode())
     return window
 
@@ -38,7 +43,7 @@ def suspend(window):
 def processes(window):
     """Returns all that are working in this test's folder, apart from her shell."""
     pids = {int(name) for name in os.listdir("/proc") if name.isdigit()}
-    return [pid for pid in pids - {os.getpid(), window.relay.pid} if is_here(pid)]
+    return [pid for pid in pids - {os.getpid(), window.process.pid} if is_here(pid)]
 
 
 def is_here(pid):
@@ -53,6 +58,7 @@ def is_running(name, window):
         return any(Path(f"/proc/{pid}/comm").read_text() == f"{name}\n" for pid in processes(window))
 
 
-def exit_code(window):
+def exit_shell(window):
+    """Types `exit` at the next prompt, and so returns the last command's exit code."""
     window.enter(b"exit")
     return window.exit_code()

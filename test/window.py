@@ -24,7 +24,7 @@ class Window:
         self.first_modes[6][termios.VERASE] = erase
         termios.tcsetattr(self.terminal, termios.TCSANOW, self.first_modes)
         self.unread = b""
-        self.relay = subprocess.Popen(
+        self.process = subprocess.Popen(
             [*RUN, *command] if relayed else command,
             cwd=folder,
             stdin=self.terminal,
@@ -81,4 +81,5 @@ class Window:
         os.close(self.master)
 
     def exit_code(self):
-        return self.relay.wait(PATIENCE)
+        """Waits for the window's own process to end."""
+        return self.process.wait(PATIENCE)
