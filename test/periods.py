@@ -1,44 +1,11 @@
 #!/usr/bin/env python3
 """Closed days in the built program: in named zones, when damaged, and for the longest period."""
-import json
 import os
-import subprocess
-from datetime import datetime, timedelta
 from pathlib import Path
 
-from harness import PROGRAM, run_tests, test
+from harness import run_tests, test
+from saved import DAY, HOUR, home, hours, notes, save_typing, save_years_of_assignments
 from window import Window
-
-HOUR, DAY = 3600, 24 * 3600
-
-
-def home():
-    return Path(os.environ["XDG_DATA_HOME"]) / "hours"
-
-
-def hours(command, zone="UTC0", exit_code=0):
-    outcome = subprocess.run(
-        [PROGRAM, *command.split()], capture_output=True, text=True, env={**os.environ, "TZ": zone}
-    )
-    assert outcome.returncode == exit_code, outcome
-    return outcome
-
-
-def at(seconds):
-    return (datetime(2020, 5, 4) + timedelta(seconds=seconds)).isoformat() + "Z"
-
-
-def save_typing(typing):
-    """Takes pairs of a second and a client, and gives each client a project."""
-    files, clients = {}, {}
-    for second, client in typing:
-        note = {"at": at(second), "activity": "typing", "folder": f"/work/{client}"}
-        files.setdefault(note["at"][:10], []).append(json.dumps(note))
-        clients[note["folder"]] = client
-    (home() / "journal").mkdir(parents=True)
-    (home() / "projects.json").write_text(json.dumps({"clients": clients}))
-    for date, lines in files.items():
-        (home() / f"journal/{date}.jsonl").write_text("\n".join(lines))
 
 
 def total(client, report):
@@ -52,10 +19,11 @@ def a_closed_day_keeps_its_minutes_in_named_zones():
     save_typing((second, "acme") for second in range(23 * HOUR, DAY + HOUR // 2, 60))
     draft = hours("draft --date 2020-05-04").stdout
     hours("close 2020-05-04")
-    assert hours("draft --date 2020-05-04", "Asia/Tokyo").stdout == draft.replace("Draft", "Closed")
-    east = hours("report 2020-05-04 2020-05-05", "Europe/Berlin")
+    frozen = hours("draft --date 2020-05-04", zone="Asia/Tokyo").stdout
+    assert frozen == draft.replace("Draft", "Closed")
+    east = hours("report 2020-05-04 2020-05-05", zone="Europe/Berlin")
     assert total("acme", east) == ["1:30", "1:30"] and east.stderr == "", east
-    west = hours("report 2020-05-04 2020-05-05", "America/New_York")
+    west = hours("report 2020-05-04 2020-05-05", zone="America/New_York")
     assert total("acme", west) == ["1:00", "1:00"] and "2020-05-04" in west.stderr, west
 
 
@@ -69,7 +37,7 @@ def typing_is_noted_while_the_closed_days_are_damaged():
     window.expect(b"asking")
     window.type(b"\r")
     assert window.exit_code() == 0
-    assert any('"typing"' in notes.read_text() for notes in home().glob("journal/*"))
+    assert any(note["activity"] == "typing" for note in notes())
 
 
 @test
@@ -80,16 +48,12 @@ def the_longest_period_is_reported_closed_renamed_and_reopened():
         for day in range(366)
         for minute in range(8 * 60, 18 * 60)
     )
-    years_of_assignments = [
-        {"start": at(-HOUR * n), "end": at(-HOUR * n + 600), "decision": {"bill": "client0"}}
-        for n in range(1, 50_000)
-    ]
-    (home() / "assignments.json").write_text(json.dumps({"oldest_first": years_of_assignments}))
+    save_years_of_assignments()
 
     year = "2020-05-04 2021-05-04"
     rows = hours(f"report {year} --csv").stdout
     hours(f"close {year}")
-    assert hours(f"report {year} --csv", "JST-9").stdout == rows.replace(",open,", ",closed,")
+    assert hours(f"report {year} --csv", zone="JST-9").stdout == rows.replace(",open,", ",closed,")
     assert "366 closed days" in hours("rename client0 zenith").stderr
     assert "client0" not in (home() / "assignments.json").read_text()
     hours(f"reopen {year}")

@@ -1,7 +1,6 @@
 #!/usr/bin/env python3
 """What the relay notes about real jobs, and what it doesn't."""
 import fcntl
-import json
 import os
 import re
 import resource
@@ -17,6 +16,7 @@ from pathlib import Path
 from unittest import mock
 
 from harness import PROGRAM, RUN, run_tests, test, wait_until
+from saved import home, notes
 from shell import CTRL_D, exit_shell, launch, open_shell, suspend
 from window import SHELL, Window
 
@@ -26,15 +26,6 @@ BIRCH.mkdir()
 
 # A job that says when it's in the foreground, and then waits for a line.
 ASK = "sh -c 'echo asking; read line < /dev/tty'"
-
-
-def data():
-    return Path(os.environ["XDG_DATA_HOME"])
-
-
-def notes():
-    files = sorted(data().glob("hours/journal/*"))
-    return [json.loads(line) for file in files for line in file.read_text().split("\n") if line]
 
 
 def folders(activity):
@@ -194,7 +185,7 @@ def only_times_and_folders_are_stored_and_only_for_her():
     folder = re.escape(f',"folder":"{ACME}"')
     note = rf'\n{{"at":"[-\dT:]{{18}}[05]\.000Z","activity":"(typing|output)"({folder})?}}'
     assert folders("typing") == {str(ACME)}
-    for path in data().rglob("*"):
+    for path in home().parent.rglob("*"):
         assert path.stat().st_mode & 0o077 == 0, path
         assert path.is_dir() or re.fullmatch(f"({note})+", path.read_text()), path.read_text()
 
@@ -210,7 +201,7 @@ def a_crash_cant_dump_the_relays_memory():
 
 @test
 def the_terminal_works_when_nothing_can_be_noted():
-    data().write_text("a file where the folder should be")
+    home().parent.write_text("a file where the folder should be")
     window = Window(*SHELL)
     window.expect(b"ready> ")
     window.type(b"echo sum$((1+1))")
@@ -224,7 +215,7 @@ def the_terminal_works_when_nothing_can_be_noted():
 def hung_disk():
     """Holds leases on the journal, so that opening it to write waits as on a dead network drive."""
     signal.signal(signal.SIGIO, lambda *_: None)
-    journal = data() / "hours/journal"
+    journal = home() / "journal"
     journal.mkdir(0o700, parents=True)
     today = datetime.now(timezone.utc).date()
     files = [
@@ -269,9 +260,9 @@ def the_terminal_works_when_she_has_no_home():
 
 @test
 def a_relative_data_home_counts_as_unset():
-    home, in_acme = Path("ann").resolve(), set(ACME.iterdir())
-    os.environ["XDG_DATA_HOME"] = str(home / ".local/share")  # This is where `notes` looks.
-    with mock.patch.dict(os.environ, XDG_DATA_HOME="data", HOME=str(home)):
+    her_home, in_acme = Path("ann").resolve(), set(ACME.iterdir())
+    os.environ["XDG_DATA_HOME"] = str(her_home / ".local/share")  # This is where `notes` looks.
+    with mock.patch.dict(os.environ, XDG_DATA_HOME="data", HOME=str(her_home)):
         subprocess.run([PROGRAM, "project", "add", ".", "acme"], cwd=ACME, check=True)
         answer(Window("sh", "-c", ASK, folder=ACME))
         listed = subprocess.check_output([PROGRAM, "project", "list"], cwd=BIRCH, text=True)
@@ -282,7 +273,7 @@ def a_relative_data_home_counts_as_unset():
         window.expect(b"nothing is being noted")
         answer(window)
         assert subprocess.run([PROGRAM, "project", "list"], capture_output=True).returncode == 1
-    assert folders("typing") == {str(ACME)} and (data() / "hours/projects.json").exists()
+    assert folders("typing") == {str(ACME)} and (home() / "projects.json").exists()
     assert set(ACME.iterdir()) == in_acme
 
 
