@@ -1,13 +1,14 @@
 #!/usr/bin/env python3
-"""A job that she starts from her shell ends as it does with no relay. Each test runs both ways."""
+"""A program's end leaves its output, its exit code and the rest of its job as with no relay."""
 import gzip
 import itertools
 import os
 import time
 from pathlib import Path
 
-from harness import run_tests, test_both_ways, wait_until
+from harness import run_tests, test, test_both_ways, wait_until
 from shell import exit_shell, is_here, launch, processes, start, suspend
+from window import Window
 
 
 @test_both_ways
@@ -85,6 +86,24 @@ def a_leftover_that_keeps_printing_doesnt_hold_her_shell(run):
     window.show_until(lambda: os.path.exists("ended"))
     assert time.monotonic() - began < 2
     window.close()
+
+
+@test
+def the_last_output_and_the_exit_code_arrive():
+    for _ in range(20):
+        window = Window("sh", "-c", "head -c 100000 /dev/zero; printf end; exit 7")
+        assert window.expect(b"end") == bytes(100000)
+        assert window.exit_code() == 7
+        assert window.modes() == window.first_modes
+    assert Window("sh", "-c", "kill -9 $$").exit_code() == 137
+
+
+@test
+def a_background_job_neither_holds_the_window_nor_dies_with_it():
+    job = "for _ in $(seq 600); do [ -e closed ] && exec touch survived; sleep 0.1; done"
+    assert Window("sh", "-c", f"trap '' HUP; ({job}) &").exit_code() == 0
+    open("closed", "w").close()
+    wait_until(lambda: os.path.exists("survived"))
 
 
 run_tests()

@@ -1,5 +1,5 @@
 #!/usr/bin/env python3
-"""Her `kill` and her window's closing reach a job as with no relay. Each test runs both ways."""
+"""Signals reach a job as with no relay. hangups.py has what only a closed window does."""
 import os
 import shlex
 import shutil
@@ -7,8 +7,12 @@ import signal
 import time
 from pathlib import Path
 
-from harness import run_tests, test_both_ways, wait_until
-from shell import exit_shell, is_running, launch, open_shell, processes, python, start, suspend
+from harness import RUN, run_tests, test, test_both_ways, wait_until
+from shell import (
+    CTRL_BACKSLASH, CTRL_C, ECHO, exit_shell, is_running, launch, open_shell, processes, start,
+    suspend,
+)
+from signal_log import STATES, logs, start_logging
 from window import Window
 
 
@@ -62,43 +66,6 @@ def a_program_that_survives_kill_stays_her_shells_job(run):
     assert exit_shell(window) == 7
 
 
-# A parent and its child each log every signal and survive it. They end once there's a file `done`.
-LOGS_SIGNALS = "exec " + python("""if True:
-    caught = {SIGHUP, SIGINT, SIGQUIT, SIGTERM, SIGUSR1, SIGUSR2}
-    pthread_sigmask(SIG_BLOCK, caught)
-    who = "parent" if os.fork() else "child"
-    if who == "child": os.write(1, b"started")
-    for _ in range(1200):
-        if os.path.exists("done"): break
-        for number in sigpending() & caught:
-            with open(who, "a") as log: print(Signals(sigwait({number})).name, file=log)
-        time.sleep(0.05)
-    os._exit(7)
-""")
-
-
-def start_logging(run, state):
-    """Returns the window, and the group that her shell knows the job by."""
-    Path("done").unlink(missing_ok=True)
-    for who in ["parent", "child"]:
-        Path(who).write_text("")
-    window = start(run, LOGS_SIGNALS)
-    group = os.tcgetpgrp(window.master)
-    if state != "foreground":
-        suspend(window)
-    if state == "background":
-        window.enter(b"bg; sleep 0.2; echo be''hind")
-        window.expect(b"behind")
-    return window, group
-
-
-def logs():
-    return [Path(who).read_text().split() for who in ["parent", "child"]]
-
-
-STATES = ["foreground", "stopped", "background"]
-
-
 @test_both_ways
 def the_whole_job_gets_each_signal_once_and_no_other(run):
     names = ["SIGTERM", "SIGHUP", "SIGINT", "SIGQUIT", "SIGUSR1", "SIGUSR2", "SIGHUP"]
@@ -121,41 +88,6 @@ def the_whole_job_gets_each_signal_once_and_no_other(run):
 
 
 @test_both_ways
-def a_closed_window_hangs_up_the_whole_job_whatever_it_was_doing(run):
-    for state in STATES:
-        window, group = start_logging(run, state)
-        expected = {"SIGHUP"}
-        if state == "stopped":
-            os.killpg(group, signal.SIGTERM)  # Bash sends this too, unless it sees the job continue.
-            expected.add("SIGTERM")
-        if state != "foreground":
-            # At its prompt, bash may take the window's closing for Ctrl-D, and hang nothing up.
-            window.enter(b"echo bu''sy; for _ in {1..600}; do sleep 0.05; done")
-            window.expect(b"busy")
-        window.close()
-        wait_until(lambda: [set(log) for log in logs()] == [expected] * 2)
-        wait_until(lambda: len(processes(window)) == 2)  # Nothing of the relay is left.
-        Path("done").touch()
-        wait_until(lambda: not processes(window))
-
-
-@test_both_ways
-def a_job_that_she_has_disowned_outlives_the_window(run):
-    os.mkfifo("go")
-    window = start(run, "echo started; read go < go; echo unseen; sleep 0.2; touch survived")
-    suspend(window)
-    window.enter(b"bg; disown; sleep 0.2; echo be''hind")
-    window.expect(b"behind")
-    window.close()
-    window.exit_code()
-    time.sleep(0.3)
-    assert processes(window)
-    Path("go").write_text("\n")
-    wait_until(lambda: not processes(window))
-    assert os.path.exists("survived")
-
-
-@test_both_ways
 def a_job_thats_started_in_the_background_can_be_killed_or_brought_back(run):
     for command, code in [(b"kill %1; while kill -0 %1; do sleep 0.05; done", 0), (b"fg", 7)]:
         window = open_shell()
@@ -164,6 +96,70 @@ def a_job_thats_started_in_the_background_can_be_killed_or_brought_back(run):
         assert exit_shell(window) == code
         wait_until(lambda: not processes(window))
         assert os.path.exists("ran") == (command == b"fg")
+
+
+@test_both_ways
+def a_whole_job_can_be_killed_from_the_shell(run):
+    for command in [b"true", b"bg; sleep 0.2"]:
+        window = start(run, "sh -c 'echo $$ > pid; echo started; exec sleep 60'; exit")
+        suspend(window)
+        window.enter(command + b"; kill %1")
+        wait_until(lambda: not os.path.exists(f"/proc/{int(Path('pid').read_text())}/cwd"))
+        window.enter(b"while kill -0 %1; do sleep 0.05; done; exit 7")
+        assert window.exit_code() == 7
+
+
+@test_both_ways
+def keys_that_signal_and_exit_codes_get_through(run):
+    for script, key, code in [
+        (ECHO, CTRL_C, 130),
+        (f"ulimit -c 0; {ECHO}", CTRL_BACKSLASH, 131),
+        ("trap 'exit 9' INT; echo started; while :; do sleep 0.05; done", CTRL_C, 9),
+        ("echo started; read line; kill -KILL -$$", b"\r", 137),
+        ("echo started; read line; exit 255", b"\r", 255),
+    ]:
+        window = start(run, script)
+        window.type(key)
+        assert exit_shell(window) == code, script
+
+
+@test
+def under_a_shell_the_program_gets_one_signal_and_time_to_save():
+    saves = """
+        for name in HUP TERM; do trap "echo $name >> log; sleep 0.3; echo saved >> log; exit" $name; done
+        echo start"""
+    for number, name, waits in [
+        (signal.SIGHUP, "HUP", "read line"),  # This would just end if its input did before the signal.
+        (signal.SIGTERM, "TERM", "read line"),
+        (signal.SIGKILL, "HUP", "for _ in $(seq 600); do sleep 0.05; done"),
+    ]:
+        Path("log").write_text("")
+        Path("saver").write_text(f"{saves}; {waits}")
+        window = launch(*RUN, "sh", "saver")
+        window.expect(b"start\r")
+        os.killpg(os.tcgetpgrp(window.master), number)
+        wait_until(lambda: Path("log").read_text() == f"{name}\nsaved\n")
+        window.close()
+
+
+@test
+def a_killed_relay_restores_the_terminal_and_lets_the_program_save():
+    window = Window("sh", "-c", "trap 'sleep 1; touch saved; exit' HUP; echo start; read line")
+    window.expect(b"start")
+    window.process.terminate()
+    assert window.exit_code() == 143
+    assert window.modes() == window.first_modes
+    wait_until(lambda: os.path.exists("saved"))
+
+
+@test
+def any_signal_that_ends_the_relay_restores_the_terminal():
+    for number in [signal.SIGHUP, signal.SIGINT, signal.SIGQUIT]:
+        window = Window("sh", "-c", "echo start; read line")
+        window.expect(b"start")
+        window.process.send_signal(number)
+        assert window.exit_code() == 128 + number
+        assert window.modes() == window.first_modes
 
 
 run_tests()

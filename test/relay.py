@@ -1,17 +1,15 @@
 #!/usr/bin/env python3
-"""A terminal works through the relay as it does without it."""
+"""A program starts, and gets its bytes, modes and size, as it does with no relay."""
 import itertools
 import os
 import shutil
-import signal
 import subprocess
 import sys
-import termios
 from pathlib import Path
 from unittest import mock
 
-from harness import PROGRAM, RUN, run_tests, test, wait_until
-from shell import CTRL_C, CTRL_Z, exit_shell, is_running, launch, suspend
+from harness import PROGRAM, RUN, run_tests, test
+from shell import exit_shell, launch
 from window import SHELL, Window
 
 
@@ -23,16 +21,6 @@ def every_byte_passes_both_ways():
     window.paste(paste)
     assert window.expect(b"end") == paste
     assert window.exit_code() == 0
-
-
-@test
-def the_last_output_and_the_exit_code_arrive():
-    for _ in range(20):
-        window = Window("sh", "-c", "head -c 100000 /dev/zero; printf end; exit 7")
-        assert window.expect(b"end") == bytes(100000)
-        assert window.exit_code() == 7
-        assert window.modes() == window.first_modes
-    assert Window("sh", "-c", "kill -9 $$").exit_code() == 137
 
 
 @test
@@ -121,114 +109,6 @@ def a_program_inherits_what_it_would_with_no_relay():
 
 
 @test
-def job_control_works():
-    window = Window(*SHELL)
-    window.enter(b"sh -c 'echo job$((1+1)); exec sleep 60'")
-    window.expect(b"job2")
-    suspend(window)
-    window.enter(b"sh -c 'echo job$((1+2)); exec sleep 60'")
-    window.expect(b"job3")
-    window.type(CTRL_C)
-    window.enter(b"echo code $?")
-    window.expect(b"code 130")
-    window.close()
-    assert window.exit_code() == 129
-
-
-def is_raw(window):
-    return not window.modes()[3] & termios.ISIG
-
-
-@test
-def ctrl_z_gives_her_the_shell_until_fg():
-    window = launch(*RUN, "sh", "-c", "read line; exit 7")
-    wait_until(lambda: is_raw(window))
-    suspend(window)
-    window.enter(b"echo sum$((1+1))")
-    assert b"echo sum$((1+1))" in window.expect(b"sum2")
-    window.enter(b"fg; exit")
-    window.type(b"\n")
-    assert window.exit_code() == 7
-
-
-@test
-def what_ignores_ctrl_z_isnt_shown_until_fg():
-    script = '(trap "" TSTP; sleep 3; echo $((6*7))) & wait; exit 7'
-    window = launch(*RUN, "sh", "-c", script)
-    wait_until(lambda: is_running("sleep", window))
-    suspend(window)
-    window.expect(b"ready> ")
-    wait_until(lambda: not is_running("sleep", window))
-    window.show_for(0.5)
-    assert b"42" not in window.unread
-    window.type(b"fg\r")
-    window.expect(b"42\r")
-    assert exit_shell(window) == 7
-
-
-@test
-def vim_is_suspended_and_resumed():
-    if not shutil.which("vim"):
-        return
-    window = launch(*RUN, "vim", "-u", "NONE", "-i", "NONE", "notes.txt")
-    window.expect(b"[New")
-    suspend(window)
-    window.enter(b"fg; exit")
-    window.expect(b"\x1b[?1049h")  # It's back on the alternate screen.
-    window.type(b"iback\x1b:wq\r")
-    assert window.exit_code() == 0
-    assert Path("notes.txt").read_text() == "back\n"
-
-
-@test
-def ctrl_z_does_nothing_if_theres_no_shell():
-    window = Window("sh", "-c", "read line; exit 7")
-    wait_until(lambda: is_raw(window))
-    window.type(CTRL_Z + b"\r")
-    assert window.exit_code() == 7
-
-
-# This is how nano suspends itself at Ctrl-Z.
-SUSPENDS = "echo leaving$((1+1)); kill -STOP 0; echo back$((1+1)); read line; eval $line; exit 7"
-
-
-@test
-def a_program_that_stops_itself_gives_her_the_shell_until_fg():
-    window = launch(*RUN, "sh", "-c", SUSPENDS, relayed=True)  # Her shell has a relay too.
-    window.expect(b"leaving2")
-    window.expect(b"Stopped")
-    window.resize(50, 132)
-    window.enter(b"fg; exit")
-    window.expect(b"back2\r\n")
-    window.type(b"until stty size | grep 132; do sleep 0.1; done\r")
-    window.expect(b"50 132")
-    assert window.exit_code() == 7
-
-
-@test
-def a_relay_thats_stopped_and_continued_takes_the_terminal_back():
-    window = Window("sh", "-c", "echo start; read line")
-    window.expect(b"start")
-    raw = window.modes()
-    window.process.send_signal(signal.SIGSTOP)
-    os.waitpid(window.process.pid, os.WUNTRACED)
-    termios.tcsetattr(window.terminal, termios.TCSANOW, window.first_modes)  # as her shell would
-    window.process.send_signal(signal.SIGCONT)
-    wait_until(lambda: window.modes() == raw)
-    window.type(b"\r")
-    assert window.exit_code() == 0
-
-
-@test
-def a_stopped_program_carries_on_if_theres_no_shell():
-    window = Window("sh", "-c", SUSPENDS)
-    window.expect(b"back2\r\n")
-    window.type(b"\r")
-    assert window.exit_code() == 7
-    assert window.modes() == window.first_modes
-
-
-@test
 def a_program_can_open_its_terminal_again():
     # A script that logs to a file does this when it runs sudo or ssh.
     window = Window("sh", "-c", """
@@ -258,53 +138,6 @@ def whatever_a_program_has_done_she_can_talk_to_it_until_it_ends():
         window.expect(b"bye")
         assert window.exit_code() == 7, (first, second)
         assert window.modes() == window.first_modes, (first, second)
-
-
-@test
-def a_background_job_neither_holds_the_window_nor_dies_with_it():
-    job = "for _ in $(seq 600); do [ -e closed ] && exec touch survived; sleep 0.1; done"
-    assert Window("sh", "-c", f"trap '' HUP; ({job}) &").exit_code() == 0
-    open("closed", "w").close()
-    wait_until(lambda: os.path.exists("survived"))
-
-
-@test
-def a_stopped_relay_restores_the_terminal_and_lets_the_program_save():
-    window = Window("sh", "-c", "trap 'sleep 1; touch saved; exit' HUP; echo start; read line")
-    window.expect(b"start")
-    window.process.terminate()
-    assert window.exit_code() == 143
-    assert window.modes() == window.first_modes
-    wait_until(lambda: os.path.exists("saved"))
-
-
-@test
-def under_a_shell_the_program_gets_one_signal_and_time_to_save():
-    saves = """
-        for name in HUP TERM; do trap "echo $name >> log; sleep 0.3; echo saved >> log; exit" $name; done
-        echo start"""
-    for number, name, waits in [
-        (signal.SIGHUP, "HUP", "read line"),  # This would just end if its input did before the signal.
-        (signal.SIGTERM, "TERM", "read line"),
-        (signal.SIGKILL, "HUP", "for _ in $(seq 600); do sleep 0.05; done"),
-    ]:
-        Path("log").write_text("")
-        Path("saver").write_text(f"{saves}; {waits}")
-        window = launch(*RUN, "sh", "saver")
-        window.expect(b"start\r")
-        os.killpg(os.tcgetpgrp(window.master), number)
-        wait_until(lambda: Path("log").read_text() == f"{name}\nsaved\n")
-        window.close()
-
-
-@test
-def any_signal_that_stops_it_restores_the_terminal():
-    for number in [signal.SIGHUP, signal.SIGINT, signal.SIGQUIT]:
-        window = Window("sh", "-c", "echo start; read line")
-        window.expect(b"start")
-        window.process.send_signal(number)
-        assert window.exit_code() == 128 + number
-        assert window.modes() == window.first_modes
 
 
 @test

@@ -9,6 +9,9 @@ from window import SHELL, Window
 
 CTRL_C, CTRL_D, CTRL_U, CTRL_Z, CTRL_BACKSLASH = b"\x03", b"\x04", b"\x15", b"\x1a", b"\x1c"
 
+# Repeats each line, until an empty one.
+ECHO = 'echo started; while read line && [ "$line" ]; do echo got $line; done; exit 7'
+
 
 def python(code):
     code = f"import os, time; from signal import *\n{code}"

@@ -1,14 +1,14 @@
 #!/usr/bin/env python3
-"""Job control is the same with the relay as without it. Each test here runs both ways."""
+"""A job stops, and comes back at `fg` or `bg`, as it does with no relay."""
 import os
+import shutil
+import signal
+import termios
 from pathlib import Path
 
-from harness import run_tests, test_both_ways, wait_until
-from shell import CTRL_BACKSLASH, CTRL_C, CTRL_Z, exit_shell, python, start, suspend
-from window import Window
-
-# Repeats each line, until an empty one.
-ECHO = 'echo started; while read line && [ "$line" ]; do echo got $line; done; exit 7'
+from harness import RUN, run_tests, test, test_both_ways, wait_until
+from shell import CTRL_C, CTRL_Z, ECHO, exit_shell, is_running, launch, python, start, suspend
+from window import SHELL, Window
 
 
 def tidies_up_and_stops(number):
@@ -121,41 +121,112 @@ def a_job_can_end_in_the_background_or_be_brought_back(run):
     assert window.exit_code() == 0
 
 
-@test_both_ways
-def a_whole_job_can_be_killed_from_the_shell(run):
-    for command in [b"true", b"bg; sleep 0.2"]:
-        window = start(run, "sh -c 'echo $$ > pid; echo started; exec sleep 60'; exit")
-        suspend(window)
-        window.enter(command + b"; kill %1")
-        wait_until(lambda: not os.path.exists(f"/proc/{int(Path('pid').read_text())}/cwd"))
-        window.enter(b"while kill -0 %1; do sleep 0.05; done; exit 7")
-        assert window.exit_code() == 7
+@test
+def job_control_works():
+    window = Window(*SHELL)
+    window.enter(b"sh -c 'echo job$((1+1)); exec sleep 60'")
+    window.expect(b"job2")
+    suspend(window)
+    window.enter(b"sh -c 'echo job$((1+2)); exec sleep 60'")
+    window.expect(b"job3")
+    window.type(CTRL_C)
+    window.enter(b"echo code $?")
+    window.expect(b"code 130")
+    window.close()
+    assert window.exit_code() == 129
 
 
-@test_both_ways
-def keys_that_signal_and_exit_codes_get_through(run):
-    for script, key, code in [
-        (ECHO, CTRL_C, 130),
-        (f"ulimit -c 0; {ECHO}", CTRL_BACKSLASH, 131),
-        ("trap 'exit 9' INT; echo started; while :; do sleep 0.05; done", CTRL_C, 9),
-        ("echo started; read line; kill -KILL -$$", b"\r", 137),
-        ("echo started; read line; exit 255", b"\r", 255),
-    ]:
-        window = start(run, script)
-        window.type(key)
-        assert exit_shell(window) == code, script
+def is_raw(window):
+    return not window.modes()[3] & termios.ISIG
 
 
-@test_both_ways
-def closing_the_window_lets_a_program_save_even_if_its_stopped(run):
-    for is_stopped in [False, True]:
-        # Bash sends a stopped job SIGTERM as well.
-        saves = f"trap 'trap \"\" HUP TERM; sleep 0.2; touch saved{is_stopped}; exit' HUP TERM"
-        window = start(run, f"{saves}; (echo started; exec sleep 60) & wait")
-        if is_stopped:
-            suspend(window)
-        window.close()
-        wait_until(lambda: os.path.exists(f"saved{is_stopped}"))
+@test
+def ctrl_z_gives_her_the_shell_until_fg():
+    window = launch(*RUN, "sh", "-c", "read line; exit 7")
+    wait_until(lambda: is_raw(window))
+    suspend(window)
+    window.enter(b"echo sum$((1+1))")
+    assert b"echo sum$((1+1))" in window.expect(b"sum2")
+    window.enter(b"fg; exit")
+    window.type(b"\n")
+    assert window.exit_code() == 7
+
+
+@test
+def what_ignores_ctrl_z_isnt_shown_until_fg():
+    script = '(trap "" TSTP; sleep 3; echo $((6*7))) & wait; exit 7'
+    window = launch(*RUN, "sh", "-c", script)
+    wait_until(lambda: is_running("sleep", window))
+    suspend(window)
+    window.expect(b"ready> ")
+    wait_until(lambda: not is_running("sleep", window))
+    window.show_for(0.5)
+    assert b"42" not in window.unread
+    window.type(b"fg\r")
+    window.expect(b"42\r")
+    assert exit_shell(window) == 7
+
+
+@test
+def vim_is_suspended_and_resumed():
+    if not shutil.which("vim"):
+        return
+    window = launch(*RUN, "vim", "-u", "NONE", "-i", "NONE", "notes.txt")
+    window.expect(b"[New")
+    suspend(window)
+    window.enter(b"fg; exit")
+    window.expect(b"\x1b[?1049h")  # It's back on the alternate screen.
+    window.type(b"iback\x1b:wq\r")
+    assert window.exit_code() == 0
+    assert Path("notes.txt").read_text() == "back\n"
+
+
+@test
+def ctrl_z_does_nothing_if_theres_no_shell():
+    window = Window("sh", "-c", "read line; exit 7")
+    wait_until(lambda: is_raw(window))
+    window.type(CTRL_Z + b"\r")
+    assert window.exit_code() == 7
+
+
+# This is how nano suspends itself at Ctrl-Z.
+SUSPENDS = "echo leaving$((1+1)); kill -STOP 0; echo back$((1+1)); read line; eval $line; exit 7"
+
+
+@test
+def a_program_that_stops_itself_gives_her_the_shell_until_fg():
+    window = launch(*RUN, "sh", "-c", SUSPENDS, relayed=True)  # Her shell has a relay too.
+    window.expect(b"leaving2")
+    window.expect(b"Stopped")
+    window.resize(50, 132)
+    window.enter(b"fg; exit")
+    window.expect(b"back2\r\n")
+    window.type(b"until stty size | grep 132; do sleep 0.1; done\r")
+    window.expect(b"50 132")
+    assert window.exit_code() == 7
+
+
+@test
+def a_stopped_program_carries_on_if_theres_no_shell():
+    window = Window("sh", "-c", SUSPENDS)
+    window.expect(b"back2\r\n")
+    window.type(b"\r")
+    assert window.exit_code() == 7
+    assert window.modes() == window.first_modes
+
+
+@test
+def a_relay_thats_stopped_and_continued_takes_the_terminal_back():
+    window = Window("sh", "-c", "echo start; read line")
+    window.expect(b"start")
+    raw = window.modes()
+    window.process.send_signal(signal.SIGSTOP)
+    os.waitpid(window.process.pid, os.WUNTRACED)
+    termios.tcsetattr(window.terminal, termios.TCSANOW, window.first_modes)  # as her shell would
+    window.process.send_signal(signal.SIGCONT)
+    wait_until(lambda: window.modes() == raw)
+    window.type(b"\r")
+    assert window.exit_code() == 0
 
 
 run_tests()
